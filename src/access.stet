@@ -1,0 +1,71 @@
+// Who is calling, and which rows they may reach. A statement takes each table from one of these
+// functions. Anyone who's signed in may read the forecasts, so a function for reading takes no
+// caller, and one for writing takes the proof that its caller may.
+import error
+import json { Json }
+import keys
+import sql { Everyone, Row, Writable }
+import server/auth
+import server/http { SignedIn }
+import server/tables
+import server/verbs { NoDatabase }
+
+// ## Callers
+
+// The library knows a role by its position here. They aren't ranks: a manager can't do a planner's
+// work, and the admin only looks after accounts.
+pub type Role = viewer | planner | manager | admin
+pub Role is Json
+pub Role is Row
+
+// The first migration adds this account.
+const admin_id: Str = "1"
+
+data TokenOwner is Row { id: Int, role: Role }
+
+// The admin's token is a setting. Every other is stored, as its hash.
+pub fn sign_in(request: http.SignInRequest, admin_token: keys.Key) -> auth.SignIn<Text> {
+  proof = auth.verify_key("ADMIN_TOKEN", request.bearer(), admin_token) catch e {
+    return auth.key_unavailable(e)
+  }
+
+  if proof is not none {
+    return auth.by_proof_lookup(proof, _ => :found(copy admin_id, Int(Role.admin)))
+  }
+
+  auth.by_hash(request.bearer(), hash => {
+    owner = Accounts.whole().find_by_token<TokenOwner>("token_hash", hash) else return :unknown
+    :found("{owner.id}", Int(owner.role))
+  })
+}
+
+// An account's role never changes, so the one that `sign_in` read is still right.
+fn insist_on(role: Role, caller: SignedIn<Text>) {
+  if caller.role != Int(role) {
+    fail error.forbidden("That needs the {role} role.", "wrong_role")
+  }
+}
+
+pub check Admin {}
+
+pub Admin is verbs.Caller<Text> {
+  checks = ["admin"]
+  fn admit(take by: SignedIn<Text>, _given: (), edit _tx: NoDatabase) -> Admin {
+    insist_on(:admin, by)
+    Admin {}
+  }
+}
+
+// ## Tables
+
+pub type Accounts {}
+
+Accounts is tables.Shared {
+  name = "account"
+  fixed = ["name", "role"]
+}
+
+// This leaves out the admin's own account, whose only token is the setting.
+pub fn accounts_for(_: Admin) -> Writable<Accounts, Everyone> {
+  Accounts.rows().restrict_to("role <> 'admin'")
+}

@@ -1,0 +1,28 @@
+// The admin adds accounts, and hands out their tokens.
+import error
+import json { Json }
+import sql { Row }
+import server/auth
+import server/db { Tx }
+import server/http
+import server/verbs { Verbs }
+import ./access { Admin, Role }
+import ./names { Name }
+
+pub fn add_routes(edit router: http.Router<Text>) { router.change("POST /accounts", add_account) }
+
+data NewAccount is Json { name: Name, role: Role }
+data Account is Json, Row { id: Int, name: Text, role: Role }
+
+fn add_account(admin: Admin, edit tx: Tx, new: NewAccount) -> http.Response {
+  error.check(new.role != :admin, "There's only one admin.")
+  token = auth.new_token()
+  account = tx.execute_one<Account>("""
+    insert into {access.accounts_for(admin)} (name, role, token_hash)
+    values ({new.name}, {new.role}, {token.hash})
+    on conflict (name) do nothing returning id, name, role
+    """)
+    else fail error.conflict("An account has that name.", "name_taken")
+
+  http.json(201, json.encode(account)).with_token("token", token)
+}
