@@ -4,7 +4,7 @@
 import error
 import json { Json }
 import keys
-import sql { Everyone, Row, Writable }
+import sql { Everyone, Row, Rows, Writable }
 import server/auth
 import server/http { SignedIn }
 import server/tables
@@ -56,6 +56,20 @@ pub Admin is verbs.Caller<Text> {
   }
 }
 
+fn account_of(caller: SignedIn<Text>) -> Int {
+  caller.id.to_int() else panic("sign_in gives every caller their account's number")
+}
+
+pub check Manager { pub readonly id: Int }
+
+pub Manager is verbs.Caller<Text> {
+  checks = ["manager"]
+  fn admit(take by: SignedIn<Text>, _given: (), edit _tx: NoDatabase) -> Manager {
+    insist_on(:manager, by)
+    Manager { id: account_of(by) }
+  }
+}
+
 // ## Tables
 
 pub type Accounts {}
@@ -69,3 +83,43 @@ Accounts is tables.Shared {
 pub fn accounts_for(_: Admin) -> Writable<Accounts, Everyone> {
   Accounts.rows().restrict_to("role <> 'admin'")
 }
+
+pub type Families {}
+
+Families is tables.Shared {
+  name = "family"
+  fixed = ["code"]
+}
+
+pub fn families() -> Rows<Families> { Families.rows().read_only() }
+pub fn families_for(_: Manager) -> Writable<Families, Everyone> { Families.rows() }
+
+pub type Products {}
+
+Products is tables.Shared {
+  name = "product"
+  fixed = ["code", "family"]
+}
+
+pub fn products() -> Rows<Products> { Products.rows().read_only() }
+pub fn products_for(_: Manager) -> Writable<Products, Everyone> { Products.rows() }
+
+pub type Regions {}
+
+Regions is tables.Shared {
+  name = "region"
+  fixed = ["code"]
+}
+
+pub fn regions() -> Rows<Regions> { Regions.rows().read_only() }
+pub fn regions_for(_: Manager) -> Writable<Regions, Everyone> { Regions.rows() }
+
+pub type Stores {}
+
+Stores is tables.Shared {
+  name = "store"
+  fixed = ["code", "region"]
+}
+
+pub fn stores() -> Rows<Stores> { Stores.rows().read_only() }
+pub fn stores_for(_: Manager) -> Writable<Stores, Everyone> { Stores.rows() }

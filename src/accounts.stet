@@ -7,7 +7,7 @@ import server/db { Tx }
 import server/http
 import server/verbs { Verbs }
 import ./access { Admin, Role }
-import ./names { Name }
+import ./inputs { Name }
 
 pub fn add_routes(edit router: http.Router<Text>) { router.change("POST /accounts", add_account) }
 

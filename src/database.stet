@@ -21,5 +21,22 @@ pub Migrations is db.Schema {
         insert into account (name, role) values ('admin', 'admin')
         """,
     ),
+    db.step(
+      "create_hierarchies",
+      """
+        create table family (code text primary key, name text not null);
+        create table product (
+          code text primary key,
+          name text not null,
+          family text not null references family);
+        create index product_by_family on product (family, code);
+        create table region (code text primary key, name text not null);
+        create table store (
+          code text primary key,
+          name text not null,
+          region text not null references region);
+        create index store_by_region on store (region, code)
+        """,
+    ),
   ]
 }

@@ -11,9 +11,11 @@ import server/http
 import ./access
 import ./accounts
 import ./database
+import ./hierarchy
 
 fn add_routes(edit router: http.Router<Text>) {
   accounts.add_routes(edit router)
+  hierarchy.add_routes(edit router)
   router.health("/healthz", () => true)
 }
 

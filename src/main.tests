@@ -1,6 +1,7 @@
 // These tests run the real server beside an empty database, on a simulated network and clock.
 import json
 import keys { FakeKeys }
+import tasks
 import server/db { Schema }
 import server/scenarios { Reply, TestClient, anonymous, as_user }
 import server/test_db
@@ -44,5 +45,70 @@ test "only the admin adds accounts" {
     expect admin().post("/accounts", body).status() == 201
     expect refusal(admin().post("/accounts", body)) == "409 name_taken"
     expect admin().post("/accounts", new_account("root", "admin")).status() == 400
+  })
+}
+
+// ## Hierarchies
+
+fn entry(code: Str) -> Text {
+  json.object().put("code", code).put("name", "The {code}").finish()
+}
+
+fn entry_in(code: Str, level: Str, group: Str) -> Text {
+  json.object().put("code", code).put("name", "The {code}").put(level, group).finish()
+}
+
+// Returns the manager who added them.
+fn add_hierarchies() -> TestClient {
+  meg = add_account("meg", "manager")
+  for (family, products) in [("drinks", "cola tea"), ("snacks", "nuts")] {
+    expect meg.post("/families", entry(family)).status() == 201
+    for product in products.words() {
+      expect meg.post("/products", entry_in(product, "family", family)).status() == 201
+    }
+  }
+
+  for (region, stores) in [("north", "leeds york"), ("south", "bath")] {
+    expect meg.post("/regions", entry(region)).status() == 201
+    for store in stores.words() {
+      expect meg.post("/stores", entry_in(store, "region", region)).status() == 201
+    }
+  }
+
+  meg
+}
+
+test "managers build the hierarchies, and viewers read them" {
+  with_server(() => {
+    (_, vic) = (add_hierarchies(), add_account("vic", "viewer"))
+    expect vic.get("/families").int_at("items.size") == 2
+    expect vic.get("/regions").text_at("items.1.name") == "The south"
+    expect vic.get("/products").int_at("items.size") == 3
+    expect vic.get("/products?family=snacks").json_at("items")
+      == `[{"code":"nuts","name":"The nuts","family":"snacks"}]`
+    expect vic.get("/stores?region=north").text_at("items.1.code") == "york"
+    expect refusal(vic.post("/families", entry("toys"))) == "403 wrong_role"
+  })
+}
+
+test "a hierarchy has two levels, and a code names one thing in it" {
+  with_server(() => {
+    meg = add_hierarchies()
+    expect refusal(meg.post("/products", entry_in("diet", "family", "cola")))
+      == "400 unknown_family"
+    expect refusal(meg.post("/stores", entry_in("hull", "region", "east"))) == "400 unknown_region"
+    expect refusal(meg.post("/families", entry("cola"))) == "409 code_taken"
+    expect refusal(meg.post("/products", entry_in("snacks", "family", "drinks")))
+      == "409 code_taken"
+    expect refusal(meg.post("/regions", entry("york"))) == "409 code_taken"
+    expect refusal(meg.post("/stores", entry_in("south", "region", "north"))) == "409 code_taken"
+    expect meg.post("/stores", entry_in("cola", "region", "north")).status() == 201
+
+    statuses = tasks.map_index(2, i => {
+      if i == 0 { return meg.post("/families", entry("gum")).status() }
+      meg.post("/products", entry_in("gum", "family", "snacks")).status()
+    })
+
+    expect statuses.sorted() == [201, 409]
   })
 }
