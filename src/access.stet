@@ -123,3 +123,8 @@ Stores is tables.Shared {
 
 pub fn stores() -> Rows<Stores> { Stores.rows().read_only() }
 pub fn stores_for(_: Manager) -> Writable<Stores, Everyone> { Stores.rows() }
+
+pub type PlannerRegions {}
+PlannerRegions is tables.Shared { name = "planner_region" }
+
+pub fn planner_regions_for(_: Admin) -> Writable<PlannerRegions, Everyone> { PlannerRegions.rows() }

@@ -1,15 +1,25 @@
-// The admin adds accounts, and hands out their tokens.
+// The admin adds accounts, hands out their tokens, and gives planners their regions.
 import error
 import json { Json }
 import sql { Row }
 import server/auth
-import server/db { Tx }
+import server/db { Page, Tx }
 import server/http
 import server/verbs { Verbs }
 import ./access { Admin, Role }
-import ./inputs { Name }
+import ./hierarchy
+import ./inputs { Code, Name, Paging }
 
-pub fn add_routes(edit router: http.Router<Text>) { router.change("POST /accounts", add_account) }
+pub fn add_routes(edit router: http.Router<Text>) {
+  router.change("POST /accounts", add_account)
+  router.read("GET /accounts", list_accounts)
+
+  // A token is never stored, so a retry can't be sent the same one. It gets a new one.
+  router.change("POST /accounts/:id/token", replace_token, key: :ignored)
+  router.change("DELETE /accounts/:id/token", revoke_token)
+  router.change("PUT /accounts/:id/regions/:region", grant_region)
+  router.change("DELETE /accounts/:id/regions/:region", withdraw_region)
+}
 
 data NewAccount is Json { name: Name, role: Role }
 data Account is Json, Row { id: Int, name: Text, role: Role }
@@ -25,4 +35,49 @@ fn add_account(admin: Admin, edit tx: Tx, new: NewAccount) -> http.Response {
     else fail error.conflict("An account has that name.", "name_taken")
 
   http.json(201, json.encode(account)).with_token("token", token)
+}
+
+data ListedAccount is Json, Row { id: Int, name: Text, role: Role, regions: List<Text> }
+
+fn list_accounts(admin: Admin, paging: Paging) -> Page<ListedAccount> {
+  rows: sql.Rows<ListedAccount> = """
+    select id, name, role, array(
+      select planner_region.region from {access.planner_regions_for(admin)}
+      where planner_region.planner_id = account.id order by 1) as regions
+    from {access.accounts_for(admin)}
+    """
+  db.page<ListedAccount>(rows, "id", paging.page())
+}
+
+// The account's last token stops working.
+fn replace_token(admin: Admin, edit tx: Tx, id: Int) -> http.Response {
+  token = auth.new_token()
+  tx.must_change(
+    "update {access.accounts_for(admin)} set token_hash = {token.hash} where id = {id}"
+  )
+  http.json_with_token(201, "token", token)
+}
+
+// The account itself stays, since the records name it.
+fn revoke_token(admin: Admin, edit tx: Tx, id: Int) {
+  tx.must_change("update {access.accounts_for(admin)} set token_hash = null where id = {id}")
+}
+
+fn grant_region(admin: Admin, edit tx: Tx, id: Int, region: Code) {
+  account = error.found(tx.find<Account>(access.accounts_for(admin), id))
+  if not hierarchy.is_region(edit tx, region) { fail error.not_found("There's no such region.") }
+  if account.role != :planner {
+    fail error.conflict("Only planners have regions.", "not_a_planner")
+  }
+
+  tx.execute("""
+    insert into {access.planner_regions_for(admin)} (planner_id, region) values ({id}, {region})
+    on conflict do nothing
+    """)
+}
+
+fn withdraw_region(admin: Admin, edit tx: Tx, id: Int, region: Code) {
+  tx.must_change("""
+    delete from {access.planner_regions_for(admin)} where planner_id = {id} and region = {region}
+    """)
 }

@@ -38,5 +38,14 @@ pub Migrations is db.Schema {
         create index store_by_region on store (region, code)
         """,
     ),
+    db.step(
+      "create_planner_region",
+      """
+        create table planner_region (
+          planner_id bigint not null references account,
+          region text not null references region,
+          primary key (planner_id, region))
+        """,
+    ),
   ]
 }

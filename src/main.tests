@@ -48,6 +48,36 @@ test "only the admin adds accounts" {
   })
 }
 
+test "a token stops working once it's replaced or revoked" {
+  with_server(() => {
+    first = add_account("vic", "viewer")
+    expect first.post("/accounts/2/token", "").status() == 403
+    second = with_token("vic", admin().post("/accounts/2/token", "").text_at("token"))
+    expect first.get("/regions").status() == 401 and second.get("/regions").status() == 200
+    expect admin().delete("/accounts/2/token").status() == 204
+    expect second.get("/regions").status() == 401
+    expect admin().post("/accounts/1/token", "").status() == 404
+  })
+}
+
+test "the admin gives regions to planners, and to nobody else" {
+  with_server(() => {
+    (meg, ann) = (add_hierarchies(), add_account("ann", "planner"))
+    for region in ["south", "north", "north"] {
+      expect admin().put("/accounts/3/regions/{region}", "").status() == 204
+    }
+
+    expect admin().get("/accounts").json_at("items.1.regions") == `["north","south"]`
+    expect admin().delete("/accounts/3/regions/south").status() == 204
+    expect admin().get("/accounts").json_at("items.1.regions") == `["north"]`
+
+    expect refusal(admin().put("/accounts/2/regions/north", "")) == "409 not_a_planner"
+    expect admin().put("/accounts/3/regions/york", "").status() == 404
+    expect ann.put("/accounts/3/regions/south", "").status() == 403
+    expect meg.put("/accounts/3/regions/south", "").status() == 403
+  })
+}
+
 // ## Hierarchies
 
 fn entry(code: Str) -> Text {
