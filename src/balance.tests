@@ -1,0 +1,60 @@
+import ./grid { top }
+
+fn slot(least: Int, units: Int, most: Int) -> Slot { Slot { least, units, most } }
+
+const cola = Cell { product: "cola" }
+const york = Cell { store: "york" }
+const cola_in_york = Cell { product: "cola", store: "york" }
+
+test "a change at the top flows through every cell beneath it" {
+  var slots = Map.of([cola, york, cola_in_york], cell => (cell, slot(0, 3, 9)))
+  slots[top] = slot(5, 5, 5)
+  expect balance(edit slots).is_empty()
+  expect slots.all((_, each) => each.units == 5)
+}
+
+test "limits that clash are named, with the way that each would have had to go" {
+  var slots = Map.of([cola, york], cell => (cell, slot(0, 3, 9)))
+  slots[cola_in_york] = slot(2, 3, 4)
+  (total, leaf_goes, top_goes) = each((5, Direction.up, Direction.down), (1, :down, :up))
+  slots[top] = slot(total, total, total)
+  expect balance(edit slots) == [
+    Strain { cell: cola_in_york, direction: leaf_goes },
+    Strain { cell: top, direction: top_goes },
+  ]
+}
+
+type Small = Int where 0 <= it <= 2
+
+// The nine cells of a grid with these four leaves.
+fn cells_of(a1: Int, a2: Int, b1: Int, b2: Int) -> List<(Cell, Int)> {
+  [
+    (Cell { product: "a", store: "1" }, a1),
+    (Cell { product: "a", store: "2" }, a2),
+    (Cell { product: "b", store: "1" }, b1),
+    (Cell { product: "b", store: "2" }, b2),
+    (Cell { product: "a" }, a1 + a2),
+    (Cell { product: "b" }, b1 + b2),
+    (Cell { store: "1" }, a1 + b1),
+    (Cell { store: "2" }, a2 + b2),
+    (top, a1 + a2 + b1 + b2),
+  ]
+}
+
+test "it balances whenever some numbers within the limits add up" (
+  leaves: [Small; 4],
+  limits: [(Small, Small, Bool); 9],
+) {
+  var slots = Map<Cell, Slot>()
+  for index, (cell, units) in cells_of(leaves[0], leaves[1], leaves[2], leaves[3]) {
+    (below, above, starts_low) = limits[index]
+    (least, most) = (units - below, units + above)
+    slots[cell] = slot(least, if starts_low { least } else { most }, most)
+  }
+
+  before = slots
+  expect balance(edit slots).is_empty()
+  found = slots.map((cell, each) => (cell, each.units))
+  expect found == cells_of(found[0].1, found[1].1, found[2].1, found[3].1)
+  expect before.all((cell, each) => each.least <= slots[cell].units <= each.most)
+}
