@@ -10,6 +10,10 @@ import ./grid { Cell }
 // A cell's number, and how far it may move.
 pub data Slot { least: Int, units: Int, most: Int } where least <= units <= most
 
+pub fn Slot.nearest(wanted: Int, least: Int, most: Int) -> Slot {
+  Slot { least, units: wanted.clamp(least, most), most }
+}
+
 // A cell that's at one of its limits, and would have had to go past it.
 pub data Strain { cell: Cell, direction: Direction }
 pub type Direction = up | down
