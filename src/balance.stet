@@ -10,6 +10,8 @@ import ./grid { Cell }
 // A cell's number, and how far it may move.
 pub data Slot { least: Int, units: Int, most: Int } where least <= units <= most
 
+pub fn Slot.fixed(units: Int) -> Slot { Slot { least: units, units, most: units } }
+
 pub fn Slot.nearest(wanted: Int, least: Int, most: Int) -> Slot {
   Slot { least, units: wanted.clamp(least, most), most }
 }

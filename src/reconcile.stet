@@ -1,0 +1,114 @@
+// Works out what an override does to a grid, given its locks.
+import ./balance { Slot, Strain }
+import ./grid { Cell, Leaf, Totals, Units, is_beneath, max_units, top, units_at }
+import ./rescale
+
+// Why a grid can't be changed as asked.
+pub type Refusal = locks_in_the_way(List<Cell>) | too_large
+
+// Returns the leaves as they are once `target` has the number `units`.
+pub fn override(leaves: [Leaf], locks: [Cell], target: Cell, units: Units) -> List<Leaf> {
+  require leaves.any(leaf => target.covers(leaf))
+  claim if succeeds { units_at(result, target) == units }
+  claim if succeeds {
+    every lock in locks { units_at(result, lock) == units_at(leaves, lock) }
+  }
+
+  claim if succeeds { units_at(result, top) <= max_units }
+
+  // Nothing changes but the numbers of leaves beneath the target.
+  claim if succeeds {
+    result.size == leaves.size and every i in 0..leaves.size {
+      result[i] == Leaf { ..leaves[i], units: result[i].units }
+        and (is_beneath(leaves[i], target) or result[i].units == leaves[i].units)
+    }
+  }
+
+  fitted = fit_or_refuse(leaves.filter(leaf => target.covers(leaf)), locks, units)
+  after = leaves.map(leaf => {
+    Leaf {
+      ..copy leaf,
+      units: if target.covers(leaf) { fitted[leaf.cell()].units } else { leaf.units },
+    }
+  })
+
+  totals = Totals.of(after)
+  if totals.at(top).units > max_units { fail Refusal.too_large }
+
+  // The search isn't proved, so its answer is checked.
+  if totals.at(target).units != units
+      or not moved_locks(Totals.of(leaves), totals, locks).is_empty() {
+    panic("an override missed its number or moved a lock")
+  }
+
+  after
+}
+
+fn moved_locks(before: Totals, after: Totals, locks: [Cell]) -> List<Cell> {
+  locks.filter(lock => after.at(lock).units != before.at(lock).units)
+}
+
+// From here on, `leaves` are just those beneath the target, so `top` stands for all of them. No
+// other leaf moves, so a lock holds exactly when the part of it that's among these keeps its sum.
+
+// One lock can hide behind another, as a leaf's does behind its store's. So a refusal goes on
+// setting aside the locks that it meets until the rest leave room, and releasing them all is then
+// enough.
+fn fit_or_refuse(leaves: [Leaf], locks: [Cell], units: Units) -> Map<Cell, Slot> {
+  current = Totals.of(leaves)
+  var standing = Set.of(locks)
+  if units != current.at(top).units { _ = standing.swap_remove(top) }
+  loop {
+    var slots = first_choice(leaves, current, standing, units)
+    strains = balance.balance(edit slots)
+    if strains.is_empty() {
+      in_the_way = locks.filter(lock => not standing.has(lock))
+      if in_the_way.is_empty() { return slots }
+      fail Refusal.locks_in_the_way(in_the_way)
+    }
+
+    met = strains.filter(strain => standing.has(strain.cell) and could_give(strain, current))
+    if met.is_empty() { panic("only a lock can stop an override") }
+    for strain in met { _ = standing.swap_remove(strain.cell) }
+  }
+}
+
+// Whether the cell could go that way if it were unlocked. Nothing can go below zero.
+fn could_give(strain: Strain, current: Totals) -> Bool {
+  strain.direction is :up or current.at(strain.cell).units > 0
+}
+
+// The leaves that are under no lock take the whole change, in proportion. If they can't, because
+// there are none or they've reached zero, the slots don't add up yet. Balancing them then shifts
+// units between the leaves of locked totals, which can make room where a product's lock crosses a
+// store's.
+fn first_choice(
+  leaves: [Leaf],
+  current: Totals,
+  locks: Set<Cell>,
+  units: Units,
+) -> Map<Cell, Slot> {
+  var chosen = leaves.filter(leaf => is_held(leaf, locks))
+  free = leaves.filter(leaf => not is_held(leaf, locks))
+  left = max(units - chosen.sum(leaf => leaf.units), 0)
+  if not free.is_empty() { chosen.append(rescale.rescale(free, left)) }
+
+  var slots = Map<Cell, Slot>()
+  for cell, total in Totals.of(chosen).by_cell {
+    slots[cell] = if cell == top {
+      Slot.fixed(units)
+    } else if locks.has(cell) {
+      Slot.fixed(current.at(cell).units)
+    } else {
+      Slot.nearest(total.units, 0, max_units)
+    }
+  }
+
+  slots
+}
+
+fn is_held(leaf: Leaf, locks: Set<Cell>) -> Bool {
+  locks.has(leaf.cell())
+    or locks.has(Cell { product: leaf.product })
+    or locks.has(Cell { store: leaf.store })
+}
