@@ -128,3 +128,9 @@ pub type PlannerRegions {}
 PlannerRegions is tables.Shared { name = "planner_region" }
 
 pub fn planner_regions_for(_: Admin) -> Writable<PlannerRegions, Everyone> { PlannerRegions.rows() }
+
+pub type Versions {}
+Versions is tables.Shared { name = "version" }
+
+pub fn versions() -> Rows<Versions> { Versions.rows().read_only() }
+pub fn versions_for(_: Manager) -> Writable<Versions, Everyone> { Versions.rows() }

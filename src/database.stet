@@ -47,5 +47,14 @@ pub Migrations is db.Schema {
           primary key (planner_id, region))
         """,
     ),
+    db.step(
+      "create_version",
+      """
+        create table version (
+          id bigserial primary key,
+          name text not null unique,
+          state text not null default 'draft' check (state in ('draft', 'approved', 'published')))
+        """,
+    ),
   ]
 }

@@ -12,10 +12,12 @@ import ./access
 import ./accounts
 import ./database
 import ./hierarchy
+import ./versions
 
 fn add_routes(edit router: http.Router<Text>) {
   accounts.add_routes(edit router)
   hierarchy.add_routes(edit router)
+  versions.add_routes(edit router)
   router.health("/healthz", () => true)
 }
 

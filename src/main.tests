@@ -142,3 +142,17 @@ test "a hierarchy has two levels, and a code names one thing in it" {
     expect statuses.sorted() == [201, 409]
   })
 }
+
+// ## Versions
+
+test "a manager starts a version, as a draft" {
+  with_server(() => {
+    (meg, ann) = (add_account("meg", "manager"), add_account("ann", "planner"))
+    expect meg.post("/versions", `{"name":"Spring"}`).int_at("id") == 1
+    expect refusal(meg.post("/versions", `{"name":"Spring"}`)) == "409 name_taken"
+    expect refusal(ann.post("/versions", `{"name":"Summer"}`)) == "403 wrong_role"
+    expect ann.get("/versions/1").text_at("state") == "draft"
+    expect ann.get("/versions").int_at("items.size") == 1
+    expect ann.get("/versions/2").status() == 404
+  })
+}

@@ -1,0 +1,47 @@
+// A version is one whole forecast, with its own numbers, locks and overrides.
+import error
+import json { Json }
+import sql { Row }
+import server/db { Page, Tx }
+import server/http { Created, SignedIn }
+import server/row_ids { Searchable }
+import server/verbs { Verbs }
+import ./access { Manager }
+import ./inputs { Name, Paging }
+
+pub fn add_routes(edit router: http.Router<Text>) {
+  router.change("POST /versions", add_version)
+  router.read("GET /versions", list_versions)
+  router.query("GET /versions/:version", show_version)
+}
+
+pub type State = draft | approved | published
+pub State is Json
+pub State is Row
+
+pub data Version is Json, Row { id: Int, name: Text, state: State }
+pub Version is Searchable { skip name }
+
+fn all_versions() -> sql.Rows<Version> { "select id, name, state from {access.versions()}" }
+
+pub fn find(edit tx: Tx, id: Int) -> Version {
+  tx.find<Version>(all_versions(), id) else fail error.not_found("There's no such version.")
+}
+
+data NewVersion is Json { name: Name }
+
+fn add_version(manager: Manager, edit tx: Tx, new: NewVersion) -> Created<Version> {
+  id = tx.execute_one<Int>("""
+    insert into {access.versions_for(manager)} (name) values ({new.name})
+    on conflict (name) do nothing returning id
+    """)
+    else fail error.conflict("A version has that name.", "name_taken")
+
+  Created(find(edit tx, id))
+}
+
+fn list_versions(_: SignedIn<Text>, paging: Paging) -> Page<Version> {
+  db.page<Version>(all_versions(), "id", paging.page())
+}
+
+fn show_version(_: SignedIn<Text>, edit tx: Tx, version: Int) -> Version { find(edit tx, version) }
