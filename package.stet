@@ -7,4 +7,7 @@ limits src/main.stet
 
   // One file says which rows a statement can reach.
   only src/access may use server/tables
+
+  // Grids change only by an edit, which checks their revision.
+  only src/stored may use src/access.grids_for, src/access.forecasts_for
   nobody may use db.unchecked

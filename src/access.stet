@@ -70,6 +70,12 @@ pub Manager is verbs.Caller<Text> {
   }
 }
 
+// Someone who may change one region's grids.
+pub check Editor { pub readonly id: Int, pub readonly region: Text }
+
+// A manager loads the original forecasts for any region.
+pub fn Manager.loading(self, region: Str) -> Editor { Editor { id: @id, region } }
+
 // ## Tables
 
 pub type Accounts {}
@@ -134,3 +140,26 @@ Versions is tables.Shared { name = "version" }
 
 pub fn versions() -> Rows<Versions> { Versions.rows().read_only() }
 pub fn versions_for(_: Manager) -> Writable<Versions, Everyone> { Versions.rows() }
+
+pub type Grids {}
+
+Grids is tables.Shared {
+  name = "grid"
+  fixed = ["version_id", "family", "region", "period"]
+}
+
+pub fn grids() -> Rows<Grids> { Grids.rows().read_only() }
+
+pub fn grids_for(editor: Editor) -> Writable<Grids, Everyone> {
+  Grids.rows().restrict_to("region = {editor.region}")
+}
+
+pub type Forecasts {}
+
+Forecasts is tables.Shared {
+  name = "forecast"
+  fixed = ["grid_id", "product", "store"]
+}
+
+pub fn forecasts() -> Rows<Forecasts> { Forecasts.rows().read_only() }
+pub fn forecasts_for(_: Editor) -> Writable<Forecasts, Everyone> { Forecasts.rows() }

@@ -1,5 +1,6 @@
 // The tables, and the rules that the database keeps whichever route writes to them.
 import server/db
+import server/db_rules
 import server/idempotency_sql
 
 pub type Migrations {}
@@ -54,6 +55,45 @@ pub Migrations is db.Schema {
           id bigserial primary key,
           name text not null unique,
           state text not null default 'draft' check (state in ('draft', 'approved', 'published')))
+        """,
+    ),
+    // A grid's `original` and `units` repeat the sums of its forecasts, for lists and reports.
+    db.step(
+      "create_forecast",
+      """
+        create table grid (
+          id bigserial primary key,
+          version_id bigint not null references version,
+          family text not null references family,
+          region text not null references region,
+          period text not null,
+          revision bigint not null default 0,
+          original bigint not null default 0,
+          units bigint not null default 0,
+          unique (version_id, region, family, period));
+        create table forecast (
+          grid_id bigint not null references grid,
+          product text not null references product,
+          store text not null references store,
+          original bigint not null check (original >= 0),
+          units bigint not null check (units >= 0),
+          primary key (grid_id, product, store))
+        """,
+    ),
+    // Every edit updates its grid's row, so rules on that row are checked once for each edit, at
+    // its commit. Rules on the forecasts would be checked for each of many thousands of rows.
+    db_rules.on_update("edits_take_turns", "grid", "new.revision = old.revision + 1"),
+    db_rules.on_update(
+      "only_drafts_change",
+      "grid",
+      "exists (select 1 from version where version.id = new.version_id and version.state = 'draft')",
+    ),
+    db_rules.on_update(
+      "grid_adds_up",
+      "grid",
+      """
+        new.units = (select sum(units) from forecast where grid_id = new.id)
+        and new.original = (select sum(original) from forecast where grid_id = new.id)
         """,
     ),
   ]

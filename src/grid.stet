@@ -1,6 +1,10 @@
 // A grid is one family's forecast for one region and period: a table with a row for each product
 // and a column for each store. Only its leaves, the cells of one product in one store, have numbers
 // of their own. Every other cell is the sum of the leaves beneath it, so totals can't disagree.
+import sql
+
+// A request works on a whole grid at once, in memory.
+pub const max_leaves = 100_000
 
 // No cell may have more, whether it's a leaf or a total. Any JSON reader can hold this exactly.
 pub const max_units = 1_000_000_000_000
@@ -8,7 +12,7 @@ pub const max_units = 1_000_000_000_000
 pub type Units = Int where 0 <= it <= max_units
 
 // `original` is what was forecast before any override.
-pub data Leaf { product: Text, store: Text, original: Units, units: Units }
+pub data Leaf is sql.Row { product: Text, store: Text, original: Units, units: Units }
 
 // With no product it's the whole family's cell, and with no store it's the whole region's.
 pub data Cell { product: Text? = none, store: Text? = none }

@@ -70,6 +70,14 @@ pub fn is_region(edit tx: Tx, code: Str) -> Bool {
   find_place(edit tx, code) is some(found) and found.member is none
 }
 
+pub fn products_of(edit tx: Tx, family: Str) -> Set<Text> {
+  Set.of(tx.all<Text>("select code from {access.products()} where family = {family}"))
+}
+
+pub fn stores_of(edit tx: Tx, region: Str) -> Set<Text> {
+  Set.of(tx.all<Text>("select code from {access.stores()} where region = {region}"))
+}
+
 // A cell is named by codes alone, so a product can't share one with a family, nor a store with a
 // region.
 fn insist_unused(found: Position?) {

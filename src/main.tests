@@ -156,3 +156,76 @@ test "a manager starts a version, as a draft" {
     expect ann.get("/versions/2").status() == 404
   })
 }
+
+// ## Forecasts
+
+data TestLeaf is json.Json { product: Text, store: Text, units: Int }
+
+// `cells` is like "cola leeds 10, tea york 40".
+fn load_of(cells: Str, revision: Int = 0, grid: Str = "drinks/north/jan") -> Text {
+  [family, region, period] = grid.split('/').list() else panic("a grid has three names")
+  leaves = cells.split(',').map(cell => {
+    [product, store, units] = cell.words().list() else panic("a cell has three words")
+    TestLeaf { product, store, units: units.to_int() else panic("units are a number") }
+  })
+
+  json.object()
+    .put("family", family)
+    .put("region", region)
+    .put("period", period)
+    .put("revision", revision)
+    .put("cells", leaves)
+    .finish()
+}
+
+const spring_forecasts: Str = "/versions/1/forecasts"
+
+// Starts version 1, with drinks in the north in January at revision 1. Returns its manager.
+//
+//             leeds  york
+//     cola       10    30
+//     tea        20    40
+fn add_draft() -> TestClient {
+  meg = add_hierarchies()
+  expect meg.post("/versions", `{"name":"Spring"}`).status() == 201
+  cells = "cola leeds 10, cola york 30, tea leeds 20, tea york 40"
+  expect meg.post(spring_forecasts, load_of(cells)).int_at("revision") == 1
+  meg
+}
+
+test "a manager loads forecasts, and adds to them or corrects them" {
+  with_server(() => {
+    meg = add_draft()
+    expect meg.post(spring_forecasts, load_of("cola bath 5", 0, "drinks/south/jan")).status() == 200
+    expect meg.post(spring_forecasts, load_of("cola bath 7, tea bath 1", 1, "drinks/south/jan"))
+        .status()
+      == 200
+    expect meg.get(spring_forecasts).int_at("items.0.units") == 100
+    expect meg.get("{spring_forecasts}?region=south&family=drinks&period=jan").json_at("items")
+      == `[{"family":"drinks","region":"south","period":"jan","revision":2,"original":8,"units":8}]`
+  })
+}
+
+test "a load that's wrong or out of date saves nothing" {
+  with_server(() => {
+    meg = add_draft()
+    before = meg.get(spring_forecasts).body
+    for (body, expected) in [
+      (load_of("cola leeds 1"), "409 stale_revision"),
+      (load_of("cola leeds 1", 1, "drinks/north/feb"), "409 stale_revision"),
+      (load_of("nuts leeds 1", 1), "400 unknown_product"),
+      (load_of("cola bath 1", 1), "400 unknown_store"),
+      (load_of("cola leeds 1", 0, "toys/north/jan"), "400 unknown_product"),
+      (load_of("cola leeds 1, cola leeds 2", 1), "400 repeated_cell"),
+      (load_of("cola leeds 1000000000000", 1), "409 too_large"),
+    ] {
+      expect refusal(meg.post(spring_forecasts, body)) == expected
+    }
+
+    expect meg.post(spring_forecasts, load_of("cola leeds -1", 1)).status() == 400
+    expect meg.post("/versions/2/forecasts", load_of("cola leeds 1")).status() == 404
+    expect add_account("ann", "planner").post(spring_forecasts, load_of("cola leeds 1", 1)).status()
+      == 403
+    expect meg.get(spring_forecasts).body == before
+  })
+}

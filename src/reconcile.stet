@@ -1,10 +1,24 @@
-// Works out what an override does to a grid, given its locks.
+// Works out what an override or a load does to a grid, given its locks.
 import ./balance { Slot, Strain }
-import ./grid { Cell, Leaf, Totals, Units, is_beneath, max_units, top, units_at }
+import ./grid { Cell, Leaf, Totals, Units, is_beneath, max_leaves, max_units, top, units_at }
 import ./rescale
 
 // Why a grid can't be changed as asked.
-pub type Refusal = locks_in_the_way(List<Cell>) | too_large
+pub type Refusal = locks_in_the_way(List<Cell>) | too_large | too_many_leaves
+
+// Returns the leaves with some original forecasts added or corrected.
+pub fn load(leaves: [Leaf], loaded: [Leaf]) -> List<Leaf> {
+  claim if succeeds { units_at(result, top) <= max_units }
+
+  var by_cell = Map.of(leaves, leaf => (leaf.cell(), copy leaf))
+  for leaf in loaded { by_cell[leaf.cell()] = leaf }
+  if by_cell.size > max_leaves { fail Refusal.too_many_leaves }
+
+  after = by_cell.values()
+  total = Totals.of(after).at(top)
+  if max(total.units, total.original) > max_units { fail Refusal.too_large }
+  after
+}
 
 // Returns the leaves as they are once `target` has the number `units`.
 pub fn override(leaves: [Leaf], locks: [Cell], target: Cell, units: Units) -> List<Leaf> {

@@ -28,6 +28,13 @@ pub fn find(edit tx: Tx, id: Int) -> Version {
   tx.find<Version>(all_versions(), id) else fail error.not_found("There's no such version.")
 }
 
+pub fn insist_on_draft(edit tx: Tx, id: Int) {
+  state = find(edit tx, id).state
+  if state != :draft {
+    fail error.conflict("That version is {state}, so it can't change.", "not_a_draft")
+  }
+}
+
 data NewVersion is Json { name: Name }
 
 fn add_version(manager: Manager, edit tx: Tx, new: NewVersion) -> Created<Version> {

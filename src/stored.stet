@@ -1,0 +1,90 @@
+// Reads and saves grids. Every change to one goes through an `Edit`, which is only given to someone
+// who has seen the grid's latest revision, and only while its version is a draft.
+import error
+import sql { Row }
+import server/db { Tx }
+import ./access { Editor }
+import ./grid { Leaf, Totals, top }
+import ./versions
+
+// Which grid is meant.
+pub data Key is Row { version_id: Int, family: Text, region: Text, period: Text }
+
+// `revision` counts the changes to the grid, so it's 0 before its first forecasts are loaded.
+pub type Grid {
+  pub readonly id: Int,
+  pub readonly key: Key,
+  pub readonly revision: Int,
+  pub readonly leaves: List<Leaf>,
+}
+
+data Head is Row { id: Int, revision: Int }
+
+pub fn read(edit tx: Tx, key: Key) -> Grid {
+  head = tx.one<Head>("""
+    select id, revision from {access.grids()} where version_id = {key.version_id}
+    and region = {key.region} and family = {key.family} and period = {key.period}
+    """)
+    else fail no_such_cell()
+
+  // Rounding ties go by this order, so it mustn't depend on the database's language.
+  leaves = tx.all<Leaf>("""
+    select product, store, original, units from {access.forecasts()} where grid_id = {head.id}
+    order by product collate "C", store collate "C"
+    """)
+
+  Grid { id: head.id, key, revision: head.revision, leaves }
+}
+
+pub fn no_such_cell() -> error.Error { error.not_found("There's no forecast for that cell.") }
+
+// Adds an empty grid, unless it's there already.
+pub fn create(edit tx: Tx, editor: Editor, key: Key) {
+  _ = versions.find(edit tx, key.version_id)
+  tx.execute("""
+    insert into {access.grids_for(editor)} (version_id, family, region, period)
+    values ({key.version_id}, {key.family}, {key.region}, {key.period}) on conflict do nothing
+    """)
+}
+
+pub check Edit { pub readonly editor: Editor, pub readonly grid: Grid }
+
+// `seen` is the revision that the caller decided on their change from.
+pub fn begin_edit(edit tx: Tx, take editor: Editor, key: Key, seen: Int) -> Edit {
+  claim if succeeds { result.grid.revision == seen }
+
+  versions.insist_on_draft(edit tx, key.version_id)
+  current = read(edit tx, key)
+  if current.revision != seen {
+    fail error.conflict(
+      "These cells are at revision {current.revision}, and not {seen}. Read them again.",
+      "stale_revision",
+    )
+  }
+
+  Edit { editor, grid: current }
+}
+
+data StoredLeaf is Row { grid_id: Int, leaf: Leaf }
+
+// Ends the edit with these leaves, and returns the grid's new revision.
+pub fn Edit.save(self, edit tx: Tx, leaves: [Leaf]) -> Int {
+  // This comes first so that a rival edit meets the conflict before it has written much.
+  total = Totals.of(leaves).at(top)
+  revision = @grid.revision + 1
+  tx.must_change("""
+    update {access.grids_for(@editor)}
+    set revision = {revision}, original = {total.original}, units = {total.units}
+    where id = {@grid.id}
+    """)
+
+  unchanged = Set.of(@grid.leaves)
+  changed = leaves.filter(leaf => not unchanged.has(leaf))
+  _ = tx.insert_all(
+    access.forecasts_for(@editor),
+    changed.map(leaf => StoredLeaf { grid_id: @grid.id, leaf }),
+    on_conflict: "(grid_id, product, store) do update set original = excluded.original, units = excluded.units",
+  )
+
+  revision
+}
