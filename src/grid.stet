@@ -31,6 +31,12 @@ pub fn Cell.covers(self, leaf: Leaf) -> Bool {
   true
 }
 
+pub fn Cell.is_above(self, other: Cell) -> Bool {
+  self != other
+    and (@product is none or @product == other.product)
+    and (@store is none or @store == other.store)
+}
+
 pub spec fn is_beneath(leaf: Leaf, cell: Cell) -> Bool {
   (cell.product is none or cell.product == leaf.product)
     and (cell.store is none or cell.store == leaf.store)

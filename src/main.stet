@@ -10,6 +10,7 @@ import server/db { Db }
 import server/http
 import ./access
 import ./accounts
+import ./cells
 import ./database
 import ./forecasts
 import ./hierarchy
@@ -20,6 +21,7 @@ fn add_routes(edit router: http.Router<Text>) {
   hierarchy.add_routes(edit router)
   versions.add_routes(edit router)
   forecasts.add_routes(edit router)
+  cells.add_routes(edit router)
   router.health("/healthz", () => true)
 }
 

@@ -229,3 +229,50 @@ test "a load that's wrong or out of date saves nothing" {
     expect meg.get(spring_forecasts).body == before
   })
 }
+
+// ## Cells
+
+// `cell` is like "cola/north".
+fn path_to(cell: Str, period: Str = "jan") -> Text { "/versions/1/cells/{cell}/{period}" }
+
+// A list of cells, as in "cola/north 40, cola/leeds 10", with the fields that are asked for.
+fn listed(reply: Reply, list: Str, fields: [Str]) -> Text {
+  List
+    .filled_by(reply.int_at("{list}.size"), i => {
+      (item, place) = (reply.text_at("{list}.{i}.item"), reply.text_at("{list}.{i}.place"))
+      values = fields.map(field => " " + reply.json_at("{list}.{i}.{field}")).join("")
+      "{item}/{place}{values}"
+    })
+    .join(", ")
+}
+
+test "a cell at any level is shown with the cells beneath it" {
+  with_server(() => {
+    (_, vic) = (add_draft(), add_account("vic", "viewer"))
+    whole = vic.get(path_to("drinks/north"))
+    expect whole.int_at("cell.units") == 100 and whole.int_at("revision") == 1
+    expect listed(whole, "beneath", ["units"])
+      == "cola/north 40, drinks/leeds 30, cola/leeds 10, drinks/york 70, cola/york 30, "
+        + "tea/north 60, tea/leeds 20, tea/york 40"
+
+    expect listed(vic.get(path_to("tea/north")), "beneath", ["units"])
+      == "tea/leeds 20, tea/york 40"
+    expect listed(vic.get(path_to("drinks/york")), "beneath", ["units"])
+      == "cola/york 30, tea/york 40"
+    expect vic.get(path_to("tea/york")).json_at("beneath") == "[]"
+    expect anonymous().get(path_to("tea/york")).status() == 401
+  })
+}
+
+test "a cell with no forecast isn't found" {
+  with_server(() => {
+    meg = add_draft()
+    expect meg.post(spring_forecasts, load_of("cola york 5", 0, "drinks/north/feb")).status() == 200
+    expect meg.get(path_to("cola/north", "feb")).status() == 200
+    for cell in ["tea/north", "drinks/leeds", "nuts/york", "cola/south", "gum/york", "cola/hull"] {
+      expect meg.get(path_to(cell, "feb")).status() == 404
+    }
+
+    expect meg.get("/versions/2/cells/cola/york/jan").status() == 404
+  })
+}
