@@ -6,6 +6,7 @@ import json { Json }
 import keys
 import sql { Everyone, Row, Rows, Writable }
 import server/auth
+import server/db { Tx }
 import server/http { SignedIn }
 import server/tables
 import server/verbs { NoDatabase }
@@ -70,11 +71,33 @@ pub Manager is verbs.Caller<Text> {
   }
 }
 
+pub check Planner { pub readonly id: Int }
+
+pub Planner is verbs.Caller<Text> {
+  checks = ["planner"]
+  fn admit(take by: SignedIn<Text>, _given: (), edit _tx: NoDatabase) -> Planner {
+    insist_on(:planner, by)
+    Planner { id: account_of(by) }
+  }
+}
+
 // Someone who may change one region's grids.
 pub check Editor { pub readonly id: Int, pub readonly region: Text }
 
 // A manager loads the original forecasts for any region.
 pub fn Manager.loading(self, region: Str) -> Editor { Editor { id: @id, region } }
+
+// A planner works only in the regions that they have now.
+pub fn Planner.editing(self, edit tx: Tx, region: Str) -> Editor {
+  granted = tx.one<Text>(
+    "select region from {PlannerRegions.rows()} where planner_id = {@id} and region = {region}"
+  )
+
+  Editor {
+    id: @id,
+    region: granted else fail error.forbidden("That isn't one of your regions.", "not_your_region"),
+  }
+}
 
 // ## Tables
 
@@ -84,6 +107,11 @@ Accounts is tables.Shared {
   name = "account"
   fixed = ["name", "role"]
 }
+
+// What the records show of an account.
+pub data Person is Row { id: Int, name: Text }
+
+pub fn people() -> Rows<Person> { "select id, name from {Accounts.rows()}" }
 
 // This leaves out the admin's own account, whose only token is the setting.
 pub fn accounts_for(_: Admin) -> Writable<Accounts, Everyone> {
@@ -163,3 +191,9 @@ Forecasts is tables.Shared {
 
 pub fn forecasts() -> Rows<Forecasts> { Forecasts.rows().read_only() }
 pub fn forecasts_for(_: Editor) -> Writable<Forecasts, Everyone> { Forecasts.rows() }
+
+pub type Overrides {}
+Overrides is tables.Shared { name = "override" }
+
+pub fn overrides() -> Rows<Overrides> { Overrides.rows().read_only() }
+pub fn overrides_for(_: Planner) -> Writable<Overrides, Everyone> { Overrides.rows() }

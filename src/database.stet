@@ -96,5 +96,25 @@ pub Migrations is db.Schema {
         and new.original = (select sum(original) from forecast where grid_id = new.id)
         """,
     ),
+    // A null product or store stands for the grid's whole family or region. `drift_before` is how
+    // far the grid's total was above its original when the override was made.
+    db.step(
+      "create_override",
+      """
+        create table override (
+          id bigserial primary key,
+          grid_id bigint not null references grid,
+          revision bigint not null,
+          planner_id bigint not null references account,
+          product text references product,
+          store text references store,
+          before bigint not null,
+          after bigint not null,
+          drift_before bigint not null,
+          reason text not null,
+          made_at timestamptz not null default now(),
+          unique (grid_id, revision))
+        """,
+    ),
   ]
 }

@@ -11,7 +11,7 @@ import ./hierarchy
 import ./inputs { Code, Paging }
 import ./reconcile
 import ./refusals
-import ./stored
+import ./stored { GridFilter }
 import ./versions
 
 pub fn add_routes(edit router: http.Router<Text>) {
@@ -43,7 +43,10 @@ fn load_forecasts(manager: Manager, edit tx: Tx, version: Int, load: Load) -> Lo
   editor = manager.loading(load.region)
   stored.create(edit tx, editor, key)
   change = stored.begin_edit(edit tx, editor, key, load.revision)
-  after = reconcile.load(change.grid.leaves, loaded) catch refusal {
+  is_overridden = tx.one<Int>(
+    "select id from {access.overrides()} where grid_id = {change.grid.id} limit 1"
+  ) is not none
+  after = reconcile.load(change.grid.leaves, loaded, is_overridden) catch refusal {
     fail refusals.error_for(refusal)
   }
 
@@ -75,8 +78,6 @@ fn check_leaves(edit tx: Tx, key: stored.Key, leaves: [Leaf]) {
   }
 }
 
-data GridFilter is http.Query { family: Code? = none, region: Code? = none, period: Code? = none }
-
 data ListedGrid is Json, Row {
   family: Text,
   region: Text,
@@ -94,9 +95,5 @@ fn list_grids(
   paging: Paging,
 ) -> Page<ListedGrid> {
   _ = versions.find(edit tx, version)
-  var rows = access.grids().where("version_id = {version}")
-  if filter.family is some(family) { rows = rows.where("family = {family}") }
-  if filter.region is some(region) { rows = rows.where("region = {region}") }
-  if filter.period is some(period) { rows = rows.where("period = {period}") }
-  tx.page<ListedGrid>(rows, "region, family, period", paging.page())
+  tx.page<ListedGrid>(filter.grids_of(version), "region, family, period", paging.page())
 }

@@ -14,6 +14,7 @@ import ./cells
 import ./database
 import ./forecasts
 import ./hierarchy
+import ./overrides
 import ./versions
 
 fn add_routes(edit router: http.Router<Text>) {
@@ -22,6 +23,7 @@ fn add_routes(edit router: http.Router<Text>) {
   versions.add_routes(edit router)
   forecasts.add_routes(edit router)
   cells.add_routes(edit router)
+  overrides.add_routes(edit router)
   router.health("/healthz", () => true)
 }
 

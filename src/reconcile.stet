@@ -4,14 +4,22 @@ import ./grid { Cell, Leaf, Totals, Units, is_beneath, max_leaves, max_units, to
 import ./rescale
 
 // Why a grid can't be changed as asked.
-pub type Refusal = locks_in_the_way(List<Cell>) | too_large | too_many_leaves
+pub type Refusal = locks_in_the_way(List<Cell>) | too_large | too_many_leaves | originals_are_final
 
-// Returns the leaves with some original forecasts added or corrected.
-pub fn load(leaves: [Leaf], loaded: [Leaf]) -> List<Leaf> {
+// Returns the leaves with some original forecasts added or corrected. Once a grid has been
+// overridden, a correction would erase a planner's work, so leaves can only be added.
+pub fn load(leaves: [Leaf], loaded: [Leaf], is_overridden: Bool) -> List<Leaf> {
   claim if succeeds { units_at(result, top) <= max_units }
 
   var by_cell = Map.of(leaves, leaf => (leaf.cell(), copy leaf))
-  for leaf in loaded { by_cell[leaf.cell()] = leaf }
+  for leaf in loaded {
+    if is_overridden and by_cell.get(leaf.cell()) is some(known) {
+      if known.original != leaf.original { fail Refusal.originals_are_final }
+    } else {
+      by_cell[leaf.cell()] = leaf
+    }
+  }
+
   if by_cell.size > max_leaves { fail Refusal.too_many_leaves }
 
   after = by_cell.values()

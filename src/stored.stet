@@ -3,8 +3,10 @@
 import error
 import sql { Row }
 import server/db { Tx }
+import server/http
 import ./access { Editor }
 import ./grid { Leaf, Totals, top }
+import ./inputs { Code }
 import ./versions
 
 // Which grid is meant.
@@ -37,6 +39,21 @@ pub fn read(edit tx: Tx, key: Key) -> Grid {
 }
 
 pub fn no_such_cell() -> error.Error { error.not_found("There's no forecast for that cell.") }
+
+// Narrows a list of grids, or of their records.
+pub data GridFilter is http.Query {
+  family: Code? = none,
+  region: Code? = none,
+  period: Code? = none,
+}
+
+pub fn GridFilter.grids_of(self, version: Int) -> sql.Rows<access.Grids> {
+  var rows = access.grids().where("version_id = {version}")
+  if @family is some(family) { rows = rows.where("family = {family}") }
+  if @region is some(region) { rows = rows.where("region = {region}") }
+  if @period is some(period) { rows = rows.where("period = {period}") }
+  rows
+}
 
 // Adds an empty grid, unless it's there already.
 pub fn create(edit tx: Tx, editor: Editor, key: Key) {

@@ -1,0 +1,127 @@
+// Planners preview and make overrides, and each one that's made is recorded.
+import json { Json }
+import sql { Row }
+import server/db { Page, Tx }
+import server/http { Created, SignedIn }
+import server/row_ids { Searchable }
+import server/verbs { Verbs }
+import ./access { Planner }
+import ./cells { CellName }
+import ./grid { Cell, Leaf, Totals, Units, top }
+import ./inputs { Code, Paging }
+import ./reconcile
+import ./refusals
+import ./stored { Grid, GridFilter }
+import ./versions
+
+pub fn add_routes(edit router: http.Router<Text>) {
+  router.query("GET /versions/:version/cells/:item/:place/:period/preview", preview)
+  router.change("POST /versions/:version/cells/:item/:place/:period/overrides", add_override)
+  router.query("GET /versions/:version/overrides", list_overrides)
+}
+
+data Change is Json { item: Text, place: Text, before: Int, after: Int }
+
+Change is Searchable {
+  skip item
+  skip place
+}
+
+// `changes` has every cell that moves, above the target as well as beneath it.
+data Effect is Json { revision: Int, changes: List<Change> }
+
+type Plan { leaves: List<Leaf>, before: Totals, changes: List<Change> }
+
+// A preview and an override share this, so at one revision they can't differ.
+fn plan(current: Grid, target: Cell, units: Units) -> Plan {
+  cells.insist_exists(current, target)
+  leaves = reconcile.override(current.leaves, [], target, units) catch refusal {
+    fail refusals.error_for(refusal)
+  }
+
+  before = Totals.of(current.leaves)
+  changes = Totals.of(leaves).by_cell.filter_map((cell, total) => {
+    if total.units == before.at(cell).units { return none }
+    CellName { item, place } = cells.name_of(current.key, cell)
+    Change { item, place, before: before.at(cell).units, after: total.units }
+  })
+
+  Plan { leaves, before, changes }
+}
+
+data Proposal is http.Query { units: Units }
+
+fn preview(
+  planner: Planner,
+  edit tx: Tx,
+  version: Int,
+  item: Code,
+  place: Code,
+  period: Code,
+  proposal: Proposal,
+) -> Effect {
+  (key, cell) = cells.locate(edit tx, version, item, place, period)
+  _ = planner.editing(edit tx, key.region)
+  versions.insist_on_draft(edit tx, version)
+  current = stored.read(edit tx, key)
+  Effect { revision: current.revision, changes: plan(current, cell, proposal.units).changes }
+}
+
+type Reason = Text where it.char_count() <= 1000
+data NewOverride is Json { units: Units, revision: Int, reason: Reason = "" }
+
+fn add_override(
+  planner: Planner,
+  edit tx: Tx,
+  version: Int,
+  item: Code,
+  place: Code,
+  period: Code,
+  new: NewOverride,
+) -> Created<Effect> {
+  (key, cell) = cells.locate(edit tx, version, item, place, period)
+  editor = planner.editing(edit tx, key.region)
+  change = stored.begin_edit(edit tx, editor, key, new.revision)
+  Plan { leaves, before, changes } = plan(change.grid, cell, new.units)
+  revision = change.save(edit tx, leaves)
+  drift = before.at(top).units - before.at(top).original
+  tx.execute("""
+    insert into {access.overrides_for(planner)}
+      (grid_id, revision, planner_id, product, store, before, after, drift_before, reason)
+    values ({change.grid.id}, {revision}, {planner.id}, {cell.product}, {cell.store},
+      {before.at(cell).units}, {new.units}, {drift}, {new.reason})
+    """)
+
+  Created(Effect { revision, changes })
+}
+
+data ListedOverride is Json, Row {
+  id: Int,
+  item: Text,
+  place: Text,
+  period: Text,
+  revision: Int,
+  before: Int,
+  after: Int,
+  reason: Text,
+  planner: Text,
+  made_at: Moment,
+}
+
+fn list_overrides(
+  _: SignedIn<Text>,
+  edit tx: Tx,
+  version: Int,
+  filter: GridFilter,
+  paging: Paging,
+) -> Page<ListedOverride> {
+  _ = versions.find(edit tx, version)
+  rows: sql.Rows<ListedOverride> = """
+    select override.id, coalesce(product, family) as item, coalesce(store, region) as place, period,
+      override.revision, before, after, reason, person.name as planner, made_at
+    from {access.overrides()}
+    join {filter.grids_of(version)} on grid.id = override.grid_id
+    join {access.people()} person on person.id = override.planner_id
+    """
+  tx.page<ListedOverride>(rows, "id", paging.page())
+}
