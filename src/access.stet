@@ -197,3 +197,13 @@ Overrides is tables.Shared { name = "override" }
 
 pub fn overrides() -> Rows<Overrides> { Overrides.rows().read_only() }
 pub fn overrides_for(_: Planner) -> Writable<Overrides, Everyone> { Overrides.rows() }
+
+pub type Locks {}
+
+Locks is tables.Shared {
+  name = "cell_lock"
+  fixed = ["grid_id", "product", "store", "units"]
+}
+
+pub fn locks() -> Rows<Locks> { Locks.rows().read_only() }
+pub fn locks_for(_: Planner) -> Writable<Locks, Everyone> { Locks.rows() }

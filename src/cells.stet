@@ -34,11 +34,17 @@ pub fn name_of(key: Key, cell: Cell) -> CellName {
   CellName { item: cell.product else key.family, place: cell.store else key.region }
 }
 
-data CellView is Json { item: Text, place: Text, original: Int, units: Int }
+data CellView is Json { item: Text, place: Text, original: Int, units: Int, locked: Bool }
 
 fn view_of(shown: Grid, cell: Cell, total: Total) -> CellView {
   CellName { item, place } = name_of(shown.key, cell)
-  CellView { item, place, original: total.original, units: total.units }
+  CellView {
+    item,
+    place,
+    original: total.original,
+    units: total.units,
+    locked: shown.locks.has(cell),
+  }
 }
 
 data CellReply is Json { revision: Int, cell: CellView, beneath: List<CellView> }

@@ -116,5 +116,36 @@ pub Migrations is db.Schema {
           unique (grid_id, revision))
         """,
     ),
+    db.step(
+      "create_cell_lock",
+      """
+        create table cell_lock (
+          id bigserial primary key,
+          grid_id bigint not null references grid,
+          product text references product,
+          store text references store,
+          units bigint not null,
+          locker_id bigint not null references account,
+          locked_at timestamptz not null default now(),
+          releaser_id bigint references account,
+          released_at timestamptz,
+          check ((releaser_id is null) = (released_at is null)));
+        create index lock_by_grid on cell_lock (grid_id);
+        create unique index locked_once on cell_lock (grid_id, coalesce(product, ''), coalesce(store, ''))
+          where released_at is null
+        """,
+    ),
+    db_rules.on_update(
+      "locks_hold",
+      "grid",
+      """
+        not exists (
+          select coalesce(product, ''), coalesce(store, ''), units from cell_lock
+          where grid_id = new.id and released_at is null
+          except
+          select coalesce(product, ''), coalesce(store, ''), sum(units) from forecast
+          where grid_id = new.id group by cube (product, store))
+        """,
+    ),
   ]
 }

@@ -11,7 +11,7 @@ import ./hierarchy
 import ./inputs { Code, Paging }
 import ./reconcile
 import ./refusals
-import ./stored { GridFilter }
+import ./stored { GridFilter, Saved }
 import ./versions
 
 pub fn add_routes(edit router: http.Router<Text>) {
@@ -25,9 +25,8 @@ pub fn add_routes(edit router: http.Router<Text>) {
 data NewLeaf is Json { product: Code, store: Code, units: Units }
 type NewLeaves = List<NewLeaf> where not it.is_empty(), "can't be empty"
 data Load is Json { family: Code, region: Code, period: Code, revision: Int = 0, cells: NewLeaves }
-data Loaded is Json { revision: Int }
 
-fn load_forecasts(manager: Manager, edit tx: Tx, version: Int, load: Load) -> Loaded {
+fn load_forecasts(manager: Manager, edit tx: Tx, version: Int, load: Load) -> Saved {
   loaded = load.cells.map(new => {
     Leaf { product: new.product, store: new.store, original: new.units, units: new.units }
   })
@@ -46,11 +45,16 @@ fn load_forecasts(manager: Manager, edit tx: Tx, version: Int, load: Load) -> Lo
   is_overridden = tx.one<Int>(
     "select id from {access.overrides()} where grid_id = {change.grid.id} limit 1"
   ) is not none
-  after = reconcile.load(change.grid.leaves, loaded, is_overridden) catch refusal {
-    fail refusals.error_for(refusal)
+  after = reconcile.load(
+    change.grid.leaves,
+    change.grid.locks.keys(),
+    loaded,
+    is_overridden,
+  ) catch refusal {
+    fail refusals.error_for(refusal, change.grid)
   }
 
-  Loaded { revision: change.save(edit tx, after) }
+  Saved { revision: change.save(edit tx, after) }
 }
 
 // A family or a region that doesn't exist has no members, so it's refused here too.

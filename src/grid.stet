@@ -15,7 +15,7 @@ pub type Units = Int where 0 <= it <= max_units
 pub data Leaf is sql.Row { product: Text, store: Text, original: Units, units: Units }
 
 // With no product it's the whole family's cell, and with no store it's the whole region's.
-pub data Cell { product: Text? = none, store: Text? = none }
+pub data Cell is sql.Row { product: Text? = none, store: Text? = none }
 
 // The family's cell for the region, which is above all the others.
 pub const top = Cell {}

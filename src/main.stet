@@ -14,7 +14,9 @@ import ./cells
 import ./database
 import ./forecasts
 import ./hierarchy
+import ./locks
 import ./overrides
+import ./refusals
 import ./versions
 
 fn add_routes(edit router: http.Router<Text>) {
@@ -24,6 +26,7 @@ fn add_routes(edit router: http.Router<Text>) {
   forecasts.add_routes(edit router)
   cells.add_routes(edit router)
   overrides.add_routes(edit router)
+  locks.add_routes(edit router)
   router.health("/healthz", () => true)
 }
 
@@ -57,7 +60,7 @@ fn main() {
         port,
         http_config,
         request => access.sign_in(request, admin_token),
-        http.json_errors,
+        refusals.respond,
         add_routes,
       )
     }

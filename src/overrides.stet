@@ -35,8 +35,8 @@ type Plan { leaves: List<Leaf>, before: Totals, changes: List<Change> }
 // A preview and an override share this, so at one revision they can't differ.
 fn plan(current: Grid, target: Cell, units: Units) -> Plan {
   cells.insist_exists(current, target)
-  leaves = reconcile.override(current.leaves, [], target, units) catch refusal {
-    fail refusals.error_for(refusal)
+  leaves = reconcile.override(current.leaves, current.locks.keys(), target, units) catch refusal {
+    fail refusals.error_for(refusal, current)
   }
 
   before = Totals.of(current.leaves)

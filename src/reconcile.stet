@@ -8,7 +8,11 @@ pub type Refusal = locks_in_the_way(List<Cell>) | too_large | too_many_leaves | 
 
 // Returns the leaves with some original forecasts added or corrected. Once a grid has been
 // overridden, a correction would erase a planner's work, so leaves can only be added.
-pub fn load(leaves: [Leaf], loaded: [Leaf], is_overridden: Bool) -> List<Leaf> {
+pub fn load(leaves: [Leaf], locks: [Cell], loaded: [Leaf], is_overridden: Bool) -> List<Leaf> {
+  claim if succeeds {
+    every lock in locks { units_at(result, lock) == units_at(leaves, lock) }
+  }
+
   claim if succeeds { units_at(result, top) <= max_units }
 
   var by_cell = Map.of(leaves, leaf => (leaf.cell(), copy leaf))
@@ -23,8 +27,10 @@ pub fn load(leaves: [Leaf], loaded: [Leaf], is_overridden: Bool) -> List<Leaf> {
   if by_cell.size > max_leaves { fail Refusal.too_many_leaves }
 
   after = by_cell.values()
-  total = Totals.of(after).at(top)
-  if max(total.units, total.original) > max_units { fail Refusal.too_large }
+  totals = Totals.of(after)
+  moved = moved_locks(Totals.of(leaves), totals, locks)
+  if not moved.is_empty() { fail Refusal.locks_in_the_way(moved) }
+  if max(totals.at(top).units, totals.at(top).original) > max_units { fail Refusal.too_large }
   after
 }
 

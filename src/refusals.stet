@@ -1,11 +1,15 @@
 // Tells a caller why a grid can't be changed as they asked.
 import error
-import ./grid { max_leaves, max_units }
+import json { Json }
+import server/http
+import ./cells { CellName }
+import ./grid { Cell, max_leaves, max_units }
 import ./reconcile { Refusal }
+import ./stored { Grid }
 
-pub fn error_for(refusal: Refusal) -> error.Error {
+pub fn error_for(refusal: Refusal, current: Grid) -> error.Error {
   match refusal {
-    :locks_in_the_way(_) => error.conflict("That can't fit around the locks.", "locks_in_the_way")
+    :locks_in_the_way(locked) => naming_locks(locked, current)
     :too_large => error.conflict("That would take a total past {max_units} units.", "too_large")
     :originals_are_final => error.conflict(
       "Planners have overridden these forecasts, so their originals can't be corrected.",
@@ -16,4 +20,35 @@ pub fn error_for(refusal: Refusal) -> error.Error {
       "too_many_cells",
     )
   }
+}
+
+data NamedLock is Json { item: Text, place: Text, units: Int, locked_by: Text }
+data LockRefusal is Json { error: Text, code: Text, locks: List<NamedLock> }
+
+// The kind of attachment that holds an error's whole reply.
+const whole_reply: Str = "reply"
+
+fn naming_locks(locked: [Cell], current: Grid) -> error.Error {
+  locks = locked.map(cell => {
+    CellName { item, place } = cells.name_of(current.key, cell)
+    NamedLock {
+      item,
+      place,
+      units: current.locks[cell].units,
+      locked_by: current.locks[cell].locked_by,
+    }
+  })
+
+  refused = error.conflict("That can't fit around the locks.", "locks_in_the_way")
+  reply = LockRefusal { error: refused.public_message(), code: refused.code, locks }
+  error.with_attachment(refused, whole_reply, json.encode(reply).into_bytes())
+}
+
+// Makes the response for any failure.
+pub fn respond(request: http.Request, failure: error.Error) -> http.Response {
+  for (kind, reply) in failure.attachments() {
+    if kind == whole_reply { return http.json(failure.status, reply.utf8_lossy()) }
+  }
+
+  http.json_errors(request, failure)
 }

@@ -1,11 +1,12 @@
 // Reads and saves grids. Every change to one goes through an `Edit`, which is only given to someone
 // who has seen the grid's latest revision, and only while its version is a draft.
 import error
+import json { Json }
 import sql { Row }
 import server/db { Tx }
 import server/http
 import ./access { Editor }
-import ./grid { Leaf, Totals, top }
+import ./grid { Cell, Leaf, Totals, top }
 import ./inputs { Code }
 import ./versions
 
@@ -18,7 +19,10 @@ pub type Grid {
   pub readonly key: Key,
   pub readonly revision: Int,
   pub readonly leaves: List<Leaf>,
+  pub readonly locks: Map<Cell, Lock>,
 }
+
+pub data Lock is Row { id: Int, cell: Cell, units: Int, locked_by: Text }
 
 data Head is Row { id: Int, revision: Int }
 
@@ -35,7 +39,19 @@ pub fn read(edit tx: Tx, key: Key) -> Grid {
     order by product collate "C", store collate "C"
     """)
 
-  Grid { id: head.id, key, revision: head.revision, leaves }
+  locks = tx.all<Lock>("""
+    select cell_lock.id, product, store, units, person.name as locked_by
+    from {access.locks()} join {access.people()} person on person.id = cell_lock.locker_id
+    where grid_id = {head.id} and released_at is null order by cell_lock.id
+    """)
+
+  Grid {
+    id: head.id,
+    key,
+    revision: head.revision,
+    leaves,
+    locks: Map.of(locks, lock => (copy lock.cell, copy lock)),
+  }
 }
 
 pub fn no_such_cell() -> error.Error { error.not_found("There's no forecast for that cell.") }
@@ -81,6 +97,9 @@ pub fn begin_edit(edit tx: Tx, take editor: Editor, key: Key, seen: Int) -> Edit
 
   Edit { editor, grid: current }
 }
+
+// The reply to an edit.
+pub data Saved is Json { revision: Int }
 
 data StoredLeaf is Row { grid_id: Int, leaf: Leaf }
 

@@ -1,0 +1,101 @@
+// Planners lock and release cells. A lock's record stays after it's released.
+import error
+import json { Json }
+import sql { Row }
+import server/db { Page, Tx }
+import server/http { SignedIn }
+import server/verbs { Verbs }
+import ./access { Planner }
+import ./cells
+import ./grid { Totals }
+import ./inputs { Code, Paging }
+import ./stored { GridFilter, Saved }
+import ./versions
+
+pub fn add_routes(edit router: http.Router<Text>) {
+  router.change("PUT /versions/:version/cells/:item/:place/:period/lock", add_lock)
+  router.change("DELETE /versions/:version/cells/:item/:place/:period/lock", release_lock)
+  router.query("GET /versions/:version/locks", list_locks)
+}
+
+data NewLock is Json { revision: Int }
+
+fn add_lock(
+  planner: Planner,
+  edit tx: Tx,
+  version: Int,
+  item: Code,
+  place: Code,
+  period: Code,
+  new: NewLock,
+) -> Saved {
+  (key, cell) = cells.locate(edit tx, version, item, place, period)
+  editor = planner.editing(edit tx, key.region)
+  change = stored.begin_edit(edit tx, editor, key, new.revision)
+  cells.insist_exists(change.grid, cell)
+  if change.grid.locks.has(cell) {
+    fail error.conflict("That cell is locked already.", "already_locked")
+  }
+
+  units = Totals.of(change.grid.leaves).at(cell).units
+  tx.execute("""
+    insert into {access.locks_for(planner)} (grid_id, product, store, units, locker_id)
+    values ({change.grid.id}, {cell.product}, {cell.store}, {units}, {planner.id})
+    """)
+
+  Saved { revision: change.save(edit tx, change.grid.leaves) }
+}
+
+data Release is http.Query { revision: Int }
+
+fn release_lock(
+  planner: Planner,
+  edit tx: Tx,
+  version: Int,
+  item: Code,
+  place: Code,
+  period: Code,
+  release: Release,
+) -> Saved {
+  (key, cell) = cells.locate(edit tx, version, item, place, period)
+  editor = planner.editing(edit tx, key.region)
+  change = stored.begin_edit(edit tx, editor, key, release.revision)
+  lock = change.grid.locks.get(cell) else fail error.not_found("That cell isn't locked.")
+  tx.must_change("""
+    update {access.locks_for(planner)} set releaser_id = {planner.id}, released_at = now()
+    where id = {lock.id}
+    """)
+
+  Saved { revision: change.save(edit tx, change.grid.leaves) }
+}
+
+data ListedLock is Json, Row {
+  id: Int,
+  item: Text,
+  place: Text,
+  period: Text,
+  units: Int,
+  locked_by: Text,
+  locked_at: Moment,
+  released_by: Text?,
+  released_at: Moment?,
+}
+
+fn list_locks(
+  _: SignedIn<Text>,
+  edit tx: Tx,
+  version: Int,
+  filter: GridFilter,
+  paging: Paging,
+) -> Page<ListedLock> {
+  _ = versions.find(edit tx, version)
+  rows: sql.Rows<ListedLock> = """
+    select cell_lock.id, coalesce(product, family) as item, coalesce(store, region) as place, period,
+      cell_lock.units, locker.name as locked_by, locked_at, releaser.name as released_by, released_at
+    from {access.locks()}
+    join {filter.grids_of(version)} on grid.id = cell_lock.grid_id
+    join {access.people()} locker on locker.id = cell_lock.locker_id
+    left join {access.people()} releaser on releaser.id = cell_lock.releaser_id
+    """
+  tx.page<ListedLock>(rows, "id", paging.page())
+}
