@@ -207,3 +207,9 @@ Locks is tables.Shared {
 
 pub fn locks() -> Rows<Locks> { Locks.rows().read_only() }
 pub fn locks_for(_: Planner) -> Writable<Locks, Everyone> { Locks.rows() }
+
+pub type Approvals {}
+Approvals is tables.Shared { name = "approval" }
+
+pub fn approvals() -> Rows<Approvals> { Approvals.rows().read_only() }
+pub fn approvals_for(_: Manager) -> Writable<Approvals, Everyone> { Approvals.rows() }

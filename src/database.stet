@@ -147,5 +147,19 @@ pub Migrations is db.Schema {
           where grid_id = new.id group by cube (product, store))
         """,
     ),
+    db.step(
+      "create_approval",
+      """
+        create table approval (
+          id bigserial primary key,
+          version_id bigint not null references version,
+          action text not null check (action in ('approve', 'reopen', 'publish')),
+          revision bigint not null,
+          manager_id bigint not null references account,
+          made_at timestamptz not null default now());
+        create index approval_by_version on approval (version_id, id)
+        """,
+    ),
+    db_rules.on_update("published_is_final", "version", "old.state <> 'published'"),
   ]
 }

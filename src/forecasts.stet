@@ -98,6 +98,6 @@ fn list_grids(
   filter: GridFilter,
   paging: Paging,
 ) -> Page<ListedGrid> {
-  _ = versions.find(edit tx, version)
+  versions.insist_exists(edit tx, version)
   tx.page<ListedGrid>(filter.grids_of(version), "region, family, period", paging.page())
 }

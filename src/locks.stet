@@ -88,7 +88,7 @@ fn list_locks(
   filter: GridFilter,
   paging: Paging,
 ) -> Page<ListedLock> {
-  _ = versions.find(edit tx, version)
+  versions.insist_exists(edit tx, version)
   rows: sql.Rows<ListedLock> = """
     select cell_lock.id, coalesce(product, family) as item, coalesce(store, region) as place, period,
       cell_lock.units, locker.name as locked_by, locked_at, releaser.name as released_by, released_at

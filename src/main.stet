@@ -10,6 +10,7 @@ import server/db { Db }
 import server/http
 import ./access
 import ./accounts
+import ./approvals
 import ./cells
 import ./database
 import ./forecasts
@@ -27,6 +28,7 @@ fn add_routes(edit router: http.Router<Text>) {
   cells.add_routes(edit router)
   overrides.add_routes(edit router)
   locks.add_routes(edit router)
+  approvals.add_routes(edit router)
   router.health("/healthz", () => true)
 }
 

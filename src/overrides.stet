@@ -115,7 +115,7 @@ fn list_overrides(
   filter: GridFilter,
   paging: Paging,
 ) -> Page<ListedOverride> {
-  _ = versions.find(edit tx, version)
+  versions.insist_exists(edit tx, version)
   rows: sql.Rows<ListedOverride> = """
     select override.id, coalesce(product, family) as item, coalesce(store, region) as place, period,
       override.revision, before, after, reason, person.name as planner, made_at

@@ -73,7 +73,7 @@ pub fn GridFilter.grids_of(self, version: Int) -> sql.Rows<access.Grids> {
 
 // Adds an empty grid, unless it's there already.
 pub fn create(edit tx: Tx, editor: Editor, key: Key) {
-  _ = versions.find(edit tx, key.version_id)
+  versions.insist_exists(edit tx, key.version_id)
   tx.execute("""
     insert into {access.grids_for(editor)} (version_id, family, region, period)
     values ({key.version_id}, {key.family}, {key.region}, {key.period}) on conflict do nothing

@@ -19,17 +19,35 @@ pub type State = draft | approved | published
 pub State is Json
 pub State is Row
 
-pub data Version is Json, Row { id: Int, name: Text, state: State }
+// `revision` counts the edits to all of its grids. It's added up when it's read, so that edits to
+// different grids share no row.
+pub data Version is Json, Row { id: Int, name: Text, state: State, revision: Int }
 pub Version is Searchable { skip name }
 
-fn all_versions() -> sql.Rows<Version> { "select id, name, state from {access.versions()}" }
-
-pub fn find(edit tx: Tx, id: Int) -> Version {
-  tx.find<Version>(all_versions(), id) else fail error.not_found("There's no such version.")
+fn all_versions() -> sql.Rows<Version> {
+  """
+    select id, name, state, (
+      select coalesce(sum(grid.revision), 0)::bigint from {access.grids()}
+      where grid.version_id = version.id) as revision
+    from {access.versions()}
+    """
 }
 
+pub fn find(edit tx: Tx, id: Int) -> Version {
+  tx.find<Version>(all_versions(), id) else fail no_such_version()
+}
+
+// Unlike `find`, this reads no grids, so an edit that calls it doesn't conflict with every other.
+fn state_of(edit tx: Tx, id: Int) -> State {
+  tx.one<State>("select state from {access.versions()} where id = {id}") else fail no_such_version()
+}
+
+fn no_such_version() -> error.Error { error.not_found("There's no such version.") }
+
+pub fn insist_exists(edit tx: Tx, id: Int) { _ = state_of(edit tx, id) }
+
 pub fn insist_on_draft(edit tx: Tx, id: Int) {
-  state = find(edit tx, id).state
+  state = state_of(edit tx, id)
   if state != :draft {
     fail error.conflict("That version is {state}, so it can't change.", "not_a_draft")
   }
