@@ -16,6 +16,7 @@ import ./database
 import ./forecasts
 import ./hierarchy
 import ./locks
+import ./movers
 import ./overrides
 import ./refusals
 import ./versions
@@ -29,6 +30,7 @@ fn add_routes(edit router: http.Router<Text>) {
   overrides.add_routes(edit router)
   locks.add_routes(edit router)
   approvals.add_routes(edit router)
+  movers.add_routes(edit router)
   router.health("/healthz", () => true)
 }
 
