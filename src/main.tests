@@ -1,4 +1,5 @@
 // These tests run the real server beside an empty database, on a simulated network and clock.
+import error
 import json
 import keys { FakeKeys }
 import tasks
@@ -548,5 +549,111 @@ test "periods don't cancel out, other regions don't count, and a tie names both"
       == `{"planner":"ann","overrides":2,"net":0,"away":20}`
     expect meg.get("{north_movers}?period=jan").json_at("items.0.furthest") == `["bo"]`
     expect meg.get("{north_movers}?period=feb").json_at("items.0.furthest") == `["ann"]`
+  })
+}
+
+// ## Races and failures
+
+test "of edits made at once from one revision, one is saved and the others are told" {
+  with_server(() => {
+    (_, ann, bo) = (add_draft(), add_planner("ann"), add_planner("bo"))
+    replies = simulate(only: [], () => tasks.map_index(3, i => match i {
+      0 => override_at(ann, "cola/york", 31, 1)
+      1 => override_at(bo, "drinks/north", 200, 1)
+      else => lock(bo, "drinks/north", 1)
+    }))
+
+    winner = replies.find_where(reply => reply.status() < 300) else panic("one is saved")
+    for i, reply in replies { expect i == winner or refusal(reply) == "409 stale_revision" }
+    expect units_of(ann, "drinks/north") == [101, 200, 100][winner]
+    expect ann.get("/versions/1").int_at("revision") == 2
+  })
+}
+
+test "of two first loads at once, one is saved and the other is told" {
+  with_server(() => {
+    meg = add_draft()
+    replies = simulate(only: [], () => tasks.map_index(2, i => {
+      meg.post(spring_forecasts, load_of("cola york {i}", 0, "drinks/north/feb"))
+    }))
+
+    winner = replies.find_where(reply => reply.status() == 200) else panic("one is saved")
+    expect refusal(replies[1 - winner]) == "409 stale_revision"
+    expect meg.get(path_to("cola/york", "feb")).int_at("cell.units") == winner
+  })
+}
+
+test "an edit that races an approval is either seen by it or refused" {
+  with_server(() => {
+    (meg, ann) = (add_draft(), add_planner("ann"))
+    is_load = each(false, true)
+    replies = simulate(only: [], () => tasks.map_index(2, i => {
+      if i == 0 { return decide(meg, "approve", 1) }
+      if is_load {
+        return meg.post(spring_forecasts, load_of("cola york 1", 0, "drinks/north/feb"))
+      }
+
+      override_at(ann, "cola/york", 31, 1)
+    }))
+
+    after = meg.get("/versions/1")
+    if replies[0].status() == 200 {
+      expect refusal(replies[1]) == "409 not_a_draft" and after.int_at("revision") == 1
+    } else {
+      expect refusal(replies[0]) == "409 stale_revision" and after.text_at("state") == "draft"
+    }
+  })
+}
+
+test "whatever fails, an override that's retried is made once, and whole" {
+  set_time_limit(5m)
+  with_server(() => {
+    (_, ann) = (add_draft(), add_planner("ann"))
+    retrying = ann.with_header("idempotency-key", "k")
+    _ = simulate(() => override_at(retrying, "drinks/north", 200, 1))
+    expect override_at(retrying, "drinks/north", 200, 1).status() == 201
+    expect ann.get("/versions/1/overrides").int_at("items.size") == 1
+    expect listed(ann.get(path_to("cola/north")), "beneath", ["units"])
+      == "cola/leeds 20, cola/york 60"
+  })
+}
+
+// ## What the database refuses, even from a route with a bug
+
+// Edits the grid as a route does, but with no checks. Returns whether the database took it.
+fn is_forced(cola_in_york: Int, total: Int, revision: Int) -> Bool {
+  with db.Pool = db.new_pool(), Db = test_db.of_scene() {
+    db.transaction(tx => {
+      tx.execute(db.unchecked("update grid set revision = {revision}, units = {total}"))
+      tx.execute(
+        db.unchecked(
+          "update forecast set units = {cola_in_york} where product = 'cola' and store = 'york'"
+        )
+      )
+    }) catch error.Error { status: 500, .. } {
+      return false
+    }
+  }
+
+  true
+}
+
+test "the database refuses a wrong total, a lost update, a moved lock and a late edit" {
+  with_server(() => {
+    (meg, ann) = (add_draft(), add_planner("ann"))
+    expect not is_forced(31, 100, revision: 2)
+    expect not is_forced(31, 101, revision: 1)
+    expect is_forced(31, 101, revision: 2)
+
+    var revision = 2
+    for cell in ["cola/york", "cola/north", "drinks/york", "drinks/north"] {
+      expect lock(ann, cell, revision).status() == 200
+      expect not is_forced(32, 102, revision + 2)
+      expect release(ann, cell, revision + 1).status() == 200
+      revision += 2
+    }
+
+    expect decide(meg, "approve", revision).status() == 200
+    expect not is_forced(32, 102, revision + 1)
   })
 }
