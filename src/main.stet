@@ -21,17 +21,24 @@ import ./overrides
 import ./refusals
 import ./versions
 
+const grid_work_limit = 10s
+
 fn add_routes(edit router: http.Router<Text>) {
   accounts.add_routes(edit router)
   hierarchy.add_routes(edit router)
   versions.add_routes(edit router)
-  forecasts.add_routes(edit router)
-  cells.add_routes(edit router)
-  overrides.add_routes(edit router)
-  locks.add_routes(edit router)
   approvals.add_routes(edit router)
   movers.add_routes(edit router)
   router.health("/healthz", () => true)
+
+  // These work on a whole grid inside a transaction, where they can't share the core. The largest
+  // takes a second or two, and up to 300 MB.
+  router.with(http.Options { cpu: grid_work_limit, memory: 512 << 20 }, group => {
+    forecasts.add_routes(edit group)
+    cells.add_routes(edit group)
+    overrides.add_routes(edit group)
+    locks.add_routes(edit group)
+  })
 }
 
 // HOSTS lists the names that the server answers to, and DATABASE_URL names the database.
@@ -52,6 +59,7 @@ fn main() {
   // Transactions behave as if they ran one at a time, across all copies of the server. So what a
   // handler has checked is still true when it commits.
   var opened = db.open_from_settings(db.all_serializable())
+  opened.idle_transaction_timeout = grid_work_limit  // The database is idle during that work.
   opened.migrate<database.Migrations>()
 
   // Up to four cores serve requests. They share what's created above, and the database's
