@@ -10,4 +10,5 @@ limits src/main.stet
 
   // Grids change only by an edit, which checks their revision.
   only src/stored may use src/access.grids_for, src/access.forecasts_for
+  only src/versions may use src/access.versions_to_hold
   nobody may use db.unchecked

@@ -167,6 +167,10 @@ pub type Versions {}
 Versions is tables.Shared { name = "version" }
 
 pub fn versions() -> Rows<Versions> { Versions.rows().read_only() }
+
+// Taking a lock needs writable rows. This is for nothing else.
+pub fn versions_to_hold(_: Editor) -> Writable<Versions, Everyone> { Versions.rows() }
+
 pub fn versions_for(_: Manager) -> Writable<Versions, Everyone> { Versions.rows() }
 
 pub type Grids {}

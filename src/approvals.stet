@@ -37,7 +37,7 @@ claim every action: Action { state_after(:published, action) is none }
 data Decision is Json { action: Action, revision: Int }
 
 fn decide(manager: Manager, edit tx: Tx, version: Int, decision: Decision) -> Version {
-  current = versions.find(edit tx, version)
+  current = versions.find_to_decide(edit tx, manager, version)
   state = state_after(current.state, decision.action) else fail error.conflict(
     "You can't {decision.action} a version in the state {current.state}.",
     "wrong_state",

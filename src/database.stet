@@ -161,5 +161,30 @@ pub Migrations is db.Schema {
         """,
     ),
     db_rules.on_update("published_is_final", "version", "old.state <> 'published'"),
+    // The routes look before they add a code, but two of them may look at once.
+    db_rules.on_insert(
+      "family_is_no_product",
+      "family",
+      "not exists (select 1 from product where product.code = new.code)",
+      message: "That code is in use.",
+    ),
+    db_rules.on_insert(
+      "product_is_no_family",
+      "product",
+      "not exists (select 1 from family where family.code = new.code)",
+      message: "That code is in use.",
+    ),
+    db_rules.on_insert(
+      "region_is_no_store",
+      "region",
+      "not exists (select 1 from store where store.code = new.code)",
+      message: "That code is in use.",
+    ),
+    db_rules.on_insert(
+      "store_is_no_region",
+      "store",
+      "not exists (select 1 from region where region.code = new.code)",
+      message: "That code is in use.",
+    ),
   ]
 }

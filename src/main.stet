@@ -56,9 +56,10 @@ fn main() {
   // Check the settings first, since a migration can't be undone.
   http_config.validate(host)
 
-  // Transactions behave as if they ran one at a time, across all copies of the server. So what a
-  // handler has checked is still true when it commits.
-  var opened = db.open_from_settings(db.all_serializable())
+  // Edits and approvals take turns by locking rows, in `stored.begin_edit` and
+  // `versions.find_to_decide`. At the serializable level, edits to different large grids would
+  // conflict, as each reads too many rows to track.
+  var opened = db.open_from_settings(db.all_read_committed())
   opened.idle_transaction_timeout = grid_work_limit  // The database is idle during that work.
   opened.migrate<database.Migrations>()
 

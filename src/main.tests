@@ -135,10 +135,10 @@ test "a hierarchy has two levels, and a code names one thing in it" {
     expect refusal(meg.post("/stores", entry_in("south", "region", "north"))) == "409 code_taken"
     expect meg.post("/stores", entry_in("cola", "region", "north")).status() == 201
 
-    statuses = tasks.map_index(2, i => {
+    statuses = simulate(only: [], () => tasks.map_index(2, i => {
       if i == 0 { return meg.post("/families", entry("gum")).status() }
       meg.post("/products", entry_in("gum", "family", "snacks")).status()
-    })
+    }))
 
     expect statuses.sorted() == [201, 409]
   })

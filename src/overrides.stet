@@ -62,7 +62,7 @@ fn preview(
 ) -> Effect {
   (key, cell) = cells.locate(edit tx, version, item, place, period)
   _ = planner.editing(edit tx, key.region)
-  versions.insist_on_draft(edit tx, version)
+  versions.state_of(edit tx, version).insist_on_draft()
   current = stored.read(edit tx, key)
   Effect { revision: current.revision, changes: plan(current, cell, proposal.units).changes }
 }

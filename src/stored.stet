@@ -26,13 +26,16 @@ pub data Lock is Row { id: Int, cell: Cell, units: Int, locked_by: Text }
 
 data Head is Row { id: Int, revision: Int }
 
-pub fn read(edit tx: Tx, key: Key) -> Grid {
-  head = tx.one<Head>("""
-    select id, revision from {access.grids()} where version_id = {key.version_id}
-    and region = {key.region} and family = {key.family} and period = {key.period}
-    """)
-    else fail no_such_cell()
+fn Key.condition(self) -> sql.Fragment<Head> {
+  "version_id = {@version_id} and region = {@region} and family = {@family} and period = {@period}"
+}
 
+pub fn read(edit tx: Tx, key: Key) -> Grid {
+  head = tx.one<Head>("select id, revision from {access.grids()} where {key.condition()}")
+  read_rest(edit tx, key, head else fail no_such_cell())
+}
+
+fn read_rest(edit tx: Tx, key: Key, head: Head) -> Grid {
   // Rounding ties go by this order, so it mustn't depend on the database's language.
   leaves = tx.all<Leaf>("""
     select product, store, original, units from {access.forecasts()} where grid_id = {head.id}
@@ -86,8 +89,13 @@ pub check Edit { pub readonly editor: Editor, pub readonly grid: Grid }
 pub fn begin_edit(edit tx: Tx, take editor: Editor, key: Key, seen: Int) -> Edit {
   claim if succeeds { result.grid.revision == seen }
 
-  versions.insist_on_draft(edit tx, key.version_id)
-  current = read(edit tx, key)
+  versions.hold_draft(edit tx, editor, key.version_id)
+
+  // Another edit to this grid waits here, and then reads what this one saved.
+  head = tx.one<Head>(
+    "select id, revision from {access.grids_for(editor)} where {key.condition()} for no key update"
+  )
+  current = read_rest(edit tx, key, head else fail no_such_cell())
   if current.revision != seen {
     fail error.conflict(
       "These cells are at revision {current.revision}, and not {seen}. Read them again.",
@@ -105,7 +113,6 @@ data StoredLeaf is Row { grid_id: Int, leaf: Leaf }
 
 // Ends the edit with these leaves, and returns the grid's new revision.
 pub fn Edit.save(self, edit tx: Tx, leaves: [Leaf]) -> Int {
-  // This comes first so that a rival edit meets the conflict before it has written much.
   total = Totals.of(leaves).at(top)
   revision = @grid.revision + 1
   tx.must_change("""

@@ -6,7 +6,7 @@ import server/db { Page, Tx }
 import server/http { Created, SignedIn }
 import server/row_ids { Searchable }
 import server/verbs { Verbs }
-import ./access { Manager }
+import ./access { Editor, Manager }
 import ./inputs { Name, Paging }
 
 pub fn add_routes(edit router: http.Router<Text>) {
@@ -37,19 +37,33 @@ pub fn find(edit tx: Tx, id: Int) -> Version {
   tx.find<Version>(all_versions(), id) else fail no_such_version()
 }
 
-// Unlike `find`, this reads no grids, so an edit that calls it doesn't conflict with every other.
-fn state_of(edit tx: Tx, id: Int) -> State {
+// Waits for the edits that are under way, and keeps others out until the commit.
+pub fn find_to_decide(edit tx: Tx, manager: Manager, id: Int) -> Version {
+  _ = tx.one<Int>("select id from {access.versions_for(manager)} where id = {id} for no key update")
+    else fail no_such_version()
+  find(edit tx, id)
+}
+
+// Fails unless the version is a draft, which it then stays until the commit.
+pub fn hold_draft(edit tx: Tx, editor: Editor, id: Int) {
+  held =
+    tx.one<State>("select state from {access.versions_to_hold(editor)} where id = {id} for share")
+  (held else fail no_such_version()).insist_on_draft()
+}
+
+pub fn state_of(edit tx: Tx, id: Int) -> State {
   tx.one<State>("select state from {access.versions()} where id = {id}") else fail no_such_version()
 }
 
-fn no_such_version() -> error.Error { error.not_found("There's no such version.") }
-
 pub fn insist_exists(edit tx: Tx, id: Int) { _ = state_of(edit tx, id) }
 
-pub fn insist_on_draft(edit tx: Tx, id: Int) {
-  state = state_of(edit tx, id)
-  if state != :draft {
-    fail error.conflict("That version is {state}, so it can't change.", "not_a_draft")
+fn no_such_version() -> error.Error { error.not_found("There's no such version.") }
+
+pub fn State.insist_on_draft(self) {
+  claim succeeds == (self == :draft)
+
+  if self != :draft {
+    fail error.conflict("That version is {self}, so it can't change.", "not_a_draft")
   }
 }
 
