@@ -3,6 +3,7 @@ import error
 import json
 import keys { FakeKeys }
 import tasks
+import server/access_test { Customer }
 import server/db { Schema }
 import server/scenarios { Reply, TestClient, anonymous, as_user }
 import server/test_db
@@ -656,4 +657,48 @@ test "the database refuses a wrong total, a lost update, a moved lock and a late
     expect decide(meg, "approve", revision).status() == 200
     expect not is_forced(32, 102, revision + 1)
   })
+}
+
+// ## Roles, on every route
+
+// Sends each route a request that works, for the access test to copy.
+fn set_up_team(name: Str) -> Customer {
+  (meg, vic) = (add_account("{name} manager", "manager"), add_account("{name} viewer", "viewer"))
+  _ = meg.post("/families", entry(name))
+  _ = meg.post("/regions", entry(name))
+  _ = meg.post("/products", entry_in("{name}-p", "family", name))
+  _ = meg.post("/stores", entry_in("{name}-s", "region", name))
+  ann = add_planner("{name} planner", name)
+  version = meg.post("/versions", json.object().put("name", name).finish()).int_at("id")
+  _ = meg.post(
+    "/versions/{version}/forecasts",
+    load_of("{name}-p {name}-s 5", 0, "{name}/{name}/jan"),
+  )
+
+  cell = "/versions/{version}/cells/{name}/{name}/jan"
+  _ = vic.get(cell)
+  _ = ann.get("{cell}/preview?units=6")
+  _ = ann.post("{cell}/overrides", `{"units":6,"revision":1}`)
+  _ = ann.put("{cell}/lock", `{"revision":2}`)
+  _ = ann.delete("{cell}/lock?revision=3")
+  _ = meg.get("/versions/{version}/regions/{name}/movers")
+  expect decide(meg, "approve", 4, version).status() == 200
+  expect decide(meg, "reopen", 4, version).status() == 200
+
+  Customer {
+    people: [meg, ann, vic],
+    staff: [admin()],
+    staff_only: ["/accounts/*"],
+    refused: [
+      (vic, "POST PUT PATCH DELETE /*"),
+      (ann, "POST PUT PATCH DELETE /* except /versions/:version/cells/*"),
+      (meg, "POST PUT PATCH DELETE /versions/:version/cells/*"),
+    ],
+  }
+}
+
+// This finds the routes by itself, so it covers any that are added later.
+test "no route lets a role do another's work" {
+  set_time_limit(5m)
+  access_test.run(with_server, set_up_team, [:shared("/*")])
 }
