@@ -19,3 +19,29 @@
 4. Nobody's edit silently erases another that they haven't seen.
 5. Only a region's planners override or lock its cells, and only managers approve and publish.
 6. What's published is exactly what a manager approved, and it never changes.
+
+## Other rules
+
+- Spare units go to the largest remainders, and on a tie to the first by product code and then store
+  code. Some are then moved if that would leave a product or a store a whole unit or more from its share.
+- If the cells to be rescaled are all zero, the total is spread as their original forecast was, or
+  evenly if that was all zero too. Otherwise a zero's share is zero.
+- Cells under a locked total keep their numbers, unless nothing else makes room. That only happens
+  where a product's lock crosses a store's. Units then shift beneath those totals by the shortest
+  route, and not in proportion, so a zero may rise. The preview shows it.
+- An override to the number that a cell has already is accepted and recorded, even if it's locked.
+- A refusal may name more locks than have to be released. Releasing all of them is always enough.
+- Any of a region's planners may release any lock there. A lock outlasts its planner's access.
+- Two edits to one grid conflict even if they're to different cells. Edits to different grids don't.
+- A cell exists only once a forecast is loaded at it or beneath it, so an override never gives a store
+  a product that it has no forecast for.
+- A load adds or corrects the cells that it lists, and leaves the others. It can't move a locked
+  number, and once a grid has been overridden it can only add cells.
+- A new version starts empty, and can't be approved until it has forecasts. An approved one is frozen
+  until a manager reopens it. One manager may both approve and publish.
+- In the report, `furthest` has everyone who ties for first, and nobody if no one moved the family away.
+- Roles aren't ranks: a manager can't override, and the admin only reads and looks after accounts.
+  An account's role never changes.
+- A code or a period is 1 to 40 letters, digits, hyphens or underscores, and case matters. A period
+  is only a label. A product can't share a code with a family, nor a store with a region.
+- Products, families, stores and regions can't be moved, renamed or deleted.
