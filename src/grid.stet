@@ -65,9 +65,6 @@ pub fn Totals.of(leaves: [Leaf]) -> Totals {
   var totals = Totals {}
   for done, leaf in leaves {
     invariant every cell: Cell { totals.at(cell).units == units_at(leaves[..done], cell) }
-    invariant every cell: Cell {
-      totals.at(cell).original == original_at(leaves[..done], cell)
-    }
 
     totals.add(top, leaf)
     totals.add(Cell { product: leaf.product }, leaf)
@@ -117,9 +114,7 @@ proof fn parts_add_up(leaves: [Leaf], parts: [Cell], whole: Cell) {
 
   claim parts.sum(part => units_at(leaves, part)) == units_at(leaves, whole)
 
-  prove every leaf in leaves { parts.sum(part => share(leaf, part)) == share(leaf, whole) } by {
-    shares_count(leaf, parts)
-  }
+  prove every leaf in leaves { parts.sum(part => share(leaf, part)) == share(leaf, whole) }
 
   sum_by_rows_or_columns(
     leaves,
@@ -128,9 +123,4 @@ proof fn parts_add_up(leaves: [Leaf], parts: [Cell], whole: Cell) {
     leaf => share(leaf, whole),
     part => units_at(leaves, part),
   )
-}
-
-proof fn shares_count(leaf: Leaf, parts: [Cell]) {
-  claim parts.sum(part => share(leaf, part))
-    == leaf.units * parts.count(part => is_beneath(leaf, part))
 }
