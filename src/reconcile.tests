@@ -62,6 +62,95 @@ test "no total may pass the largest number" {
   expect overridden([], leaf(0, 0), max_units - 89) fails :too_large
 }
 
+// ## Proportion around locks
+
+// What NOTES.md says that each leaf's share goes by, as its `units`.
+fn weighed(free: [Leaf]) -> List<Leaf> {
+  if free.any(each => each.units > 0) { return copy free }
+  has_originals = free.any(each => each.original > 0)
+  free.map(each => Leaf { ..copy each, units: if has_originals { each.original } else { 1 } })
+}
+
+fn is_free(each: Leaf, locks: [Cell], target: Cell) -> Bool {
+  above = samples.cells_above(each)
+  above.has(target) and not above.any(cell => locks.has(cell))
+}
+
+fn expect_in_proportion(leaves: [Leaf], locks: [Cell], target: Cell, units: Units) {
+  free = leaves.filter(each => is_free(each, locks, target))
+  held = leaves.filter(each => not is_free(each, locks, target))
+  left = units - sum_at(held, target)
+  if left < 0 or (left > 0 and free.is_empty()) {
+    // Only a shift beneath locked totals can make room, once the free leaves have nothing to give.
+    after = override(leaves, locks, target, units) catch :locks_in_the_way(_) { return }
+    expect after.all(each => each.units == 0 or not is_free(each, locks, target))
+    return
+  }
+
+  after = override(leaves, locks, target, units)
+  expect after.filter(each => not is_free(each, locks, target)) == held
+  samples.expect_shares(weighed(free), after.filter(each => is_free(each, locks, target)), left)
+}
+
+type Digit = Int where 0 <= it <= 9
+
+// A drawn grid seldom has many zeros together, or a large number, so each is also tried with those.
+table Shape | originals: Int | units: Int {
+  as_drawn  | 1              | 1
+  large     | 1              | 1_000_000_007
+  zeroed    | 1              | 0
+  all_zero  | 0              | 0
+}
+
+type FewPicks = List<u8> where it.size <= 5
+
+test "the free leaves take the whole change in proportion, and the others stay" (
+  rows: [[(Digit, Digit)?; 4]; 4],
+  locked: FewPicks,
+  aim: u8,
+  amount: u8,
+) {
+  for shape in Shape.all {
+    var leaves = List<Leaf>()
+    for p, row in rows {
+      for s, drawn in row {
+        (original, units) = drawn else continue
+        leaves.push(Leaf {
+          product: "p{p}",
+          store: "s{s}",
+          original: original * shape.originals,
+          units: units * shape.units,
+        })
+      }
+    }
+
+    if leaves.is_empty() { return }
+    cells = samples.cells_of(leaves)
+    locks = Set.of(locked.map(pick => copy cells[pick % cells.size])).keys()
+    for target in [top, cells[aim % cells.size]] {
+      now = sum_at(leaves, target)
+      for units in [Int(amount), now + amount, now * 2 / 3] {
+        expect_in_proportion(leaves, locks, target, units)
+      }
+    }
+  }
+}
+
+test "so they do beneath every total of a grid, around every pair of locks" {
+  leaves = table_of([[7, 1, 12], [3, 0, 5], [9, 4, 2]])
+  cells = samples.cells_of(leaves)
+  for i, first in cells {
+    for second in cells[..i] {
+      for target in cells.filter(cell => cell.product is none or cell.store is none) {
+        now = sum_at(leaves, target)
+        for units in [now / 2, now + 10] {
+          expect_in_proportion(leaves, [first, second], target, units)
+        }
+      }
+    }
+  }
+}
+
 // ## A slow model
 
 // Whether any numbers at all, for the leaves from `from` on, give the target `units` and keep the

@@ -33,14 +33,8 @@ test "the largest numbers are exact" {
 type Small = Int where 0 <= it <= 9
 
 fn expect_fair(leaves: [Leaf], total: Units) {
-  whole = i128(leaves.sum(leaf => leaf.units))
-  if whole == 0 { return }
-  after = rescale(leaves, total)
-  for cell in samples.cells_of(leaves) {
-    error =
-      i128(samples.sum_at(after, cell)) * whole - i128(samples.sum_at(leaves, cell)) * i128(total)
-    expect -whole < error < whole
-  }
+  if leaves.all(leaf => leaf.units == 0) { return }
+  samples.expect_shares(leaves, rescale(leaves, total), total)
 }
 
 test "every cell is within one unit of its exact share" (rows: [[Small?; 5]; 4], total: u8) {

@@ -35,3 +35,12 @@ pub fn cells_of(leaves: [Leaf]) -> List<Cell> { Set.of(leaves.flat_map(cells_abo
 pub fn sum_at(leaves: [Leaf], cell: Cell) -> Int {
   leaves.filter(leaf => cells_above(leaf).has(cell)).sum(leaf => leaf.units)
 }
+
+// Every cell of `after`, at any level, is less than one unit from its exact share of `total`.
+pub fn expect_shares(weights: [Leaf], after: [Leaf], total: Int) {
+  whole = i128(sum_at(weights, Cell {}))
+  for cell in cells_of(weights) {
+    error = i128(sum_at(after, cell)) * whole - i128(sum_at(weights, cell)) * i128(total)
+    expect -whole < error < whole
+  }
+}
