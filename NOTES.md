@@ -30,7 +30,8 @@
   where a product's lock crosses a store's. Units then shift beneath those totals by the shortest
   route, and not in proportion, so a zero may rise. The preview shows it.
 - An override to the number that a cell has already is accepted and recorded, even if it's locked.
-- A refusal may name more locks than have to be released. Releasing all of them is always enough.
+- Each lock that an override's refusal names helps to keep the cell from the number asked for, or from
+  one on the way there. Releasing all of them is always enough, though fewer may do.
 - Any of a region's planners may release any lock there. A lock outlasts its planner's access.
 - Two edits to one grid conflict even if they're to different cells. Edits to different grids don't.
 - A cell exists only once a forecast is loaded at it or beneath it, so an override never gives a store

@@ -21,7 +21,8 @@ pub data Strain { cell: Cell, direction: Direction }
 pub type Direction = up | down
 
 // `slots` has some leaves, and every cell above them. Returns nothing if they now add up. Otherwise
-// returns cells that make it impossible for as long as all of their limits stand.
+// returns cells that make it impossible for as long as all of their limits stand, and no number
+// may be negative.
 pub fn balance(edit slots: Map<Cell, Slot>) -> List<Strain> {
   var network = Network.of(slots)
   while network.move_surplus() {}
@@ -50,6 +51,9 @@ fn Arc.other_end(self, node: Size) -> Size {
 fn Arc.room_from(self, node: Size) -> Int {
   if node == @tail { @slot.most - @slot.units } else { @slot.units - @slot.least }
 }
+
+// Whether units could leave `node` this way if the arc had no limits. Nothing goes below zero.
+fn Arc.could_carry_from(self, node: Size) -> Bool { node == @tail or @slot.units > 0 }
 
 fn Arc.send_from(edit self, node: Size, amount: Int) {
   @slot.units += if node == @tail { amount } else { -amount }
@@ -159,11 +163,20 @@ fn Network.send(edit self, route: Route) {
 // dead end is left out, since more room there wouldn't help.
 fn Network.strains(self) -> List<Strain> {
   stuck = @distances_from_surplus()
-  needy = @search(node => node.surplus < 0, (arc, node) => stuck[arc.other_end(node)] is none)
+  needy = @search(
+    node => node.surplus < 0,
+    (arc, node) => {
+      from = arc.other_end(node)
+      stuck[from] is none and arc.could_carry_from(from)
+    },
+  )
+
   @arcs.filter_map(arc => {
     if stuck[arc.tail] is not none and needy[arc.head] is not none {
       Strain { cell: arc.cell, direction: :up }
-    } else if stuck[arc.head] is not none and needy[arc.tail] is not none {
+    } else if stuck[arc.head] is not none
+        and needy[arc.tail] is not none
+        and arc.could_carry_from(arc.head) {
       Strain { cell: arc.cell, direction: :down }
     } else {
       none

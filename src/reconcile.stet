@@ -1,5 +1,5 @@
 // Works out what an override or a load does to a grid, given its locks.
-import ./balance { Slot, Strain }
+import ./balance { Slot }
 import ./grid { Cell, Leaf, Totals, Units, is_beneath, max_leaves, max_units, top, units_at }
 import ./rescale
 
@@ -95,15 +95,10 @@ fn fit_or_refuse(leaves: [Leaf], locks: [Cell], units: Units) -> Map<Cell, Slot>
       fail Refusal.locks_in_the_way(in_the_way)
     }
 
-    met = strains.filter(strain => standing.has(strain.cell) and could_give(strain, current))
+    met = strains.filter(strain => standing.has(strain.cell))
     if met.is_empty() { panic("only a lock can stop an override") }
     for strain in met { _ = standing.swap_remove(strain.cell) }
   }
-}
-
-// Whether the cell could go that way if it were unlocked. Nothing can go below zero.
-fn could_give(strain: Strain, current: Totals) -> Bool {
-  strain.direction is :up or current.at(strain.cell).units > 0
 }
 
 // The leaves that are under no lock take the whole change, in proportion. If they can't, because

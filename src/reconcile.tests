@@ -1,3 +1,4 @@
+import random
 import ./samples { numbers_of, sum_at, table_of }
 
 fn product(p: Int) -> Cell { Cell { product: "p{p}" } }
@@ -50,6 +51,12 @@ test "a refusal names the locks in the way, and no others" {
     == [top, product(0), leaf(0, 0)]
   expect stopped_by([product(0), store(0), leaf(0, 0)], product(0), 39) == [product(0)]
   expect in_the_way(table_of([[0, 5, 5]]), [leaf(0, 0), leaf(0, 1)], top, 4) == [leaf(0, 1)]
+}
+
+test "a cut doesn't name a lock that only keeps units from going where they'd be no help" {
+  expect in_the_way(table_of([[0, 0], [0, 1]]), [product(1), leaf(1, 0)], top, 0) == [product(1)]
+  expect in_the_way(table_of([[0, 9], [5, 7]]), [product(1), store(0), leaf(1, 0)], top, 11)
+    == [product(1)]
 }
 
 test "an override that moves nothing gets past any lock" {
@@ -153,36 +160,52 @@ test "so they do beneath every total of a grid, around every pair of locks" {
 
 // ## A slow model
 
-// Whether any numbers at all, for the leaves from `from` on, give the target `units` and keep the
-// locks.
-fn can_fit(
-  before: [Leaf],
-  edit trial: List<Leaf>,
-  from: Int,
-  locks: [Cell],
-  target: Cell,
-  units: Int,
-) -> Bool {
-  if from == before.size {
-    return sum_at(trial, target) == units
-      and locks.all(lock => sum_at(trial, lock) == sum_at(before, lock))
+// Every way to share `units` among `count` leaves.
+fn splits_of(units: Int, count: Int) -> List<List<Int>> {
+  if count == 1 { return [[units]] }
+  var splits = List<List<Int>>()
+  for last in 0..=units {
+    for others in splits_of(units - last, count - 1) { splits.push(others + [last]) }
   }
 
-  if not samples.cells_above(before[from]).has(target) {
-    return can_fit(before, edit trial, from + 1, locks, target, units)
-  }
-
-  for number in 0..=units - sum_at(trial[..from], target) {
-    trial[from].units = number
-    if can_fit(before, edit trial, from + 1, locks, target, units) { return true }
-  }
-
-  false
+  splits
 }
 
-fn fits(leaves: [Leaf], locks: [Cell], target: Cell, units: Int) -> Bool {
-  var trial = copy leaves
-  can_fit(leaves, edit trial, 0, locks, target, units)
+// Tries all the numbers that give the target `units`, and returns the sets of locks that they move,
+// but not one that has another inside it. So releasing any one set makes room, and takes all of it.
+fn ways_to_make_room(leaves: [Leaf], locks: [Cell], target: Cell, units: Int) -> List<List<Cell>> {
+  beneath = leaves.filter(each => samples.cells_above(each).has(target))
+  is_under = locks.map(lock => beneath.map(each => samples.cells_above(each).has(lock)))
+  var ways = Set<List<Size>>()
+  for split in splits_of(units, beneath.size) {
+    var moved = List<Size>()
+    for lock in 0..locks.size {
+      var change = 0
+      for i, each in beneath {
+        if is_under[lock][i] { change += split[i] - each.units }
+      }
+
+      if change != 0 { moved.push(lock) }
+    }
+
+    ways.add(moved)
+  }
+
+  ways
+    .filter(way => not ways.any(other => other != way and other.all(lock => way.has(lock))))
+    .map(way => way.map(lock => copy locks[lock]))
+}
+
+// A lock is in the way if releasing it is part of making room, for `units` or for a number on the
+// way there.
+fn could_be_named(leaves: [Leaf], locks: [Cell], target: Cell, units: Int) -> Set<Cell> {
+  now = sum_at(leaves, target)
+  var found = Set<Cell>()
+  for number in min(now, units)..=max(now, units) {
+    for way in ways_to_make_room(leaves, locks, target, number) { found.extend(way) }
+  }
+
+  found
 }
 
 type Small = Int where 0 <= it <= 2
@@ -191,9 +214,13 @@ type Pick = Int where 0 <= it < 12
 
 fn expect_as_the_model(leaves: [Leaf], locks: [Cell], target: Cell, units: Units) {
   named = in_the_way(leaves, locks, target, units)
-  expect named.is_empty() == fits(leaves, locks, target, units)
+  expect named.is_empty()
+    == ways_to_make_room(leaves, locks, target, units).any(way => way.is_empty())
   expect named.all(lock => locks.has(lock))
   expect named.all(lock => leaves.any(each => lock.covers(each) and target.covers(each)))
+  if not named.is_empty() {
+    expect could_be_named(leaves, locks, target, units).has_all(Set.of(named))
+  }
 
   // Releasing the named locks is enough.
   rest = locks.filter(lock => not named.has(lock))
@@ -202,7 +229,7 @@ fn expect_as_the_model(leaves: [Leaf], locks: [Cell], target: Cell, units: Units
   expect rest.all(lock => sum_at(after, lock) == sum_at(leaves, lock))
 }
 
-test "an override is refused only if no numbers fit" (
+test "an override is refused only if no numbers fit, and names only locks in the way" (
   rows: [[Small?; 3]; 2],
   locked: List<Pick>,
   aim: Pick?,
@@ -221,5 +248,24 @@ test "that holds for every set of locks on a small grid" {
   for chosen in 0..1 << cells.size {
     locks = cells.filter(cell => (chosen >> (cells.find(cell) else panic("it's listed"))) % 2 == 1)
     for units in 2..=5 { expect_as_the_model(leaves, locks, top, units) }
+  }
+}
+
+// The model tries every way to share out a total, so this grid's is kept small. Each cell has its
+// own chance of a lock, so that many of them cross.
+test "that holds for a grid of four products" (seed: u64, units: Amount) {
+  var rng = random.new(seed), leaves = table_of(List.filled(4, [0, 0, 0]))
+  for _ in 0..rng.below(5) { _ = leaves.remove(rng.below(leaves.size)) }
+  for _ in 0..3 + rng.below(4) { leaves[rng.below(leaves.size)].units += 1 }
+
+  cells = samples.cells_of(leaves)
+  var locks = List<Cell>()
+  for cell in cells {
+    if rng.below(if cell == top { 8 } else { 2 }) == 0 { locks.push(cell) }
+  }
+
+  for target in [top, cells[rng.below(cells.size)]] {
+    expect_as_the_model(leaves, locks, target, units)
+    expect_in_proportion(leaves, locks, target, units)
   }
 }
