@@ -15,15 +15,34 @@ pub fn load(leaves: [Leaf], locks: [Cell], loaded: [Leaf], is_overridden: Bool) 
 
   claim if succeeds { units_at(result, top) <= max_units }
 
-  var by_cell = Map.of(leaves, leaf => (leaf.cell(), copy leaf))
-  for leaf in loaded {
-    if is_overridden and by_cell.get(leaf.cell()) is some(known) {
-      if known.original != leaf.original { fail Refusal.originals_are_final }
-    } else {
-      by_cell[leaf.cell()] = leaf
+  // A listed cell gets its numbers, unless it's in an overridden grid with that original already.
+  claim if succeeds and has_no_repeats(loaded) {
+    every leaf in loaded {
+      if is_overridden and lists(leaves, leaf) {
+        any known in leaves {
+          known.cell() == leaf.cell() and known.original == leaf.original
+        }
+      } else {
+        result.has(leaf)
+      }
     }
   }
 
+  // The others keep theirs, and so does every cell of an overridden grid.
+  claim if succeeds and has_no_repeats(leaves) {
+    every leaf in leaves {
+      if is_overridden or not lists(loaded, leaf) { result.has(leaf) }
+    }
+  }
+
+  // No cell is made up, or counted twice.
+  claim if succeeds {
+    every leaf in result { leaves.has(leaf) or loaded.has(leaf) }
+  }
+
+  claim if succeeds { has_no_repeats(result) }
+
+  by_cell = merge(Map.of(leaves, leaf => (leaf.cell(), copy leaf)), loaded, is_overridden)
   if by_cell.size > max_leaves { fail Refusal.too_many_leaves }
 
   after = by_cell.values()
@@ -32,6 +51,65 @@ pub fn load(leaves: [Leaf], locks: [Cell], loaded: [Leaf], is_overridden: Bool) 
   if not moved.is_empty() { fail Refusal.locks_in_the_way(moved) }
   if max(totals.at(top).units, totals.at(top).original) > max_units { fail Refusal.too_large }
   after
+}
+
+fn merge(take by_cell: Map<Cell, Leaf>, loaded: [Leaf], is_overridden: Bool) -> Map<Cell, Leaf> {
+  claim if succeeds and has_no_repeats(loaded) {
+    every leaf in loaded { is_merged(leaf, old by_cell, result, is_overridden) }
+  }
+
+  claim every cell: Cell {
+    if succeeds and result.get(cell) != (old by_cell).get(cell) {
+      not (is_overridden and (old by_cell).has(cell))
+        and result.get(cell) is some(leaf)
+        and leaf.cell() == cell
+        and loaded.has(leaf)
+    }
+  }
+
+  for done, leaf in loaded {
+    invariant if has_no_repeats(loaded) {
+      every i in 0..done { is_merged(loaded[i], old by_cell, by_cell, is_overridden) }
+    }
+
+    invariant every cell: Cell {
+      if by_cell.get(cell) != (old by_cell).get(cell) {
+        not (is_overridden and (old by_cell).has(cell))
+          and any i in 0..done { by_cell.get(cell) == loaded[i] and loaded[i].cell() == cell }
+      }
+    }
+
+    if is_overridden and by_cell.get(leaf.cell()) is some(known) {
+      if known.original != leaf.original { fail Refusal.originals_are_final }
+    } else {
+      by_cell[leaf.cell()] = leaf
+    }
+  }
+
+  by_cell
+}
+
+spec fn is_merged(
+  leaf: Leaf,
+  before: Map<Cell, Leaf>,
+  after: Map<Cell, Leaf>,
+  is_overridden: Bool,
+) -> Bool {
+  if is_overridden and before.get(leaf.cell()) is some(known) {
+    known.original == leaf.original
+  } else {
+    after.get(leaf.cell()) == leaf
+  }
+}
+
+spec fn lists(leaves: [Leaf], leaf: Leaf) -> Bool {
+  any other in leaves { other.cell() == leaf.cell() }
+}
+
+spec fn has_no_repeats(leaves: [Leaf]) -> Bool {
+  every i in 0..leaves.size {
+    every j in 0..i { leaves[i].cell() != leaves[j].cell() }
+  }
 }
 
 // Returns the leaves as they are once `target` has the number `units`.
