@@ -186,5 +186,76 @@ pub Migrations is db.Schema {
       "not exists (select 1 from region where region.code = new.code)",
       message: "That code is in use.",
     ),
+    // A grid's forecasts, locks and overrides can only be written by a transaction that updates its
+    // row, so nothing gets around the rules on that row. db_rules can't say that. Forecasts are
+    // checked once for each statement, and not for each row, so the grid has to be updated first.
+    db.step(
+      "writes_are_edits",
+      """
+        alter table grid add column edited_in xid8;
+        create function mark_edit() returns trigger language plpgsql as $$ begin
+          new.edited_in := pg_current_xact_id();
+          return new;
+        end $$;
+        create trigger mark_edit before update on grid for each row execute function mark_edit();
+
+        create function insist_on_edit() returns trigger language plpgsql as $$
+        declare grids bigint[];
+        begin
+          if tg_level = 'ROW' then
+            grids := array[old.grid_id, new.grid_id];
+          else
+            grids := array(select distinct grid_id from written);
+          end if;
+          if exists (
+            select 1 from grid
+            where id = any(grids) and edited_in is distinct from pg_current_xact_id()
+          ) then
+            raise 'the transaction would break the rule writes_are_edits'
+              using errcode = '23R01', constraint = 'writes_are_edits';
+          end if;
+          return null;
+        end $$;
+        create trigger added_in_edit after insert on forecast
+          referencing new table as written execute function insist_on_edit();
+        create trigger changed_in_edit after update on forecast
+          referencing old table as written execute function insist_on_edit();
+        create trigger moved_in_edit after update of grid_id on forecast
+          for each row execute function insist_on_edit();
+        create trigger deleted_in_edit after delete on forecast
+          referencing old table as written execute function insist_on_edit();
+        create constraint trigger written_in_edit after insert or update on cell_lock
+          initially deferred for each row execute function insist_on_edit();
+        create constraint trigger written_in_edit after insert on override
+          initially deferred for each row execute function insist_on_edit()
+        """,
+    ),
+    // Together these mean that a grid is only added along with its first edit.
+    db_rules.on_insert("grid_starts_unedited", "grid", "new.revision = 0"),
+    db_rules.always("grid_is_edited", "grid", "revision > 0"),
+    db_rules.on_update(
+      "grid_stays_put",
+      "grid",
+      """
+        (new.version_id, new.family, new.region, new.period)
+          = (old.version_id, old.family, old.region, old.period)
+        """,
+    ),
+    db_rules.on_update("product_stays_put", "product", "new.family = old.family"),
+    db_rules.on_update("store_stays_put", "store", "new.region = old.region"),
+    // Otherwise an edit could move a locked number by changing its lock to match.
+    db_rules.on_update(
+      "lock_is_only_released",
+      "cell_lock",
+      """
+        old.released_at is null
+        and (new.grid_id, new.product, new.store, new.units, new.locker_id, new.locked_at)
+          is not distinct from
+          (old.grid_id, old.product, old.store, old.units, old.locker_id, old.locked_at)
+        """,
+    ),
+    db_rules.on_delete("lock_is_kept", "cell_lock", "false"),
+    db_rules.on_update("override_is_final", "override", "false"),
+    db_rules.on_delete("override_is_kept", "override", "false"),
   ]
 }

@@ -2,6 +2,7 @@
 import error
 import json
 import keys { FakeKeys }
+import sql
 import tasks
 import server/access_test { Customer }
 import server/db { Schema }
@@ -656,6 +657,91 @@ test "the database refuses a wrong total, a lost update, a moved lock and a late
 
     expect decide(meg, "approve", revision).status() == 200
     expect not is_forced(32, 102, revision + 1)
+  })
+}
+
+// Sends the statements as one transaction. Returns the rule that refused it, or else "saved".
+fn forced(statements: [Sql]) -> Text {
+  with db.Pool = db.new_pool(), Db = test_db.of_scene() {
+    db.transaction(tx => {
+      for statement in statements { tx.execute(db.unchecked(statement)) }
+    }) catch e {
+      return "{e.detail()}".trim_prefix("it broke the rule ")
+    }
+  }
+
+  "saved"
+}
+
+const next_revision: Sql = "update grid set revision = revision + 1"
+
+test "the database refuses a write to a grid's rows that's no part of an edit" {
+  with_server(() => {
+    (meg, ann) = (add_draft(), add_planner("ann"))
+    expect lock(ann, "tea/york", 1).status() == 200
+    for action in ["approve", "publish"][..each(0..3)] {
+      expect decide(meg, action, 2).status() == 200
+    }
+
+    strays: List<Sql> = [
+      "update forecast set units = 31 where units = 30",
+      "update forecast set units = 30 - units where store = 'leeds'",  // This keeps the total.
+      "update forecast set original = 30 - original where store = 'leeds'",
+      "insert into forecast values (1, 'nuts', 'york', 0, 0)",
+      "delete from forecast where units = 10",
+      "insert into cell_lock (grid_id, units, locker_id) values (1, 100, 3)",
+      "update cell_lock set releaser_id = 3, released_at = now()",
+      "insert into override values (1, 1, 2, 3, null, null, 100, 100, 0, '')",
+    ]
+    for statement in strays { expect forced([statement]) == "writes_are_edits" }
+  })
+}
+
+test "the database refuses an edit that rewrites a lock or a record, or moves a grid" {
+  with_server(() => {
+    (meg, ann) = (add_draft(), add_planner("ann"))
+    expect lock(ann, "cola/leeds", 1).status() == 200
+    expect override_at(ann, "tea/york", 50, 2).status() == 201
+    expect meg.post("/versions", `{"name":"Summer"}`).status() == 201
+    cases: List<(Sql, Text)> = [
+      ("update forecast set units = 30 - units where store = 'leeds'", "locks_hold"),
+      ("update cell_lock set product = 'tea', units = 20", "lock_is_only_released"),
+      ("delete from cell_lock", "lock_is_kept"),
+      ("update override set planner_id = 2", "override_is_final"),
+      ("delete from override", "override_is_kept"),
+      ("update grid set revision = revision + 1, version_id = 2", "grid_stays_put"),
+      ("update product set family = 'snacks'", "product_stays_put"),
+      ("update store set region = 'south'", "store_stays_put"),
+      ("update cell_lock set releaser_id = 3, released_at = now()", "saved"),
+      ("update cell_lock set releaser_id = 2", "lock_is_only_released"),
+    ]
+    for (statement, expected) in cases { expect forced([next_revision, statement]) == expected }
+  })
+}
+
+test "the database lets nothing into a published version, or out of it" {
+  with_server(() => {
+    meg = add_draft()
+    for action in ["approve", "publish"] { expect decide(meg, action, 1).status() == 200 }
+    expect meg.post("/versions", `{"name":"Summer"}`).status() == 201
+    expect meg.post(
+      "/versions/2/forecasts",
+      load_of("nuts york 0, nuts leeds 0", 0, "snacks/north/jan"),
+    ).status() == 200
+    edit_draft: Sql = "update grid set revision = revision + 1 where version_id = 2"
+    cases: List<(Sql, Text)> = [
+      ("insert into grid values (9, 1, 'drinks', 'north', 'feb', 0)", "grid_is_edited"),
+      ("insert into grid values (9, 1, 'drinks', 'north', 'feb', 1)", "grid_starts_unedited"),
+      (
+        "update forecast set grid_id = 1 where product = 'nuts' and store = 'york'",
+        "writes_are_edits",
+      ),
+      ("update grid set revision = revision + 1, version_id = 2 where id = 1", "grid_stays_put"),
+    ]
+    for (statement, expected) in cases { expect forced([edit_draft, statement]) == expected }
+    exchange: Sql = "update forecast set units = 30 - units where grid_id = 1 and store = 'leeds'"
+    expect forced([edit_draft, exchange]) == "writes_are_edits"
+    expect forced([next_revision, exchange]) == "only_drafts_change"
   })
 }
 

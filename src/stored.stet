@@ -115,6 +115,8 @@ data StoredLeaf is Row { grid_id: Int, leaf: Leaf }
 pub fn Edit.save(self, edit tx: Tx, leaves: [Leaf]) -> Int {
   total = Totals.of(leaves).at(top)
   revision = @grid.revision + 1
+
+  // This comes first, or the database refuses the forecasts.
   tx.must_change("""
     update {access.grids_for(@editor)}
     set revision = {revision}, original = {total.original}, units = {total.units}
