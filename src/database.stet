@@ -257,5 +257,43 @@ pub Migrations is db.Schema {
     db_rules.on_delete("lock_is_kept", "cell_lock", "false"),
     db_rules.on_update("override_is_final", "override", "false"),
     db_rules.on_delete("override_is_kept", "override", "false"),
+    // What's published is what a manager approved. A version's state is the one that its last
+    // decision left, and only a draft's grids change, so the rest are rules on the decisions.
+    db_rules.always(
+      "state_was_decided",
+      "version",
+      """
+        coalesce(
+          (select action from approval where version_id = version.id order by id desc limit 1),
+          'reopen')
+        = case state when 'approved' then 'approve' when 'published' then 'publish' else 'reopen' end
+        """,
+    ),
+    db_rules.on_update(
+      "draft_is_not_published",
+      "version",
+      "old.state <> 'draft' or new.state <> 'published'",
+    ),
+    db_rules.on_insert(
+      "decision_follows_approval",
+      "approval",
+      """
+        new.action = 'approve' or (
+          select action = 'approve' and revision = new.revision from approval
+          where version_id = new.version_id and id < new.id order by id desc limit 1)
+        """,
+    ),
+    db_rules.on_insert(
+      "decision_is_current",
+      "approval",
+      "new.revision = (select sum(revision) from grid where version_id = new.version_id)",
+    ),
+    db_rules.on_insert(
+      "managers_decide",
+      "approval",
+      "exists (select 1 from account where id = new.manager_id and role = 'manager')",
+    ),
+    db_rules.on_update("decision_is_final", "approval", "false"),
+    db_rules.on_delete("decision_is_kept", "approval", "false"),
   ]
 }

@@ -745,6 +745,40 @@ test "the database lets nothing into a published version, or out of it" {
   })
 }
 
+fn set_state(state: Str) -> Sql { "update version set state = {state}" }
+
+fn record(action: Str, revision: Int, account: Int = 2) -> Sql {
+  "insert into approval values (default, 1, {action}, {revision}, {account})"
+}
+
+test "the database only publishes what a manager approved, at that revision" {
+  with_server(() => {
+    (meg, ann) = (add_draft(), add_planner("ann"))
+    (approve, publish) = (set_state("approved"), set_state("published"))
+    expect forced(["insert into version values (9, 'Summer', 'published')"]) == "state_was_decided"
+    expect forced([record("approve", 1), record("publish", 1), publish]) == "draft_is_not_published"
+    expect forced([approve]) == "state_was_decided"
+    expect forced([approve, record("approve", 0)]) == "decision_is_current"
+    expect forced([approve, record("approve", 1, account: 3)]) == "managers_decide"
+    expect forced([approve, record("approve", 1)]) == "saved"
+
+    expect decide(meg, "reopen", 1).status() == 200
+    expect forced([approve, publish, record("publish", 1)]) == "decision_follows_approval"
+    expect override_at(ann, "cola/york", 50, 1).status() == 201
+    expect decide(meg, "approve", 2).status() == 200
+
+    expect forced([set_state("draft")]) == "state_was_decided"
+    expect forced([set_state("draft"), next_revision, approve]) == "only_drafts_change"
+    expect forced([publish]) == "state_was_decided"
+    expect forced([record("publish", 2)]) == "state_was_decided"
+    expect forced([publish, record("publish", 1)]) == "decision_follows_approval"
+    expect forced(["update approval set revision = 1"]) == "decision_is_final"
+    expect forced(["delete from approval where action = 'reopen'"]) == "decision_is_kept"
+    expect forced([publish, record("publish", 2)]) == "saved"
+    expect forced([approve, record("approve", 2)]) == "published_is_final"
+  })
+}
+
 // ## Roles, on every route
 
 // Sends each route a request that works, for the access test to copy.
