@@ -33,6 +33,8 @@
 - Each lock that an override's refusal names helps to keep the cell from the number asked for, or from
   one on the way there. Releasing all of them is always enough, though fewer may do.
 - Any of a region's planners may release any lock there. A lock outlasts its planner's access.
+- Withdrawing a region waits for that planner's edits there that are under way, and none is saved
+  after it's answered. Revoking or replacing a token only stops requests that haven't begun.
 - Two edits to one grid conflict even if they're to different cells. Edits to different grids don't.
 - A cell exists only once a forecast is loaded at it or beneath it, so an override never gives a store
   a product that it has no forecast for.

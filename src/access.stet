@@ -87,16 +87,24 @@ pub check Editor { pub readonly id: Int, pub readonly region: Text }
 // A manager loads the original forecasts for any region.
 pub fn Manager.loading(self, region: Str) -> Editor { Editor { id: @id, region } }
 
-// A planner works only in the regions that they have now.
+// A planner works only in the regions that they have now. They keep this one until the commit, so
+// that no edit lands after its withdrawal has been answered.
 pub fn Planner.editing(self, edit tx: Tx, region: Str) -> Editor {
-  granted = tx.one<Text>(
-    "select region from {PlannerRegions.rows()} where planner_id = {@id} and region = {region}"
-  )
+  granted = tx.one<Text>("select region from {@grant_of(region)} for share")
+  Editor { id: @id, region: granted else fail not_your_region() }
+}
 
-  Editor {
-    id: @id,
-    region: granted else fail error.forbidden("That isn't one of your regions.", "not_your_region"),
-  }
+// This is for a preview, whose transaction can't take a lock.
+pub fn Planner.insist_has_region(self, edit tx: Tx, region: Str) {
+  _ = tx.one<Text>("select region from {@grant_of(region)}") else fail not_your_region()
+}
+
+fn Planner.grant_of(self, region: Str) -> Writable<PlannerRegions, Everyone> {
+  PlannerRegions.rows().where("planner_id = {@id} and region = {region}")
+}
+
+fn not_your_region() -> error.Error {
+  error.forbidden("That isn't one of your regions.", "not_your_region")
 }
 
 // ## Tables

@@ -2,6 +2,7 @@
 import error
 import json
 import keys { FakeKeys }
+import sim
 import sql
 import tasks
 import server/access_test { Customer }
@@ -604,6 +605,98 @@ test "an edit that races an approval is either seen by it or refused" {
     } else {
       expect refusal(replies[0]) == "409 stale_revision" and after.text_at("state") == "draft"
     }
+  })
+}
+
+// Sends the calls half a second apart, while a transaction of the test's own has run `statements`
+// and holds their locks. That stops a call at an exact point, which a search of orders could miss.
+// Returns each call's reply, and when it came.
+fn while_holding(
+  statements: [Sql],
+  count: Size,
+  call: concurrent fn(Int) -> Reply,
+) -> List<(Reply, Moment)> {
+  (_, replies) = tasks.all(
+    () => with db.Pool = db.new_pool(), Db = test_db.of_scene() {
+      db.transaction_no_retry(tx => {
+        for statement in statements { tx.execute(db.unchecked(statement)) }
+        _ = tx.one<Int>("select 1")  // A write is only sent with the next read.
+        sim.sleep(500ms * (count + 1))
+      })
+    },
+    () => tasks.map_index(count, i => {
+      sim.sleep(500ms * (i + 1))
+      (call(i), Clock.now())
+    }),
+  )
+
+  replies
+}
+
+test "a read that an edit overtakes shows the grid as it was, with its old revision" {
+  with_server(() => {
+    (meg, ann) = (add_draft(), add_planner("ann"))
+    (client, path) = each(
+      (ann, path_to("drinks/north")),
+      (ann, "{path_to("drinks/north")}/preview?units=50"),
+      (meg, copy north_movers),
+    )
+    before = client.get(path).body
+    started = Clock.now()
+    replies = while_holding(
+      [
+        "lock table forecast, override",
+        "update grid set revision = 2, units = 200",
+        "update forecast set units = units * 2",
+        "insert into cell_lock (grid_id, units, locker_id) values (1, 200, 3)",
+        "insert into override values (1, 1, 2, 3, null, null, 100, 200, 0, '')",
+      ],
+      1,
+      _ => client.get(path),
+    )
+
+    (reply, answered) = replies[0]
+    expect answered - started >= 1s and reply.body == before
+    expect client.get(path).body != before
+  })
+}
+
+type EditKind = override | lock | release
+
+fn edit_of(kind: EditKind, client: TestClient, revision: Int) -> Reply {
+  match kind {
+    :override => override_at(client, "cola/york", 31, revision)
+    :lock => lock(client, "cola/york", revision)
+    :release => release(client, "tea/york", revision)
+  }
+}
+
+test "an edit that's under way is saved before its region is withdrawn, and none after" {
+  with_server(() => {
+    (_, ann) = (add_draft(), add_planner("ann"))
+    expect lock(ann, "tea/york", 1).status() == 200
+    kind = each(EditKind.all)
+    replies = while_holding(["select from grid for update"], 2, i => {
+      if i == 0 { return edit_of(kind, ann, 2) }
+      expect admin().delete("/accounts/3/regions/north").status() == 204
+      admin().get("/versions/1")
+    })
+
+    // Nothing of hers lands once the admin has been told that she's out.
+    expect replies[1].0.body == admin().get("/versions/1").body
+    expect replies[0].0.int_at("revision") == 3
+    expect refusal(edit_of(kind, ann, 3)) == "403 not_your_region"
+  })
+}
+
+test "an edit that comes while its region is being withdrawn is refused" {
+  with_server(() => {
+    (_, ann) = (add_draft(), add_planner("ann"))
+    expect lock(ann, "tea/york", 1).status() == 200
+    kind = each(EditKind.all)
+    replies = while_holding(["delete from planner_region"], 1, _ => edit_of(kind, ann, 2))
+    expect refusal(replies[0].0) == "403 not_your_region"
+    expect ann.get("/versions/1").int_at("revision") == 2
   })
 }
 

@@ -61,7 +61,7 @@ fn preview(
   proposal: Proposal,
 ) -> Effect {
   (key, cell) = cells.locate(edit tx, version, item, place, period)
-  _ = planner.editing(edit tx, key.region)
+  planner.insist_has_region(edit tx, key.region)
   versions.state_of(edit tx, version).insist_on_draft()
   current = stored.read(edit tx, key)
   Effect { revision: current.revision, changes: plan(current, cell, proposal.units).changes }

@@ -82,8 +82,20 @@ def race(manager, planners):
             assert status == 201 or reply.get("code") == "stale_revision", (status, reply)
             added += status == 201
 
-    with ThreadPoolExecutor(len(planners)) as pool:
-        list(pool.map(add_ten, range(len(planners))))
+    def watch(period, editors):
+        """Each edit adds one unit, so a reply's revision says what its total has to be."""
+        path = f"/versions/1/cells/drinks/north/{period}"
+        while not all(editor.done() for editor in editors):
+            seen = call(manager, "GET", path)
+            assert seen["cell"]["units"] == seen["revision"] - 1, seen
+            preview = call(planners[0], "GET", f"{path}/preview?units=1000")
+            assert preview["changes"][0]["before"] == preview["revision"] - 1, preview
+
+    with ThreadPoolExecutor(len(planners) + 2) as pool:
+        editors = [pool.submit(add_ten, index) for index in range(len(planners))]
+        watchers = [pool.submit(watch, period, editors) for period in "ab"]
+        for task in editors + watchers:
+            task.result()
     for period in "a", "b":
         assert read_grid(manager, period)["drinks", "north"] == 10 * len(planners) // 2
 
