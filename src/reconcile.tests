@@ -1,4 +1,5 @@
 import random
+import ./judge
 import ./samples { numbers_of, sum_at, table_of }
 
 fn product(p: Int) -> Cell { Cell { product: "p{p}" } }
@@ -71,32 +72,13 @@ test "no total may pass the largest number" {
 
 // ## Proportion around locks
 
-// What NOTES.md says that each leaf's share goes by, as its `units`.
-fn weighed(free: [Leaf]) -> List<Leaf> {
-  if free.any(each => each.units > 0) { return copy free }
-  has_originals = free.any(each => each.original > 0)
-  free.map(each => Leaf { ..copy each, units: if has_originals { each.original } else { 1 } })
-}
-
-fn is_free(each: Leaf, locks: [Cell], target: Cell) -> Bool {
-  above = samples.cells_above(each)
-  above.has(target) and not above.any(cell => locks.has(cell))
-}
-
 fn expect_in_proportion(leaves: [Leaf], locks: [Cell], target: Cell, units: Units) {
-  free = leaves.filter(each => is_free(each, locks, target))
-  held = leaves.filter(each => not is_free(each, locks, target))
-  left = units - sum_at(held, target)
-  if left < 0 or (left > 0 and free.is_empty()) {
-    // Only a shift beneath locked totals can make room, once the free leaves have nothing to give.
-    after = override(leaves, locks, target, units) catch :locks_in_the_way(_) { return }
-    expect after.all(each => each.units == 0 or not is_free(each, locks, target))
+  after = override(leaves, locks, target, units) catch :locks_in_the_way(_) {
+    expect judge.left_for_free_leaves(leaves, locks, target, units) is none
     return
   }
 
-  after = override(leaves, locks, target, units)
-  expect after.filter(each => not is_free(each, locks, target)) == held
-  samples.expect_shares(weighed(free), after.filter(each => is_free(each, locks, target)), left)
+  judge.expect_rescaled(leaves, locks, target, units, after)
 }
 
 type Digit = Int where 0 <= it <= 9
@@ -160,67 +142,15 @@ test "so they do beneath every total of a grid, around every pair of locks" {
 
 // ## A slow model
 
-// Every way to share `units` among `count` leaves.
-fn splits_of(units: Int, count: Int) -> List<List<Int>> {
-  if count == 1 { return [[units]] }
-  var splits = List<List<Int>>()
-  for last in 0..=units {
-    for others in splits_of(units - last, count - 1) { splits.push(others + [last]) }
-  }
-
-  splits
-}
-
-// Tries all the numbers that give the target `units`, and returns the sets of locks that they move,
-// but not one that has another inside it. So releasing any one set makes room, and takes all of it.
-fn ways_to_make_room(leaves: [Leaf], locks: [Cell], target: Cell, units: Int) -> List<List<Cell>> {
-  beneath = leaves.filter(each => samples.cells_above(each).has(target))
-  is_under = locks.map(lock => beneath.map(each => samples.cells_above(each).has(lock)))
-  var ways = Set<List<Size>>()
-  for split in splits_of(units, beneath.size) {
-    var moved = List<Size>()
-    for lock in 0..locks.size {
-      var change = 0
-      for i, each in beneath {
-        if is_under[lock][i] { change += split[i] - each.units }
-      }
-
-      if change != 0 { moved.push(lock) }
-    }
-
-    ways.add(moved)
-  }
-
-  ways
-    .filter(way => not ways.any(other => other != way and other.all(lock => way.has(lock))))
-    .map(way => way.map(lock => copy locks[lock]))
-}
-
-// A lock is in the way if releasing it is part of making room, for `units` or for a number on the
-// way there.
-fn could_be_named(leaves: [Leaf], locks: [Cell], target: Cell, units: Int) -> Set<Cell> {
-  now = sum_at(leaves, target)
-  var found = Set<Cell>()
-  for number in min(now, units)..=max(now, units) {
-    for way in ways_to_make_room(leaves, locks, target, number) { found.extend(way) }
-  }
-
-  found
-}
-
 type Small = Int where 0 <= it <= 2
 type Amount = Int where 0 <= it <= 7
 type Pick = Int where 0 <= it < 12
 
 fn expect_as_the_model(leaves: [Leaf], locks: [Cell], target: Cell, units: Units) {
   named = in_the_way(leaves, locks, target, units)
-  expect named.is_empty()
-    == ways_to_make_room(leaves, locks, target, units).any(way => way.is_empty())
+  judge.expect_named(leaves, locks, target, units, named)
   expect named.all(lock => locks.has(lock))
   expect named.all(lock => leaves.any(each => lock.covers(each) and target.covers(each)))
-  if not named.is_empty() {
-    expect could_be_named(leaves, locks, target, units).has_all(Set.of(named))
-  }
 
   // Releasing the named locks is enough.
   rest = locks.filter(lock => not named.has(lock))
