@@ -9,6 +9,7 @@ import server/access_test { Customer }
 import server/db { Schema }
 import server/scenarios { Reply, TestClient, anonymous, as_user }
 import server/test_db
+import ./history
 
 with scenarios
 
@@ -552,6 +553,34 @@ test "periods don't cancel out, other regions don't count, and a tie names both"
       == `{"planner":"ann","overrides":2,"net":0,"away":20}`
     expect meg.get("{north_movers}?period=jan").json_at("items.0.furthest") == `["bo"]`
     expect meg.get("{north_movers}?period=feb").json_at("items.0.furthest") == `["ann"]`
+  })
+}
+
+// ## Whole histories
+
+fn play(seed: u64, steps: Int) -> Set<Text> {
+  (meg, ann, bo) = (add_hierarchies(), add_planner("ann"), add_planner("bo"))
+  expect admin().put("/accounts/3/regions/south", "").status() == 204
+  planners = [
+    history.Planner { name: "ann", client: ann, regions: ["north", "south"] },
+    history.Planner { name: "bo", client: bo, regions: ["north"] },
+  ]
+
+  history.play(meg, planners, seed, steps)
+}
+
+test "after any history, the cells, the records and the report are the model's" (seed: u64) {
+  set_time_limit(5m)
+  with_server(() => { _ = play(seed, 50) })
+}
+
+test "so they are after a long one, whose steps end in every way that they can" {
+  set_time_limit(5m)
+  with_server(() => {
+    expect play(1, 400).keys().sorted().join(", ")
+      == "404, already_locked, approve, empty_version, load, load met a lock, lock, not_a_draft, "
+        + "not_your_region, originals_are_final, override, override met a lock, publish, release, "
+        + "reopen, stale_revision, wrong_state"
   })
 }
 

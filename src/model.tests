@@ -1,0 +1,195 @@
+// What the service should have saved, as plain lists, and what its routes should then show.
+import json { Json }
+import server/scenarios { TestClient }
+import ./grid { Cell, Leaf, top }
+import ./samples { sum_at }
+
+pub data Key { version: Int, family: Text, region: Text, period: Text }
+
+pub fn Key.item(self, cell: Cell) -> Text { copy (cell.product else @family) }
+pub fn Key.place(self, cell: Cell) -> Text { copy (cell.store else @region) }
+
+pub fn Key.cell_at(self, item: Str, place: Str) -> Cell {
+  Cell {
+    product: if item == @family { none } else { item },
+    store: if place == @region { none } else { place },
+  }
+}
+
+pub fn Key.path_to(self, cell: Cell) -> Text {
+  "/versions/{@version}/cells/{@item(cell)}/{@place(cell)}/{@period}"
+}
+
+pub data Lock { cell: Cell, units: Int, locked_by: Text, released_by: Text? = none }
+
+// It keeps the whole grid, so that the report needn't be worked out as the server does it.
+pub data Override {
+  planner: Text,
+  cell: Cell,
+  revision: Int,
+  before: List<Leaf>,
+  after: List<Leaf>,
+}
+
+pub data Grid {
+  key: Key,
+  revision: Int = 0,
+  leaves: List<Leaf> = [],
+  locks: List<Lock> = [],
+  overrides: List<Override> = [],
+}
+
+pub fn Grid.has(self, cell: Cell) -> Bool { samples.cells_of(@leaves).has(cell) }
+
+pub fn Grid.locked(self) -> List<Cell> {
+  @locks.filter(lock => lock.released_by is none).map(lock => copy lock.cell)
+}
+
+pub data Decision is Json { action: Text, revision: Int, manager: Text }
+
+pub data Version {
+  id: Int,
+  state: Text = "draft",
+  grids: List<Grid>,
+  decisions: List<Decision> = [],
+}
+
+pub fn Version.revision(self) -> Int { @grids.sum(each => each.revision) }
+
+fn original_at(leaves: [Leaf], cell: Cell) -> Int {
+  sum_at(leaves.map(leaf => Leaf { ..copy leaf, units: leaf.original }), cell)
+}
+
+// ## Cells and records
+
+data ShownCell is Json { item: Text, place: Text, original: Int, units: Int, locked: Bool }
+data ShownGrid is Json { revision: Int, original: Int, units: Int }
+data ShownLock is Json { item: Text, place: Text, units: Int, locked_by: Text, released_by: Text? }
+
+data ShownOverride is Json {
+  item: Text,
+  place: Text,
+  revision: Int,
+  before: Int,
+  after: Int,
+  planner: Text,
+}
+
+fn items_at<T: Json + Owned>(client: TestClient, path: Str) -> List<T> {
+  json.decode<List<T>>(client.get(path).json_at("items"))
+}
+
+pub fn Grid.expect_cells(self, client: TestClient) {
+  reply = client.get(@key.path_to(top))
+  if @leaves.is_empty() {
+    expect reply.status() == 404
+    return
+  }
+
+  expected = samples.cells_of(@leaves).map(cell => ShownCell {
+    item: @key.item(cell),
+    place: @key.place(cell),
+    original: original_at(@leaves, cell),
+    units: sum_at(@leaves, cell),
+    locked: @locked().has(cell),
+  })
+
+  expect reply.int_at("revision") == @revision
+  expect reply.json_at("cell") == json.encode(expected[0])
+  expect json.decode<List<ShownCell>>(reply.json_at("beneath")) == expected[1..]
+}
+
+fn Grid.expect_records(self, client: TestClient) {
+  version = "/versions/{@key.version}"
+  filter = "family={@key.family}&region={@key.region}&period={@key.period}"
+  total = ShownGrid {
+    revision: @revision,
+    original: original_at(@leaves, top),
+    units: sum_at(@leaves, top),
+  }
+
+  expect items_at<ShownGrid>(client, "{version}/forecasts?{filter}")
+    == [total].filter(each => each.revision > 0)
+
+  expect items_at<ShownLock>(client, "{version}/locks?{filter}") == @locks.map(lock => ShownLock {
+    item: @key.item(lock.cell),
+    place: @key.place(lock.cell),
+    units: lock.units,
+    locked_by: lock.locked_by,
+    released_by: lock.released_by,
+  })
+
+  expect items_at<ShownOverride>(client, "{version}/overrides?{filter}")
+    == @overrides.map(made => ShownOverride {
+      item: @key.item(made.cell),
+      place: @key.place(made.cell),
+      revision: made.revision,
+      before: sum_at(made.before, made.cell),
+      after: sum_at(made.after, made.cell),
+      planner: made.planner,
+    })
+}
+
+pub fn Version.expect_shown(self, manager: TestClient) {
+  reply = manager.get("/versions/{@id}")
+  expect reply.text_at("state") == @state and reply.int_at("revision") == @revision()
+  expect items_at<Decision>(manager, "/versions/{@id}/approvals") == @decisions
+  for each in @grids {
+    each.expect_cells(manager)
+    each.expect_records(manager)
+  }
+
+  for region, in_region in @grids.group_by(each => copy each.key.region) {
+    path = "/versions/{@id}/regions/{region}/movers"
+    expect_report(items_at<FamilyReport>(manager, path), in_region)
+    for period, in_period in in_region.group_by(each => copy each.key.period) {
+      expect_report(items_at<FamilyReport>(manager, "{path}?period={period}"), in_period)
+    }
+  }
+}
+
+// ## Who moved a family furthest
+
+data Mover is Json { planner: Text, overrides: Int, net: Int, away: Int }
+
+data FamilyReport is Json {
+  family: Text,
+  original: Int,
+  units: Int,
+  furthest: List<Text>,
+  planners: List<Mover>,
+}
+
+fn distance(leaves: [Leaf]) -> Int { (sum_at(leaves, top) - original_at(leaves, top)).abs() }
+
+fn expect_report(shown: [FamilyReport], grids: [Grid]) {
+  by_family = grids.filter(each => each.revision > 0).group_by(each => copy each.key.family)
+  expect shown == by_family.keys().sorted().map(family => report_on(family, by_family[family]))
+
+  // However it's shared out, somebody answers for every unit that a family has moved.
+  for report in shown {
+    expect report.planners.sum(mover => mover.away)
+      == by_family[report.family].sum(each => distance(each.leaves))
+    expect report.planners.sum(mover => mover.net) == report.units - report.original
+  }
+}
+
+fn report_on(family: Str, grids: [Grid]) -> FamilyReport {
+  by_planner = grids.flat_map(each => copy each.overrides).group_by(made => copy made.planner)
+  var planners = by_planner.map((planner, theirs) => Mover {
+    planner,
+    overrides: theirs.size,
+    net: theirs.sum(made => sum_at(made.after, top) - sum_at(made.before, top)),
+    away: theirs.sum(made => distance(made.after) - distance(made.before)),
+  })
+
+  planners.sort_by(mover => (-mover.away, mover.planner[..]))
+  leaders = planners.filter(mover => mover.away > 0 and mover.away == planners[0].away)
+  FamilyReport {
+    family,
+    original: grids.sum(each => original_at(each.leaves, top)),
+    units: grids.sum(each => sum_at(each.leaves, top)),
+    furthest: leaders.map(mover => copy mover.planner),
+    planners,
+  }
+}
