@@ -24,10 +24,24 @@ pub type Direction = up | down
 // returns cells that make it impossible for as long as all of their limits stand, and no number
 // may be negative.
 pub fn balance(edit slots: Map<Cell, Slot>) -> List<Strain> {
+  claim every cell, slot in slots { has_limits_of(old slots, cell, slot) }
+
   var network = Network.of(slots)
-  while network.move_surplus() {}
-  for arc in network.arcs { slots[arc.cell] = arc.slot }
+  while network.move_surplus() {
+    invariant every arc in network.arcs { has_limits_of(old slots, arc.cell, arc.slot) }
+  }
+
+  for arc in network.arcs {
+    invariant every cell, slot in slots { has_limits_of(old slots, cell, slot) }
+
+    slots[arc.cell] = arc.slot
+  }
+
   network.strains()
+}
+
+pub spec fn has_limits_of(slots: Map<Cell, Slot>, cell: Cell, slot: Slot) -> Bool {
+  slots.get(cell) is some(given) and slot.least == given.least and slot.most == given.most
 }
 
 type Junction = source | product(Text) | store(Text) | sink
@@ -63,7 +77,17 @@ fn Arc.send_from(edit self, node: Size, amount: Int) {
 type Node { surplus: Int = 0, arcs: List<Size> = [] }
 type Network { nodes: List<Node>, arcs: List<Arc> }
 
+spec fn differ_only_in_units(before: [Arc], after: [Arc]) -> Bool {
+  after.size == before.size and every i, arc in after {
+    arc.cell == before[i].cell
+      and arc.slot.least == before[i].slot.least
+      and arc.slot.most == before[i].slot.most
+  }
+}
+
 fn Network.of(slots: Map<Cell, Slot>) -> Network {
+  claim every arc in result.arcs { has_limits_of(slots, arc.cell, arc.slot) }
+
   var numbers = Map<Junction, Size>(), arcs = List<Arc>()
   for cell, slot in slots {
     (from, to) = ends_of(cell)
@@ -114,6 +138,8 @@ fn Network.distances_from_surplus(self) -> List<Int?> {
 
 // Moves all that it can along the routes that are now shortest. Returns whether anything moved.
 fn Network.move_surplus(edit self) -> Bool {
+  claim differ_only_in_units(old @arcs, @arcs)
+
   distances = @distances_from_surplus()
   var tried = List.filled(@nodes.size, 0), has_moved = false
   for start in 0..@nodes.size {
@@ -152,6 +178,8 @@ fn Network.find_route(self, start: Size, distances: [Int?], edit tried: List<Int
 }
 
 fn Network.send(edit self, route: Route) {
+  claim differ_only_in_units(old @arcs, @arcs)
+
   var amount = min(@nodes[route.start].surplus, -@nodes[route.end].surplus)
   for (node, index) in route.steps { amount = min(amount, @arcs[index].room_from(node)) }
   for (node, index) in route.steps { @arcs[index].send_from(node, amount) }

@@ -130,6 +130,11 @@ pub fn override(leaves: [Leaf], locks: [Cell], target: Cell, units: Units) -> Li
     }
   }
 
+  // A refusal for locks names at least one, and only cells that are locked.
+  claim if fails Refusal.locks_in_the_way(named) {
+    named.size > 0 and every cell in named { locks.has(cell) }
+  }
+
   fitted = fit_or_refuse(leaves.filter(leaf => target.covers(leaf)), locks, units)
   after = leaves.map(leaf => {
     Leaf {
