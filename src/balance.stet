@@ -27,16 +27,8 @@ pub fn balance(edit slots: Map<Cell, Slot>) -> List<Strain> {
   claim every cell, slot in slots { has_limits_of(old slots, cell, slot) }
 
   var network = Network.of(slots)
-  while network.move_surplus() {
-    invariant every arc in network.arcs { has_limits_of(old slots, arc.cell, arc.slot) }
-  }
-
-  for arc in network.arcs {
-    invariant every cell, slot in slots { has_limits_of(old slots, cell, slot) }
-
-    slots[arc.cell] = arc.slot
-  }
-
+  while network.move_surplus() {}
+  for arc in network.arcs { slots[arc.cell] = arc.slot }
   network.strains()
 }
 

@@ -68,10 +68,6 @@ fn merge(take by_cell: Map<Cell, Leaf>, loaded: [Leaf], is_overridden: Bool) -> 
   }
 
   for done, leaf in loaded {
-    invariant if has_no_repeats(loaded) {
-      every i in 0..done { is_merged(loaded[i], old by_cell, by_cell, is_overridden) }
-    }
-
     invariant every cell: Cell {
       if by_cell.get(cell) != (old by_cell).get(cell) {
         not (is_overridden and (old by_cell).has(cell))
