@@ -8,6 +8,8 @@
 - **What does "furthest from its original forecast" measure?** Here an override counts for how much
   further from the original it left the family's total in that region and period, so one that brings
   it back counts as negative. The report also gives each planner's plain net change.
+- **Should a refusal name every lock in the way, or the fewest to release?** Here a cut to 5 under
+  locks of 10 and 1 names both, though releasing the first would do.
 - **May everyone read drafts, and other regions?** Here they may. Only changes are limited by role.
 
 ## Rules that must always hold
