@@ -45,6 +45,12 @@ test "where locks cross, units shift beneath them if nothing else makes room" {
   expect stopped_by([product(0), store(0)], top, 39) == [product(0)]
 }
 
+test "the leaves that give those units up do so in proportion" {
+  leaves = table_of([[30, 20, 40], [30, 30, 30], [30, 30, 30]])
+  expect numbers_of(override(leaves, [product(0), store(0)], top, 120))
+    == [60, 10, 20, 15, 0, 0, 15, 0, 0]
+}
+
 test "a refusal names the locks in the way, and no others" {
   expect stopped_by([leaf(0, 1), leaf(1, 1)], top, 69) == [leaf(0, 1), leaf(1, 1)]
   expect stopped_by([store(0), store(1), product(1)], product(0), 41) == [store(0), store(1)]
