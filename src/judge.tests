@@ -9,19 +9,19 @@ pub fn expect_rescaled(leaves: [Leaf], locks: [Cell], target: Cell, units: Int, 
   expect locks.all(lock => sum_at(after, lock) == sum_at(leaves, lock))
   expect leaves.all(each => samples.cells_above(each).has(target) or after.has(each))
 
-  rescaled = after.filter(each => is_free(each, locks, target))
-  left = left_for_free_leaves(leaves, locks, target, units) else {
-    // Units only shift beneath locked totals once the free leaves have nothing to give.
-    expect rescaled.all(each => each.units == 0)
-    return
+  // No lock is a reason to treat two leaves differently if they're under just the same ones.
+  beneath = leaves.filter(each => samples.cells_above(each).has(target))
+  for _, alike in beneath.group_by(each => locks_above(each, locks)) {
+    rescaled = after.filter(each => alike.any(known => known.cell() == each.cell()))
+    samples.expect_shares(weighed(alike), rescaled, sum_at(rescaled, target))
   }
 
-  expect leaves.all(each => is_free(each, locks, target) or after.has(each))
-  samples.expect_shares(
-    weighed(leaves.filter(each => is_free(each, locks, target))),
-    rescaled,
-    left,
-  )
+  // Units only shift beneath locked totals once the free leaves have nothing to give.
+  if left_for_free_leaves(leaves, locks, target, units) is none {
+    expect after.all(each => not is_free(each, locks, target) or each.units == 0)
+  } else {
+    expect leaves.all(each => is_free(each, locks, target) or after.has(each))
+  }
 }
 
 // What the free leaves have to add up to if no other moves. It's none if they can't.
@@ -32,15 +32,18 @@ pub fn left_for_free_leaves(leaves: [Leaf], locks: [Cell], target: Cell, units: 
 }
 
 // What NOTES.md says that each leaf's share goes by, as its `units`.
-fn weighed(free: [Leaf]) -> List<Leaf> {
-  if free.any(each => each.units > 0) { return copy free }
-  has_originals = free.any(each => each.original > 0)
-  free.map(each => Leaf { ..copy each, units: if has_originals { each.original } else { 1 } })
+fn weighed(alike: [Leaf]) -> List<Leaf> {
+  if alike.any(each => each.units > 0) { return copy alike }
+  has_originals = alike.any(each => each.original > 0)
+  alike.map(each => Leaf { ..copy each, units: if has_originals { each.original } else { 1 } })
+}
+
+fn locks_above(each: Leaf, locks: [Cell]) -> List<Cell> {
+  samples.cells_above(each).filter(cell => locks.has(cell))
 }
 
 fn is_free(each: Leaf, locks: [Cell], target: Cell) -> Bool {
-  above = samples.cells_above(each)
-  above.has(target) and not above.any(cell => locks.has(cell))
+  samples.cells_above(each).has(target) and locks_above(each, locks).is_empty()
 }
 
 // ## Whether it should have been

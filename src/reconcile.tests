@@ -146,6 +146,32 @@ test "so they do beneath every total of a grid, around every pair of locks" {
   }
 }
 
+// Few of those overrides have to shift units, so these lock totals that cross, and try numbers all
+// the way from nothing to twice the grid's. A 1 in `locked` locks that leaf too.
+test "where locks cross, leaves under the same ones keep their proportions" (
+  rows: [[Digit; 4]; 4],
+  locked: [[Digit; 4]; 4],
+  products: [Bool; 4],
+  stores: [Bool; 4],
+) {
+  var locks = List<Cell>()
+  for p, row in locked {
+    if products[p] { locks.push(product(p)) }
+    if stores[p] { locks.push(store(p)) }
+    for s, drawn in row {
+      if drawn == 1 { locks.push(leaf(p, s)) }
+    }
+  }
+
+  // At the larger scale, twice a grid of nines is nearly the largest number.
+  for scale in [1, max_units / 288] {
+    leaves = table_of(rows.map(row => row[..].map(digit => Units(digit * scale))))
+    now = sum_at(leaves, top)
+    for eighths in 0..=16 { expect_in_proportion(leaves, locks, top, now * eighths / 8) }
+    expect_in_proportion(leaves, locks, top, max_units)
+  }
+}
+
 // ## A slow model
 
 type Small = Int where 0 <= it <= 2
