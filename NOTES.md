@@ -10,6 +10,9 @@
   it back counts as negative. The report also gives each planner's plain net change.
 - **Should a refusal name every lock in the way, or the fewest to release?** Here a cut to 5 under
   locks of 10 and 1 names both, though releasing the first would do.
+- **Where several locks cross, which crossing should make room?** With two products and a store
+  locked, a deep cut shifts units within the first product by code, and only then within the second.
+  Sharing the shift between them would be more even, but would move more cells.
 - **May everyone read drafts, and other regions?** Here they may. Only changes are limited by role.
 
 ## Rules that must always hold
@@ -29,8 +32,9 @@
 - If the cells to be rescaled are all zero, the total is spread as their original forecast was, or
   evenly if that was all zero too. Otherwise a zero's share is zero.
 - Cells under a locked total keep their numbers, unless nothing else makes room. That only happens
-  where a product's lock crosses a store's. Units then shift beneath those totals by the shortest
-  route, and not in proportion, so a zero may rise. The preview shows it.
+  where a product's lock crosses a store's. Units then shift beneath those totals, and cells that are
+  under just the same locks keep their proportions. The cell where two locks cross may rise from
+  zero. The preview shows it.
 - An override to the number that a cell has already is accepted and recorded, even if it's locked.
 - Each lock that an override's refusal names helps to keep the cell from the number asked for, or from
   one on the way there. Releasing all of them is always enough, though fewer may do.

@@ -32,7 +32,7 @@ fn add_routes(edit router: http.Router<Text>) {
   router.health("/healthz", () => true)
 
   // These work on a whole grid inside a transaction, where they can't share the core. The largest
-  // takes a second or two, and up to 300 MB.
+  // takes a second or two, and up to 350 MB.
   router.with(http.Options { cpu: grid_work_limit, memory: 512 << 20 }, group => {
     forecasts.add_routes(edit group)
     cells.add_routes(edit group)

@@ -133,10 +133,7 @@ pub fn override(leaves: [Leaf], locks: [Cell], target: Cell, units: Units) -> Li
 
   fitted = fit_or_refuse(leaves.filter(leaf => target.covers(leaf)), locks, units)
   after = leaves.map(leaf => {
-    Leaf {
-      ..copy leaf,
-      units: if target.covers(leaf) { fitted[leaf.cell()].units } else { leaf.units },
-    }
+    Leaf { ..copy leaf, units: if target.covers(leaf) { fitted[leaf.cell()] } else { leaf.units } }
   })
 
   totals = Totals.of(after)
@@ -161,7 +158,7 @@ fn moved_locks(before: Totals, after: Totals, locks: [Cell]) -> List<Cell> {
 // One lock can hide behind another, as a leaf's does behind its store's. So a refusal goes on
 // setting aside the locks that it meets until the rest leave room, and releasing them all is then
 // enough.
-fn fit_or_refuse(leaves: [Leaf], locks: [Cell], units: Units) -> Map<Cell, Slot> {
+fn fit_or_refuse(leaves: [Leaf], locks: [Cell], units: Units) -> Map<Cell, Units> {
   current = Totals.of(leaves)
   var standing = Set.of(locks)
   if units != current.at(top).units { _ = standing.swap_remove(top) }
@@ -170,7 +167,7 @@ fn fit_or_refuse(leaves: [Leaf], locks: [Cell], units: Units) -> Map<Cell, Slot>
     strains = balance.balance(edit slots)
     if strains.is_empty() {
       in_the_way = locks.filter(lock => not standing.has(lock))
-      if in_the_way.is_empty() { return slots }
+      if in_the_way.is_empty() { return in_proportion(leaves, standing, slots) }
       fail Refusal.locks_in_the_way(in_the_way)
     }
 
@@ -180,20 +177,21 @@ fn fit_or_refuse(leaves: [Leaf], locks: [Cell], units: Units) -> Map<Cell, Slot>
   }
 }
 
-// The leaves that are under no lock take the whole change, in proportion. If they can't, because
-// there are none or they've reached zero, the slots don't add up yet. Balancing them then shifts
-// units between the leaves of locked totals, which can make room where a product's lock crosses a
-// store's.
+// The leaves that are under no lock take the whole change, and for now the first has all their
+// units. If they can't, because there are none or they've reached zero, the slots don't add up yet.
+// Balancing them then shifts units between the leaves of locked totals, which can make room where a
+// product's lock crosses a store's.
 fn first_choice(
   leaves: [Leaf],
   current: Totals,
   locks: Set<Cell>,
   units: Units,
 ) -> Map<Cell, Slot> {
-  var chosen = leaves.filter(leaf => is_held(leaf, locks))
-  free = leaves.filter(leaf => not is_held(leaf, locks))
+  var chosen = leaves.filter(leaf => not locks_over(leaf, locks).is_empty())
   left = max(units - chosen.sum(leaf => leaf.units), 0)
-  if not free.is_empty() { chosen.append(rescale.rescale(free, left)) }
+  for i, leaf in leaves.filter(leaf => locks_over(leaf, locks).is_empty()) {
+    chosen.push(Leaf { ..copy leaf, units: if i == 0 { left } else { 0 } })
+  }
 
   var slots = Map<Cell, Slot>()
   for cell, total in Totals.of(chosen).by_cell {
@@ -209,8 +207,22 @@ fn first_choice(
   slots
 }
 
-fn is_held(leaf: Leaf, locks: Set<Cell>) -> Bool {
-  locks.has(leaf.cell())
-    or locks.has(Cell { product: leaf.product })
-    or locks.has(Cell { store: leaf.store })
+// The slots fit, but in no proportion. Leaves that are under just the same locks can share out
+// their units in any way without moving one, so each such group is rescaled to the sum that it has.
+fn in_proportion(leaves: [Leaf], locks: Set<Cell>, slots: Map<Cell, Slot>) -> Map<Cell, Units> {
+  var numbers = Map<Cell, Units>()
+  for _, alike in leaves.group_by(leaf => locks_over(leaf, locks)) {
+    for leaf in rescale.rescale(alike, alike.sum(leaf => slots[leaf.cell()].units)) {
+      numbers[leaf.cell()] = leaf.units
+    }
+  }
+
+  numbers
+}
+
+// This leaves out `top`, which is over every leaf.
+fn locks_over(leaf: Leaf, locks: Set<Cell>) -> List<Cell> {
+  [leaf.cell(), Cell { product: leaf.product }, Cell { store: leaf.store }].filter(
+    cell => locks.has(cell)
+  )
 }
