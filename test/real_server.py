@@ -1,9 +1,10 @@
 #!/usr/bin/env python3
-"""Runs the built server on a real database: planners racing, and then the largest grid."""
+"""Runs the built server on a real database: planners racing, the largest grid, and a busy planner."""
 import json
 import os
 import random
 import subprocess
+import threading
 import time
 import urllib.error
 import urllib.request
@@ -138,6 +139,38 @@ def largest_grid(manager, planner, products, stores):
     assert report["items"][0]["planners"][0]["away"] == least - whole
 
 
+def while_busy(planner, action):
+    """Acts while a planner keeps several slow edits to the largest grid under way, all refused."""
+    done = threading.Event()
+
+    def keep_trying():
+        while not done.is_set():
+            path = "/versions/1/cells/drinks/north/big/lock"
+            call(planner, "PUT", path, {"revision": 0}, expected=[403, 409])
+
+    with ThreadPoolExecutor(4) as pool:
+        tries = [pool.submit(keep_trying) for _ in range(4)]
+        try:
+            time.sleep(1)
+            action()
+        finally:
+            done.set()
+        for task in tries:
+            task.result()
+
+
+def busy_planner(manager, planner):
+    """A planner who never stops editing can't hold off an approval, or the loss of their region."""
+    revision = call(manager, "GET", "/versions/1")["revision"]
+
+    def decide(action):
+        call(manager, "POST", "/versions/1/approvals", {"action": action, "revision": revision})
+
+    while_busy(planner, lambda: decide("approve"))
+    decide("reopen")
+    while_busy(planner, lambda: call(ADMIN, "DELETE", "/accounts/3/regions/north"))
+
+
 def main():
     manager = call(ADMIN, "POST", "/accounts", {"name": "meg", "role": "manager"})["token"]
     call(manager, "POST", "/families", {"code": "drinks", "name": "Drinks"})
@@ -152,6 +185,7 @@ def main():
     planners = [add_planner(f"planner {n}") for n in range(8)]
     race(manager, planners)
     largest_grid(manager, planners[0], products, stores)
+    busy_planner(manager, planners[0])
 
 
 if __name__ == "__main__":
