@@ -729,6 +729,52 @@ test "an edit that comes while its region is being withdrawn is refused" {
   })
 }
 
+// What puts an end to a planner's edits, and how they're refused afterwards.
+table Stop   | refusal: Str {
+  withdrawal | "403 not_your_region"
+  approval   | "409 not_a_draft"
+}
+
+fn Stop.send(self, manager: TestClient, revision: Int) -> Reply {
+  match self {
+    :withdrawal => admin().delete("/accounts/3/regions/north")
+    :approval => decide(manager, "approve", revision)
+  }
+}
+
+// Otherwise a stream of edits could keep it waiting for ever.
+test "no edit overtakes what's waiting to put an end to it" {
+  with_server(() => {
+    (meg, ann) = (add_draft(), add_planner("ann"))
+    expect lock(ann, "tea/york", 1).status() == 200
+    expect meg.post(spring_forecasts, load_of("cola york 5", 0, "drinks/north/feb")).status() == 200
+    (stop, kind) = (each(Stop.all), each(EditKind.all))
+    replies = while_holding(["select from grid where period = 'feb' for update"], 3, i => match i {
+      0 => override_at(ann, "cola/york", 6, 0, "feb")
+      1 => stop.send(meg, 3)
+      else => edit_of(kind, ann, 2)
+    })
+
+    expect refusal(replies[2].0) == stop.refusal
+    expect replies[1].0.status() < 300 and refusal(replies[0].0) == "409 stale_revision"
+    expect meg.get("/versions/1").int_at("revision") == 3
+  })
+}
+
+test "nor does a load overtake an approval" {
+  with_server(() => {
+    meg = add_draft()
+    replies = while_holding(["select from grid for update"], 3, i => match i {
+      0 => meg.post(spring_forecasts, load_of("cola york 5"))
+      1 => decide(meg, "approve", 1)
+      else => meg.post(spring_forecasts, load_of("cola york 5", 0, "drinks/north/feb"))
+    })
+
+    expect replies.map(each => each.0.status()) == [409, 200, 409]
+    expect refusal(replies[2].0) == "409 not_a_draft"
+  })
+}
+
 test "whatever fails, an override that's retried is made once, and whole" {
   set_time_limit(5m)
   with_server(() => {
