@@ -10,6 +10,7 @@ import server/db { Tx }
 import server/http { SignedIn }
 import server/tables
 import server/verbs { NoDatabase }
+import ./turns
 
 // ## Callers
 
@@ -90,6 +91,7 @@ pub fn Manager.loading(self, region: Str) -> Editor { Editor { id: @id, region }
 // A planner works only in the regions that they have now. They keep this one until the commit, so
 // that no edit lands after its withdrawal has been answered.
 pub fn Planner.editing(self, edit tx: Tx, region: Str) -> Editor {
+  turns.share(edit tx, :account(@id))
   granted = tx.one<Text>("select region from {@grant_of(region)} for share")
   Editor { id: @id, region: granted else fail not_your_region() }
 }

@@ -9,6 +9,7 @@ import server/verbs { Verbs }
 import ./access { Admin, Role }
 import ./hierarchy
 import ./inputs { Code, Name, Paging }
+import ./turns
 
 pub fn add_routes(edit router: http.Router<Text>) {
   router.change("POST /accounts", add_account)
@@ -77,6 +78,7 @@ fn grant_region(admin: Admin, edit tx: Tx, id: Int, region: Code) {
 }
 
 fn withdraw_region(admin: Admin, edit tx: Tx, id: Int, region: Code) {
+  turns.take_alone(edit tx, :account(id))
   tx.must_change("""
     delete from {access.planner_regions_for(admin)} where planner_id = {id} and region = {region}
     """)

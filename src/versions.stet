@@ -8,6 +8,7 @@ import server/row_ids { Searchable }
 import server/verbs { Verbs }
 import ./access { Editor, Manager }
 import ./inputs { Name, Paging }
+import ./turns
 
 pub fn add_routes(edit router: http.Router<Text>) {
   router.change("POST /versions", add_version)
@@ -39,6 +40,7 @@ pub fn find(edit tx: Tx, id: Int) -> Version {
 
 // Waits for the edits that are under way, and keeps others out until the commit.
 pub fn find_to_decide(edit tx: Tx, manager: Manager, id: Int) -> Version {
+  turns.take_alone(edit tx, :version(id))
   _ = tx.one<Int>("select id from {access.versions_for(manager)} where id = {id} for no key update")
     else fail no_such_version()
   find(edit tx, id)
@@ -46,6 +48,7 @@ pub fn find_to_decide(edit tx: Tx, manager: Manager, id: Int) -> Version {
 
 // Fails unless the version is a draft, which it then stays until the commit.
 pub fn hold_draft(edit tx: Tx, editor: Editor, id: Int) {
+  turns.share(edit tx, :version(id))
   held =
     tx.one<State>("select state from {access.versions_to_hold(editor)} where id = {id} for share")
   (held else fail no_such_version()).insist_on_draft()
