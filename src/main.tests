@@ -775,6 +775,37 @@ test "nor does a load overtake an approval" {
   })
 }
 
+// Sends a request whose body takes two seconds to arrive, and meanwhile does something else.
+fn slowly(
+  client: TestClient,
+  send: concurrent fn(TestClient) -> Reply,
+  meanwhile: concurrent fn(),
+) -> Reply {
+  (reply, _) = tasks.all(
+    () => send(client.with_slow_body(2s)),
+    () => {
+      sim.sleep(500ms)
+      meanwhile()
+    },
+  )
+
+  reply
+}
+
+test "a manager can't publish once their token is revoked, even if they'd begun to ask" {
+  with_server(() => {
+    meg = add_draft()
+    expect decide(meg, "approve", 1).status() == 200
+    reply = slowly(
+      meg,
+      slow => decide(slow, "publish", 1),
+      () => { expect admin().delete("/accounts/2/token").status() == 204 },
+    )
+
+    expect reply.status() == 401 and admin().get("/published").status() == 404
+  })
+}
+
 test "whatever fails, an override that's retried is made once, and whole" {
   set_time_limit(5m)
   with_server(() => {
