@@ -733,12 +733,16 @@ test "an edit that comes while its region is being withdrawn is refused" {
 table Stop   | refusal: Str {
   withdrawal | "403 not_your_region"
   approval   | "409 not_a_draft"
+  revocation | "401 token_revoked"
+  new_token  | "401 token_revoked"
 }
 
 fn Stop.send(self, manager: TestClient, revision: Int) -> Reply {
   match self {
     :withdrawal => admin().delete("/accounts/3/regions/north")
     :approval => decide(manager, "approve", revision)
+    :revocation => admin().delete("/accounts/3/token")
+    :new_token => admin().post("/accounts/3/token", "")
   }
 }
 
@@ -803,6 +807,51 @@ test "a manager can't publish once their token is revoked, even if they'd begun 
     )
 
     expect reply.status() == 401 and admin().get("/published").status() == 404
+  })
+}
+
+test "nor can any role read or write anything with a token that ended while they were asking" {
+  with_server(() => {
+    (meg, ann, vic) = (add_draft(), add_planner("ann"), add_account("vic", "viewer"))
+    (client, id, method, path, body) = each(
+      (meg, 2, "POST", "/families", entry("toys")),
+      (meg, 2, "POST", copy spring_forecasts, load_of("cola york 1", 1)),
+      (meg, 2, "GET", copy north_movers, "\{\}"),
+      (ann, 3, "POST", "{path_to("cola/york")}/overrides", `{"units":1,"revision":1}`),
+      (vic, 4, "GET", path_to("drinks/north"), "\{\}"),
+      (vic, 4, "GET", "/families", "\{\}"),
+    )
+    ending = each("DELETE", "POST")
+    reply = slowly(
+      client,
+      slow => slow.call(method, path, body),
+      () => {
+        expect admin().call(ending, "/accounts/{id}/token", "").status() < 300
+      },
+    )
+
+    expect refusal(reply) == "401 token_revoked"
+    expect admin().get("/versions/1").int_at("revision") == 1
+    expect admin().get("/families").int_at("items.size") == 2
+  })
+}
+
+test "an edit that's under way is saved before its token ends, and not after" {
+  with_server(() => {
+    (meg, ann) = (add_draft(), add_planner("ann"))
+    (is_load, ending) = (each(false, true), each("DELETE", "POST"))
+    replies = while_holding(["select from grid for update"], 2, i => {
+      if i == 0 and is_load {
+        return meg.post(spring_forecasts, load_of("cola york 31", 1))
+      }
+
+      if i == 0 { return override_at(ann, "cola/york", 31, 1) }
+      expect admin().call(ending, "/accounts/{if is_load { 2 } else { 3 }}/token", "").status()
+        < 300
+      admin().get("/versions/1")
+    })
+
+    expect replies[0].0.int_at("revision") == 2 and replies[1].0.int_at("revision") == 2
   })
 }
 
