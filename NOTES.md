@@ -40,8 +40,8 @@
   one on the way there. Releasing all of them is always enough, though fewer may do.
 - Any of a region's planners may release any lock there. A lock outlasts its planner's access.
 - A manager's decision waits for the version's edits that are under way, and later ones wait for it.
-- Withdrawing a region waits in the same way for that planner's edits, and none there is saved
-  after it's answered. Revoking or replacing a token only stops requests that haven't begun.
+- Withdrawing a region, or revoking or replacing a token, waits in the same way for that account's
+  writes. None that it rules out is saved after it's answered, though a read that's running may finish.
 - Two edits to one grid conflict even if they're to different cells. Edits to different grids don't.
 - A cell exists only once a forecast is loaded at it or beneath it, so an override never gives a store
   a product that it has no forecast for.

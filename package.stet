@@ -8,6 +8,9 @@ limits src/main.stet
   // One file says which rows a statement can reach.
   only src/access may use server/tables
 
+  // A route takes one of that file's callers, which check that their token still stands.
+  only src/access may use http.SignedIn.admit, http.Anyone.admit
+
   // Grids change only by an edit, which checks their revision.
   only src/stored may use src/access.grids_for, src/access.forecasts_for
   only src/versions may use src/access.versions_to_hold

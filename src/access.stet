@@ -21,64 +21,94 @@ pub Role is Json
 pub Role is Row
 
 // The first migration adds this account.
-const admin_id: Str = "1"
+const admin_id = 1
+
+// Whoever sent a request, and the token that they sent. The admin's isn't stored, so has no hash.
+pub type Bearer { id: Int, token_hash: [u8; 32]? }
+
+fn Bearer.account(self) -> Text { "{@id}" }
 
 data TokenOwner is Row { id: Int, role: Role }
 
 // The admin's token is a setting. Every other is stored, as its hash.
-pub fn sign_in(request: http.SignInRequest, admin_token: keys.Key) -> auth.SignIn<Text> {
+pub fn sign_in(request: http.SignInRequest, admin_token: keys.Key) -> auth.SignIn<Bearer> {
   proof = auth.verify_key("ADMIN_TOKEN", request.bearer(), admin_token) catch e {
     return auth.key_unavailable(e)
   }
 
   if proof is not none {
-    return auth.by_proof_lookup(proof, _ => :found(copy admin_id, Int(Role.admin)))
+    admin = Bearer { id: admin_id, token_hash: none }
+    return auth.by_proof_lookup_with_id(proof, _ => :found(admin, Int(Role.admin)), Bearer.account)
   }
 
-  auth.by_hash(request.bearer(), hash => {
-    owner = Accounts.whole().find_by_token<TokenOwner>("token_hash", hash) else return :unknown
-    :found("{owner.id}", Int(owner.role))
-  })
+  auth.by_hash_with_id(request.bearer(), find_bearer, Bearer.account)
+}
+
+fn find_bearer(take hash: [u8; 32]) -> auth.LookupResult<Bearer> {
+  owner = Accounts.whole().find_by_token<TokenOwner>("token_hash", hash) else return :unknown
+  :found(Bearer { id: owner.id, token_hash: hash }, Int(owner.role))
+}
+
+// `sign_in` may have run a while ago, before the request's body arrived.
+fn Bearer.insist_token_stands(self, edit tx: Tx) {
+  hash = @token_hash else return
+  _ = tx.one<Int>("select id from {Accounts.rows()} where id = {@id} and token_hash = {hash}")
+    else fail error.new(401, "That token has been revoked or replaced.", code: "token_revoked")
 }
 
 // An account's role never changes, so the one that `sign_in` read is still right.
-fn insist_on(role: Role, caller: SignedIn<Text>) {
+fn insist_on(role: Role, caller: SignedIn<Bearer>) {
   if caller.role != Int(role) {
     fail error.forbidden("That needs the {role} role.", "wrong_role")
   }
 }
 
+// Returns the caller's account, whose token and regions they then keep until the commit.
+fn admit_as(role: Role, caller: SignedIn<Bearer>, edit tx: Tx) -> Int {
+  insist_on(role, caller)
+  bearer = caller.id
+  turns.share(edit tx, :account(bearer.id))
+  bearer.insist_token_stands(edit tx)
+  bearer.id
+}
+
+// Anyone who's signed in.
+pub check Reader {}
+
+pub Reader is verbs.Caller<Bearer> {
+  checks = ["token"]
+  may_write = false
+  fn admit(take by: SignedIn<Bearer>, _given: (), edit tx: Tx) -> Reader {
+    by.id.insist_token_stands(edit tx)
+    Reader {}
+  }
+}
+
 pub check Admin {}
 
-pub Admin is verbs.Caller<Text> {
+pub Admin is verbs.Caller<Bearer> {
   checks = ["admin"]
-  fn admit(take by: SignedIn<Text>, _given: (), edit _tx: NoDatabase) -> Admin {
+  fn admit(take by: SignedIn<Bearer>, _given: (), edit _tx: NoDatabase) -> Admin {
     insist_on(:admin, by)
     Admin {}
   }
 }
 
-fn account_of(caller: SignedIn<Text>) -> Int {
-  caller.id.to_int() else panic("sign_in gives every caller their account's number")
-}
-
 pub check Manager { pub readonly id: Int }
 
-pub Manager is verbs.Caller<Text> {
-  checks = ["manager"]
-  fn admit(take by: SignedIn<Text>, _given: (), edit _tx: NoDatabase) -> Manager {
-    insist_on(:manager, by)
-    Manager { id: account_of(by) }
+pub Manager is verbs.Caller<Bearer> {
+  checks = ["token", "manager"]
+  fn admit(take by: SignedIn<Bearer>, _given: (), edit tx: Tx) -> Manager {
+    Manager { id: admit_as(:manager, by, edit tx) }
   }
 }
 
 pub check Planner { pub readonly id: Int }
 
-pub Planner is verbs.Caller<Text> {
-  checks = ["planner"]
-  fn admit(take by: SignedIn<Text>, _given: (), edit _tx: NoDatabase) -> Planner {
-    insist_on(:planner, by)
-    Planner { id: account_of(by) }
+pub Planner is verbs.Caller<Bearer> {
+  checks = ["token", "planner"]
+  fn admit(take by: SignedIn<Bearer>, _given: (), edit tx: Tx) -> Planner {
+    Planner { id: admit_as(:planner, by, edit tx) }
   }
 }
 
@@ -91,7 +121,6 @@ pub fn Manager.loading(self, region: Str) -> Editor { Editor { id: @id, region }
 // A planner works only in the regions that they have now. They keep this one until the commit, so
 // that no edit lands after its withdrawal has been answered.
 pub fn Planner.editing(self, edit tx: Tx, region: Str) -> Editor {
-  turns.share(edit tx, :account(@id))
   granted = tx.one<Text>("select region from {@grant_of(region)} for share")
   Editor { id: @id, region: granted else fail not_your_region() }
 }

@@ -6,12 +6,12 @@ import server/auth
 import server/db { Page, Tx }
 import server/http
 import server/verbs { Verbs }
-import ./access { Admin, Role }
+import ./access { Admin, Bearer, Role }
 import ./hierarchy
 import ./inputs { Code, Name, Paging }
 import ./turns
 
-pub fn add_routes(edit router: http.Router<Text>) {
+pub fn add_routes(edit router: http.Router<Bearer>) {
   router.change("POST /accounts", add_account)
   router.read("GET /accounts", list_accounts)
 
@@ -52,6 +52,7 @@ fn list_accounts(admin: Admin, paging: Paging) -> Page<ListedAccount> {
 
 // The account's last token stops working.
 fn replace_token(admin: Admin, edit tx: Tx, id: Int) -> http.Response {
+  turns.take_alone(edit tx, :account(id))
   token = auth.new_token()
   tx.must_change(
     "update {access.accounts_for(admin)} set token_hash = {token.hash} where id = {id}"
@@ -61,6 +62,7 @@ fn replace_token(admin: Admin, edit tx: Tx, id: Int) -> http.Response {
 
 // The account itself stays, since the records name it.
 fn revoke_token(admin: Admin, edit tx: Tx, id: Int) {
+  turns.take_alone(edit tx, :account(id))
   tx.must_change("update {access.accounts_for(admin)} set token_hash = null where id = {id}")
 }
 

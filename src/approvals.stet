@@ -3,13 +3,13 @@ import error
 import json { Json }
 import sql { Row }
 import server/db { Page, Tx }
-import server/http { SignedIn }
+import server/http
 import server/verbs { Verbs }
-import ./access { Manager }
+import ./access { Bearer, Manager, Reader }
 import ./inputs { Paging }
 import ./versions { State, Version }
 
-pub fn add_routes(edit router: http.Router<Text>) {
+pub fn add_routes(edit router: http.Router<Bearer>) {
   router.change("POST /versions/:version/approvals", decide)
   router.query("GET /versions/:version/approvals", list_decisions)
   router.query("GET /published", show_published)
@@ -71,12 +71,7 @@ data ListedDecision is Json, Row {
   made_at: Moment,
 }
 
-fn list_decisions(
-  _: SignedIn<Text>,
-  edit tx: Tx,
-  version: Int,
-  paging: Paging,
-) -> Page<ListedDecision> {
+fn list_decisions(_: Reader, edit tx: Tx, version: Int, paging: Paging) -> Page<ListedDecision> {
   versions.insist_exists(edit tx, version)
   rows: sql.Rows<ListedDecision> = """
     select approval.id, action, revision, person.name as manager, made_at
@@ -87,7 +82,7 @@ fn list_decisions(
 }
 
 // The version that was published last.
-fn show_published(_: SignedIn<Text>, edit tx: Tx) -> Version {
+fn show_published(_: Reader, edit tx: Tx) -> Version {
   id = tx.one<Int>(
     "select version_id from {access.approvals()} where action = 'publish' order by id desc limit 1"
   )

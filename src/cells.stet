@@ -1,14 +1,15 @@
 // Finds a cell by its item, place and period, and shows it with all that's beneath it.
 import json { Json }
 import server/db { Tx }
-import server/http { SignedIn }
+import server/http
 import server/verbs { Verbs }
+import ./access { Bearer, Reader }
 import ./grid { Cell, Total, Totals }
 import ./hierarchy
 import ./inputs { Code }
 import ./stored { Grid, Key }
 
-pub fn add_routes(edit router: http.Router<Text>) {
+pub fn add_routes(edit router: http.Router<Bearer>) {
   router.query("GET /versions/:version/cells/:item/:place/:period", show_cell)
 }
 
@@ -50,7 +51,7 @@ fn view_of(shown: Grid, cell: Cell, total: Total) -> CellView {
 data CellReply is Json { revision: Int, cell: CellView, beneath: List<CellView> }
 
 fn show_cell(
-  _: SignedIn<Text>,
+  _: Reader,
   edit tx: Tx,
   version: Int,
   item: Code,

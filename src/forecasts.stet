@@ -3,9 +3,9 @@ import error
 import json { Json }
 import sql { Row }
 import server/db { Page, Tx }
-import server/http { SignedIn }
+import server/http
 import server/verbs { Verbs }
-import ./access { Manager }
+import ./access { Bearer, Manager, Reader }
 import ./grid { Leaf, Units }
 import ./hierarchy
 import ./inputs { Code, Paging }
@@ -14,7 +14,7 @@ import ./refusals
 import ./stored { GridFilter, Saved }
 import ./versions
 
-pub fn add_routes(edit router: http.Router<Text>) {
+pub fn add_routes(edit router: http.Router<Bearer>) {
   router.with(http.Options { max_body: 20_000_000 }, group => {
     group.change("POST /versions/:version/forecasts", load_forecasts)
   })
@@ -92,7 +92,7 @@ data ListedGrid is Json, Row {
 }
 
 fn list_grids(
-  _: SignedIn<Text>,
+  _: Reader,
   edit tx: Tx,
   version: Int,
   filter: GridFilter,

@@ -5,13 +5,13 @@ import error
 import json { Json }
 import sql { Row }
 import server/db { Page, Tx }
-import server/http { Created, SignedIn }
+import server/http { Created }
 import server/row_ids { Searchable }
 import server/verbs { Verbs }
-import ./access { Manager }
+import ./access { Bearer, Manager, Reader }
 import ./inputs { Code, Name, Paging }
 
-pub fn add_routes(edit router: http.Router<Text>) {
+pub fn add_routes(edit router: http.Router<Bearer>) {
   router.change("POST /families", add_family)
   router.change("POST /products", add_product)
   router.change("POST /regions", add_region)
@@ -110,25 +110,25 @@ fn add_store(manager: Manager, edit tx: Tx, new: Store) -> Created<Store> {
   Created(new)
 }
 
-fn list_families(_: SignedIn<Text>, paging: Paging) -> Page<Group> {
+fn list_families(_: Reader, paging: Paging) -> Page<Group> {
   db.page<Group>(access.families(), "code", paging.page())
 }
 
 data ProductFilter is http.Query { family: Code? = none }
 
-fn list_products(_: SignedIn<Text>, filter: ProductFilter, paging: Paging) -> Page<Product> {
+fn list_products(_: Reader, filter: ProductFilter, paging: Paging) -> Page<Product> {
   var rows = access.products()
   if filter.family is some(family) { rows = rows.where("family = {family}") }
   db.page<Product>(rows, "code", paging.page())
 }
 
-fn list_regions(_: SignedIn<Text>, paging: Paging) -> Page<Group> {
+fn list_regions(_: Reader, paging: Paging) -> Page<Group> {
   db.page<Group>(access.regions(), "code", paging.page())
 }
 
 data StoreFilter is http.Query { region: Code? = none }
 
-fn list_stores(_: SignedIn<Text>, filter: StoreFilter, paging: Paging) -> Page<Store> {
+fn list_stores(_: Reader, filter: StoreFilter, paging: Paging) -> Page<Store> {
   var rows = access.stores()
   if filter.region is some(region) { rows = rows.where("region = {region}") }
   db.page<Store>(rows, "code", paging.page())

@@ -3,16 +3,16 @@ import error
 import json { Json }
 import sql { Row }
 import server/db { Page, Tx }
-import server/http { SignedIn }
+import server/http
 import server/verbs { Verbs }
-import ./access { Planner }
+import ./access { Bearer, Planner, Reader }
 import ./cells
 import ./grid { Totals }
 import ./inputs { Code, Paging }
 import ./stored { GridFilter, Saved }
 import ./versions
 
-pub fn add_routes(edit router: http.Router<Text>) {
+pub fn add_routes(edit router: http.Router<Bearer>) {
   router.change("PUT /versions/:version/cells/:item/:place/:period/lock", add_lock)
   router.change("DELETE /versions/:version/cells/:item/:place/:period/lock", release_lock)
   router.query("GET /versions/:version/locks", list_locks)
@@ -82,7 +82,7 @@ data ListedLock is Json, Row {
 }
 
 fn list_locks(
-  _: SignedIn<Text>,
+  _: Reader,
   edit tx: Tx,
   version: Int,
   filter: GridFilter,

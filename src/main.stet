@@ -8,7 +8,7 @@ import system
 import server/config
 import server/db { Db }
 import server/http
-import ./access
+import ./access { Bearer }
 import ./accounts
 import ./approvals
 import ./cells
@@ -23,7 +23,7 @@ import ./versions
 
 const grid_work_limit = 10s
 
-fn add_routes(edit router: http.Router<Text>) {
+fn add_routes(edit router: http.Router<Bearer>) {
   accounts.add_routes(edit router)
   hierarchy.add_routes(edit router)
   versions.add_routes(edit router)

@@ -6,13 +6,13 @@ import sql { Row, Rows }
 import server/db { Page, Tx }
 import server/http
 import server/verbs { Verbs }
-import ./access { Grids, Manager }
+import ./access { Bearer, Grids, Manager }
 import ./hierarchy
 import ./inputs { Code, Paging }
 import ./stored { GridFilter }
 import ./versions
 
-pub fn add_routes(edit router: http.Router<Text>) {
+pub fn add_routes(edit router: http.Router<Bearer>) {
   router.query("GET /versions/:version/regions/:region/movers", list_movers)
 }
 

@@ -2,10 +2,10 @@
 import json { Json }
 import sql { Row }
 import server/db { Page, Tx }
-import server/http { Created, SignedIn }
+import server/http { Created }
 import server/row_ids { Searchable }
 import server/verbs { Verbs }
-import ./access { Planner }
+import ./access { Bearer, Planner, Reader }
 import ./cells { CellName }
 import ./grid { Cell, Leaf, Totals, Units, top }
 import ./inputs { Code, Paging }
@@ -14,7 +14,7 @@ import ./refusals
 import ./stored { Grid, GridFilter }
 import ./versions
 
-pub fn add_routes(edit router: http.Router<Text>) {
+pub fn add_routes(edit router: http.Router<Bearer>) {
   router.query("GET /versions/:version/cells/:item/:place/:period/preview", preview)
   router.change("POST /versions/:version/cells/:item/:place/:period/overrides", add_override)
   router.query("GET /versions/:version/overrides", list_overrides)
@@ -109,7 +109,7 @@ data ListedOverride is Json, Row {
 }
 
 fn list_overrides(
-  _: SignedIn<Text>,
+  _: Reader,
   edit tx: Tx,
   version: Int,
   filter: GridFilter,

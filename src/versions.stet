@@ -3,14 +3,14 @@ import error
 import json { Json }
 import sql { Row }
 import server/db { Page, Tx }
-import server/http { Created, SignedIn }
+import server/http { Created }
 import server/row_ids { Searchable }
 import server/verbs { Verbs }
-import ./access { Editor, Manager }
+import ./access { Bearer, Editor, Manager, Reader }
 import ./inputs { Name, Paging }
 import ./turns
 
-pub fn add_routes(edit router: http.Router<Text>) {
+pub fn add_routes(edit router: http.Router<Bearer>) {
   router.change("POST /versions", add_version)
   router.read("GET /versions", list_versions)
   router.query("GET /versions/:version", show_version)
@@ -82,8 +82,8 @@ fn add_version(manager: Manager, edit tx: Tx, new: NewVersion) -> Created<Versio
   Created(find(edit tx, id))
 }
 
-fn list_versions(_: SignedIn<Text>, paging: Paging) -> Page<Version> {
+fn list_versions(_: Reader, paging: Paging) -> Page<Version> {
   db.page<Version>(all_versions(), "id", paging.page())
 }
 
-fn show_version(_: SignedIn<Text>, edit tx: Tx, version: Int) -> Version { find(edit tx, version) }
+fn show_version(_: Reader, edit tx: Tx, version: Int) -> Version { find(edit tx, version) }
