@@ -967,6 +967,18 @@ test "the database refuses an edit that rewrites a lock or a record, or moves a 
   })
 }
 
+const check_now: Sql = "set constraints all immediate"
+
+test "the database keeps a lock from a program that has its rules checked early" {
+  with_server(() => {
+    (_, ann) = (add_draft(), add_planner("ann"))
+    expect lock(ann, "cola/leeds", 1).status() == 200
+    exchange: Sql = "update forecast set units = 30 - units where store = 'leeds'"
+    expect forced([check_now, next_revision, exchange]) != "saved"
+    expect units_of(ann, "cola/leeds") == 10
+  })
+}
+
 test "the database lets nothing into a published version, or out of it" {
   with_server(() => {
     meg = add_draft()
