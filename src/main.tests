@@ -979,6 +979,30 @@ test "the database keeps a lock from a program that has its rules checked early"
   })
 }
 
+test "whenever they're checked, an edit is only saved if its locks hold and its totals are right" {
+  with_server(() => {
+    (meg, ann) = (add_draft(), add_planner("ann"))
+    expect meg.post("/products", entry_in("milk", "family", "drinks")).status() == 201
+    expect lock(ann, "cola/leeds", 1).status() == 200
+    writes: List<(Sql, Bool)> = [
+      ("update forecast set units = 30 - units where store = 'leeds'", false),
+      ("update forecast set units = 31 where units = 30", false),
+      ("update forecast set original = 31 where units = 30", false),
+      ("insert into forecast values (1, 'milk', 'york', 1, 1)", false),
+      ("delete from forecast where units = 40", false),
+      ("insert into cell_lock (grid_id, units, locker_id) values (1, 99, 3)", false),
+      ("update forecast set units = 70 - units where store = 'york'", true),
+    ]
+    for (write, is_sound) in writes {
+      for at in 0..=2 {
+        var statements: List<Sql> = [next_revision, write]
+        statements.insert(at, check_now)
+        expect (forced(statements) == "saved") == is_sound
+      }
+    }
+  })
+}
+
 test "the database lets nothing into a published version, or out of it" {
   with_server(() => {
     meg = add_draft()
