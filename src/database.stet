@@ -80,8 +80,7 @@ pub Migrations is db.Schema {
           primary key (grid_id, product, store))
         """,
     ),
-    // Every edit updates its grid's row, so rules on that row are checked once for each edit, at
-    // its commit. Rules on the forecasts would be checked for each of many thousands of rows.
+    // Every edit updates its grid's row, so rules on that row are checked once for each edit.
     db_rules.on_update("edits_take_turns", "grid", "new.revision = old.revision + 1"),
     db_rules.on_update(
       "only_drafts_change",
@@ -295,5 +294,29 @@ pub Migrations is db.Schema {
     ),
     db_rules.on_update("decision_is_final", "approval", "false"),
     db_rules.on_delete("decision_is_kept", "approval", "false"),
+    // Unlike a rule on the update of a grid's row, these are checked again if a program has them
+    // checked early, by `set constraints`, and then goes on writing.
+    db_rules.always(
+      "totals_are_right",
+      "grid",
+      """
+        units = (select sum(units) from forecast where grid_id = grid.id)
+        and original = (select sum(original) from forecast where grid_id = grid.id)
+        """,
+    ),
+    db_rules.drop("grid_adds_up"),
+    db_rules.always(
+      "locked_numbers_stay",
+      "grid",
+      """
+        not exists (
+          select coalesce(product, ''), coalesce(store, ''), units from cell_lock
+          where grid_id = grid.id and released_at is null
+          except
+          select coalesce(product, ''), coalesce(store, ''), sum(units) from forecast
+          where grid_id = grid.id group by cube (product, store))
+        """,
+    ),
+    db_rules.drop("locks_hold"),
   ]
 }

@@ -952,7 +952,7 @@ test "the database refuses an edit that rewrites a lock or a record, or moves a 
     expect override_at(ann, "tea/york", 50, 2).status() == 201
     expect meg.post("/versions", `{"name":"Summer"}`).status() == 201
     cases: List<(Sql, Text)> = [
-      ("update forecast set units = 30 - units where store = 'leeds'", "locks_hold"),
+      ("update forecast set units = 30 - units where store = 'leeds'", "locked_numbers_stay"),
       ("update cell_lock set product = 'tea', units = 20", "lock_is_only_released"),
       ("delete from cell_lock", "lock_is_kept"),
       ("update override set planner_id = 2", "override_is_final"),
