@@ -700,6 +700,19 @@ fn edit_of(kind: EditKind, client: TestClient, revision: Int) -> Reply {
   }
 }
 
+// Other edits to a grid wait while one reads it, which is slow for a large one. Here it can't be
+// read for a second.
+test "an edit from an old revision is refused without reading the grid's cells" {
+  with_server(() => {
+    (_, ann) = (add_draft(), add_planner("ann"))
+    started = Clock.now()
+    replies = while_holding(["lock table forecast"], 1, _ => lock(ann, "cola/york", 0))
+    (reply, answered) = replies[0]
+    expect refusal(reply) == "409 stale_revision"
+    expect answered - started < 1s
+  })
+}
+
 test "an edit that's under way is saved before its region is withdrawn, and none after" {
   with_server(() => {
     (_, ann) = (add_draft(), add_planner("ann"))
