@@ -97,16 +97,15 @@ pub fn begin_edit(edit tx: Tx, take editor: Editor, key: Key, seen: Int) -> Edit
   // Another edit to this grid waits here, and then reads what this one saved.
   head = tx.one<Head>(
     "select id, revision from {access.grids_for(editor)} where {key.condition()} for no key update"
-  )
-  current = read_rest(edit tx, key, head else fail no_such_cell())
-  if current.revision != seen {
+  ) else fail no_such_cell()
+  if head.revision != seen {
     fail error.conflict(
-      "These cells are at revision {current.revision}, and not {seen}. Read them again.",
+      "These cells are at revision {head.revision}, and not {seen}. Read them again.",
       "stale_revision",
     )
   }
 
-  Edit { editor, grid: current }
+  Edit { editor, grid: read_rest(edit tx, key, head) }
 }
 
 // The reply to an edit.

@@ -143,10 +143,13 @@ def while_busy(planner, action):
     """Acts while a planner keeps several slow edits to the largest grid under way, all refused."""
     done = threading.Event()
 
+    # This cell is locked already, which an edit only learns by reading the whole grid.
+    path = f"/versions/1/cells/{code('p', 0)}/north/big"
+    revision = call(planner, "GET", path)["revision"]
+
     def keep_trying():
         while not done.is_set():
-            path = "/versions/1/cells/drinks/north/big/lock"
-            call(planner, "PUT", path, {"revision": 0}, expected=[403, 409])
+            call(planner, "PUT", f"{path}/lock", {"revision": revision}, expected=[403, 409])
 
     with ThreadPoolExecutor(4) as pool:
         tries = [pool.submit(keep_trying) for _ in range(4)]
