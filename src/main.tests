@@ -980,6 +980,15 @@ test "the database refuses an edit that rewrites a lock or a record, or moves a 
   })
 }
 
+test "the database refuses to truncate the forecasts or the records" {
+  with_server(() => {
+    _ = add_draft()
+    names: List<Sql> = ["forecast", "override", "cell_lock", "approval"]
+    for name in names { expect forced(["truncate {name}"]) == "it failed" }
+    expect forced(["truncate planner_region"]) == "saved"  // No rule is about this table.
+  })
+}
+
 const check_now: Sql = "set constraints all immediate"
 
 test "the database keeps a lock from a program that has its rules checked early" {
