@@ -1,6 +1,6 @@
 import random
 import ./judge
-import ./samples { numbers_of, sum_at, table_of }
+import ./samples { numbers_of, sparse_table_of, sum_at, table_of }
 
 fn product(p: Int) -> Cell { Cell { product: "p{p}" } }
 fn store(s: Int) -> Cell { Cell { store: "s{s}" } }
@@ -172,6 +172,63 @@ test "where locks cross, leaves under the same ones keep their proportions" (
   }
 }
 
+// ## Sharing a shortfall
+
+// Locks on the totals of the first few products and stores.
+fn first_locked(products: Size, stores: Size) -> List<Cell> {
+  List.filled_by(products, p => product(p)) + List.filled_by(stores, s => store(s))
+}
+
+// Each product's numbers, without its gaps, once the family has `units`.
+fn rows_after(leaves: [Leaf], locks: [Cell], units: Units) -> List<List<Int>> {
+  after = override(leaves, locks, top, units)
+  after.group_by(each => copy each.product).map((_, row) => numbers_of(row))
+}
+
+test "the locked products and stores share a cut" {
+  rows = rows_after(table_of(List.filled(20, List.filled(30, 100))), first_locked(15, 20), 52_000)
+  for row in rows[..15] { expect row == List.filled(20, 110) + List.filled(10, 80) }
+  for row in rows[15..] { expect row == List.filled(20, 70) + List.filled(10, 0) }
+
+  expect rows_after(table_of(List.filled(3, [30, 30, 30])), first_locked(2, 1), 190)
+    == [[40, 25, 25], [40, 25, 25], [10, 0, 0]]
+}
+
+test "they share it around gaps, without heaping it on any crossing" {
+  var leaves = table_of(List.filled(20, List.filled(30, 100)))
+  for p in 0..15 { leaves.retain(each => each.cell() != leaf(p, p)) }
+  rows = rows_after(leaves, first_locked(15, 20), 50_500)
+  for row in rows[..15] {
+    expect row[..19].all(units => 100 <= units <= 125)
+    expect row[19..] == List.filled(10, 80)
+  }
+
+  for row in rows[15..] { expect row == List.filled(20, 70) + List.filled(10, 0) }
+}
+
+test "each gives in proportion to what it has outside the crossings" {
+  leaves = table_of([[100, 100, 120], [100, 100, 40], [60, 180, 50]])
+  locks = first_locked(2, 2)
+  expect rows_after(leaves, locks, 720) == [[115, 145, 60], [105, 115, 20], [40, 120, 0]]
+  expect rows_after(leaves, locks, 640) == [[130, 190, 0], [110, 130, 0], [20, 60, 0]]
+  expect in_the_way(leaves, locks, top, 639) == [store(0), store(1)]
+}
+
+test "a locked product that has no crossing gives nothing" {
+  expect rows_after(table_of(List.filled(4, [30, 30, 30])), first_locked(3, 1) + [leaf(0, 0)], 280)
+    == [[30, 30, 30], [40, 25, 25], [40, 25, 25], [10, 0, 0]]
+}
+
+test "a rise that has no free leaf to go to is shared too" {
+  leaves = sparse_table_of([[30, 30, 30], [30, 30, 30], [30, none, none]])
+  expect rows_after(leaves, first_locked(2, 1), 230) == [[20, 35, 35], [20, 35, 35], [50]]
+}
+
+test "a cut that fits is accepted even if no numbers allow the shares" {
+  leaves = sparse_table_of([[10, none, 100], [none, 10, 10], [10, 100, 0]])
+  expect rows_after(leaves, first_locked(2, 2), 220) == [[20, 90], [20, 0], [0, 90, 0]]
+}
+
 // ## A slow model
 
 type Small = Int where 0 <= it <= 2
@@ -197,7 +254,7 @@ test "an override is refused only if no numbers fit, and names only locks in the
   aim: Pick?,
   units: Amount,
 ) {
-  leaves = samples.sparse_table_of(rows.map(row => row.map(each => each.map(n => Int(n)))))
+  leaves = sparse_table_of(rows.map(row => row.map(each => each.map(n => Int(n)))))
   if leaves.is_empty() { return }
   cells = samples.cells_of(leaves)
   locks = Set.of(locked.map(pick => copy cells[pick % cells.size])).keys()
