@@ -229,6 +229,53 @@ test "a cut that fits is accepted even if no numbers allow the shares" {
   expect rows_after(leaves, first_locked(2, 2), 220) == [[20, 90], [20, 0], [0, 90, 0]]
 }
 
+// Draws a grid whose locks cross, and calls `try_one` with numbers for the family that fit only if
+// units shift. Half of the grids have gaps and locked leaves, and half have no free leaf.
+fn with_drawn_shifts(seed: u64, scale: Int, try_one: fn([Leaf], [Cell], Units)) {
+  var rng = random.new(seed)
+  (products, stores) = (1 + rng.below(4), 1 + rng.below(4))
+  (has_gaps, has_free) = (rng.below(2) == 0, rng.below(2) == 0)
+  var leaves = List<Leaf>(), locks = first_locked(products, stores)
+  for p in 0..products + 2 {
+    for s in 0..stores + 2 {
+      if p >= products and s >= stores and not has_free { continue }
+      if has_gaps and rng.below(5) == 0 { continue }
+      if has_gaps and rng.below(8) == 0 { locks.push(leaf(p, s)) }
+      units = if rng.below(4) == 0 { rng.below(2) } else { rng.below(10 * scale) }
+      leaves.push(Leaf { product: "p{p}", store: "s{s}", original: units, units })
+    }
+  }
+
+  if leaves.is_empty() { return }
+  for sixteenths in 6..=24 {
+    units = sum_at(leaves, top) * sixteenths / 16
+    if judge.left_for_free_leaves(leaves, locks, top, units) is none
+        and in_the_way(leaves, locks, top, units).is_empty() {
+      try_one(leaves, locks, units)
+    }
+  }
+}
+
+test "each locked product and store takes its share, wherever the grid allows it" (seed: u64) {
+  // At the largest scale, a rise by half in a full grid is nearly the largest number.
+  for scale in [1, 100, max_units / 540] {
+    with_drawn_shifts(seed, scale, (leaves, locks, units) => {
+      expect_in_proportion(leaves, locks, top, units)
+    })
+  }
+}
+
+// Up to eight parts may each be rounded the other way, and so may the leaf itself.
+test "where it does, the order of the codes only decides the rounding" (seed: u64) {
+  with_drawn_shifts(seed, 1000, (leaves, locks, units) => {
+    if not judge.allows_shares(leaves, locks, units) { return }
+    backwards = override(leaves.reversed(), locks.reversed(), top, units).reversed()
+    for i, each in override(leaves, locks, top, units) {
+      expect (each.units - backwards[i].units).abs() <= 9
+    }
+  })
+}
+
 // ## A slow model
 
 type Small = Int where 0 <= it <= 2
