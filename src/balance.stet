@@ -32,6 +32,29 @@ pub fn balance(edit slots: Map<Cell, Slot>) -> List<Strain> {
   network.strains()
 }
 
+// Makes the slots add up by letting the leaves go past their limits, but never below zero. Some
+// numbers for them have to fit the limits of the totals. Given all the room at once, the first leaf
+// would take everything, so each gets just an even share of what's stuck behind those in the way.
+pub fn stretch(edit slots: Map<Cell, Slot>) {
+  var network = Network.of(slots)
+  loop {
+    while network.move_surplus() {}
+    stuck = network.nodes.sum(node => max(node.surplus, 0))
+    if stuck == 0 { break }
+
+    in_the_way = network.strains().count(strain => strain.cell.is_leaf())
+    if in_the_way == 0 { panic("some numbers fit the totals") }
+    room = stuck.ceil_div(in_the_way)
+    for edit arc in network.arcs {
+      if not arc.cell.is_leaf() { continue }
+      Slot { least, units, most } = arc.slot
+      arc.slot = Slot { least: max(least - room, 0), units, most: most + room }
+    }
+  }
+
+  for arc in network.arcs { slots[arc.cell] = arc.slot }
+}
+
 pub spec fn has_limits_of(slots: Map<Cell, Slot>, cell: Cell, slot: Slot) -> Bool {
   slots.get(cell) is some(given) and slot.least == given.least and slot.most == given.most
 }

@@ -58,3 +58,28 @@ test "it balances whenever some numbers within the limits add up" (
   expect found == cells_of(found[0].1, found[1].1, found[2].1, found[3].1)
   expect before.all((cell, each) => each.least <= slots[cell].units <= each.most)
 }
+
+test "stretching spreads what the leaves' limits can't hold over all of them" {
+  var slots = Map.of(cells_of(50, 50, 50, 50), ((cell, units)) => {
+    (copy cell, Slot.fixed(if cell.is_leaf() { 10 } else { units }))
+  })
+
+  stretch(edit slots)
+  expect slots.map((cell, each) => (cell, each.units)) == cells_of(50, 50, 50, 50)
+}
+
+test "it reaches any totals that some leaves add up to, and takes none below zero" (
+  wanted: [u32; 4],
+  starts: [u32; 4],
+) {
+  cells = cells_of(wanted[0], wanted[1], wanted[2], wanted[3])
+  var slots = Map<Cell, Slot>()
+  for i, (cell, units) in cells {
+    slots[cell] = Slot.fixed(if i < 4 { starts[i] } else { units })
+  }
+
+  stretch(edit slots)
+  found = slots.map((cell, each) => (cell, each.units))
+  expect found == cells_of(found[0].1, found[1].1, found[2].1, found[3].1)
+  expect found[4..] == cells[4..] and slots.all((_, each) => each.units >= 0)
+}

@@ -22,6 +22,8 @@ pub const top = Cell {}
 
 pub fn Leaf.cell(self) -> Cell { Cell { product: @product, store: @store } }
 
+pub fn Cell.is_leaf(self) -> Bool { @product is not none and @store is not none }
+
 // Whether the leaf is this cell, or is beneath it.
 pub fn Cell.covers(self, leaf: Leaf) -> Bool {
   claim result == is_beneath(leaf, self)

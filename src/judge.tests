@@ -83,7 +83,8 @@ fn expect_shared(shift: Shift, after: [Leaf]) {
   })
 
   // A locked total hasn't moved, so what its crossings gained is what its other leaves gave.
-  expect roundings(shift.shortfall, shift.products).has(shift.products.map(each => gains[each.cell]))
+  expect roundings(shift.shortfall, shift.products)
+    .has(shift.products.map(each => gains[each.cell]))
   expect roundings(shift.shortfall, shift.stores).has(shift.stores.map(each => gains[each.cell]))
 
   if shift.crossings.size < shift.products.size * shift.stores.size { return }
@@ -113,7 +114,8 @@ fn roundings(shortfall: Int, givers: [Giver]) -> List<List<Int>> {
   ways.filter(way => way.sum() == shortfall)
 }
 
-// Whether some numbers let every locked product and store take its share, if the family has `units`.
+// Whether some numbers let every locked product and store take its share, if the family has
+// `units`.
 pub fn allows_shares(leaves: [Leaf], locks: [Cell], units: Int) -> Bool {
   shift_for(leaves, locks, units).allows_shares()
 }
@@ -128,8 +130,13 @@ fn Shift.allows_shares(self) -> Bool {
 // them than all the stores that they cross would have.
 fn Shift.allows(self, product_parts: [Int], store_parts: [Int]) -> Bool {
   var sums = Map<Cell, Int>()
-  for i, each in @products { sums[each.cell] = sum_at(@crossings, each.cell) + product_parts[i] }
-  for i, each in @stores { sums[each.cell] = sum_at(@crossings, each.cell) + store_parts[i] }
+  for i, each in @products {
+    sums[each.cell] = sum_at(@crossings, each.cell) + product_parts[i]
+  }
+
+  for i, each in @stores {
+    sums[each.cell] = sum_at(@crossings, each.cell) + store_parts[i]
+  }
 
   var subsets: List<List<Cell>> = [[]]
   for each in @products { subsets += subsets.map(others => others + [each.cell]) }

@@ -2,6 +2,7 @@
 import ./balance { Slot }
 import ./grid { Cell, Leaf, Totals, Units, is_beneath, max_leaves, max_units, top, units_at }
 import ./rescale
+import ./sharing
 
 // Why a grid can't be changed as asked.
 pub type Refusal = locks_in_the_way(List<Cell>) | too_large | too_many_leaves | originals_are_final
@@ -207,14 +208,43 @@ fn first_choice(
   slots
 }
 
-// The slots fit, but in no proportion. Leaves that are under just the same locks can share out
-// their units in any way without moving one, so each such group is rescaled to the sum that it has.
+// The slots fit, but in no proportion. So what their crossings gained is shared out afresh, where
+// the grid allows that. Leaves that are under just the same locks can share out their units in any
+// way without moving one, so each such group is then rescaled to the sum that it's left with.
 fn in_proportion(leaves: [Leaf], locks: Set<Cell>, slots: Map<Cell, Slot>) -> Map<Cell, Units> {
-  var numbers = Map<Cell, Units>()
-  for _, alike in leaves.group_by(leaf => locks_over(leaf, locks)) {
-    for leaf in rescale.rescale(alike, alike.sum(leaf => slots[leaf.cell()].units)) {
-      numbers[leaf.cell()] = leaf.units
+  var crossings = List<Leaf>(), groups = Map<List<Cell>, List<Leaf>>()
+  for leaf in leaves {
+    over = locks_over(leaf, locks)
+    if over is [Cell { store: none, .. }, Cell { product: none, .. }] {
+      crossings.push(leaf)
+    } else {
+      groups.get_or_insert(over, []).push(leaf)
     }
+  }
+
+  shortfall = crossings.sum(leaf => slots[leaf.cell()].units - leaf.units)
+  gains = sharing.gains(crossings, shortfall, lock => {
+    if groups.get([lock]) is some(alike) { alike.sum(leaf => leaf.units) } else { 0 }
+  })
+
+  var numbers = Map<Cell, Units>()
+  for leaf in crossings {
+    cell = leaf.cell()
+    numbers[cell] = if gains.get(cell) is some(gain) {
+      leaf.units + gain
+    } else {
+      slots[cell].units
+    }
+  }
+
+  for over, alike in groups {
+    sum = if over is [lock] and gains.get(lock) is some(part) {
+      alike.sum(leaf => leaf.units) - part
+    } else {
+      alike.sum(leaf => slots[leaf.cell()].units)
+    }
+
+    for leaf in rescale.rescale(alike, sum) { numbers[leaf.cell()] = leaf.units }
   }
 
   numbers

@@ -229,6 +229,38 @@ test "a cut that fits is accepted even if no numbers allow the shares" {
   expect rows_after(leaves, first_locked(2, 2), 220) == [[20, 90], [20, 0], [0, 90, 0]]
 }
 
+test "the parts are rounded the other way if the gaps only allow that" {
+  leaves = sparse_table_of([[10, none, 50], [none, 10, 49], [49, 50, 0]])
+  expect rows_after(leaves, first_locked(2, 2), 197) is [[21, 39], [20, 39], [38, 40, 0]]
+    | [[20, 40], [21, 38], [39, 39, 0]]
+}
+
+test "a crossing loses in a cut if the parts need it to" {
+  leaves = sparse_table_of([[none, 50, 90], [50, 50, 10], [90, 10, 0]])
+  expect rows_after(leaves, first_locked(2, 2), 300) == [[95, 45], [95, 10, 5], [45, 5, 0]]
+}
+
+test "the other crossings make up for one that a rise would take below zero" {
+  leaves = sparse_table_of([[4, 50, 10], [50, 50, 10], [10, 10, none]])
+  expect rows_after(leaves, first_locked(2, 2), 234) == [[0, 34, 30], [34, 46, 30], [30, 30]]
+}
+
+test "a rise is accepted even if the locked products have only zeros to go by" {
+  leaves = sparse_table_of([[30, 0], [30, 0], [30, none]])
+  expect rows_after(leaves, first_locked(2, 1), 150) == [[0, 30], [0, 30], [90]]
+}
+
+// Each product crosses only its own store and the next, so rescaling runs out of rounds.
+test "the parts hold along a chain of crossings" {
+  leaves = sparse_table_of(List.filled_by(41, p => List.filled_by(41, s => {
+    if s == p or s == p + 1 or max(p, s) == 40 { some(1_000_000) } else { none }
+  })))
+
+  rows = rows_after(leaves, first_locked(40, 40), 139_000_000)
+  for row in rows[..39] { expect row == [1_500_000, 1_000_000, 500_000] }
+  expect rows[39..] == [[1_500_000, 500_000], List.filled(40, 500_000) + [0]]
+}
+
 // Draws a grid whose locks cross, and calls `try_one` with numbers for the family that fit only if
 // units shift. Half of the grids have gaps and locked leaves, and half have no free leaf.
 fn with_drawn_shifts(seed: u64, scale: Int, try_one: fn([Leaf], [Cell], Units)) {
