@@ -130,10 +130,18 @@ def largest_grid(manager, planner, products, stores):
     body = {"units": least - 1, "revision": revision}
     refused = call(planner, "POST", f"{top}/overrides", body, expected=[409])
     assert [(lock["item"], lock["place"]) for lock in refused["locks"]] == rows
-    call(planner, "POST", f"{top}/overrides", {"units": least, "revision": revision})
+    preview = call(planner, "GET", f"{top}/preview?units={least}")
+    made = call(planner, "POST", f"{top}/overrides", {"units": least, "revision": revision})
+    assert made["changes"] == preview["changes"]
     squeezed = read_grid(planner, "big")
     assert squeezed["drinks", "north"] == least
     assert all(squeezed[cell] == scaled[cell] for cell in rows + columns)
+
+    # The locked products share that cut, by what they had outside the locked stores.
+    had = {p: sum(scaled[p, s] for s in stores[2:]) for p in products[:2]}
+    gave = {p: had[p] - sum(squeezed[p, s] for s in stores[2:]) for p in had}
+    held, shortfall = sum(had.values()), sum(gave.values())
+    assert shortfall > 0 and all(abs(gave[p] * held - had[p] * shortfall) < held for p in had)
 
     report = call(manager, "GET", "/versions/1/regions/north/movers?period=big")
     assert report["items"][0]["planners"][0]["away"] == least - whole
