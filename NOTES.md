@@ -2,18 +2,10 @@
 
 ## Open questions about the spec
 
-- **May an override move the cells beside it?** The spec says only that cells beneath it rescale and
-  totals above follow. So nothing beside it moves, and an override under a locked total is refused,
-  naming that total, even if other cells could have made up the difference.
-- **What does "furthest from its original forecast" measure?** Here an override counts for how much
-  further from the original it left the family's total in that region and period, so one that brings
-  it back counts as negative. The report also gives each planner's plain net change.
-- **Should a refusal name every lock in the way, or the fewest to release?** Here a cut to 5 under
-  locks of 10 and 1 names both, though releasing the first would do.
-- **Where several locks cross, which crossing should make room?** With two products and a store
-  locked, a deep cut shifts units within the first product by code, and only then within the second.
-  Sharing the shift between them would be more even, but would move more cells.
-- **May everyone read drafts, and other regions?** Here they may. Only changes are limited by role.
+- **May a shared cut take longer to save?** It's meant to take about as long as an unshared one did,
+  and working it out does. But it changes every crossing. With most of the largest grid locked, that's
+  100,000 cells to save instead of 10,000, and about six seconds instead of one and a half, like any
+  override of every cell. Here the shares and the database's checks on each cell come first.
 
 ## Rules that must always hold
 
@@ -24,6 +16,9 @@
 4. Nobody's edit silently erases another that they haven't seen.
 5. Only a region's planners override or lock its cells, and only managers approve and publish.
 6. What's published is exactly what a manager approved, and it never changes.
+7. When my override has to shift units beneath locked totals, each locked product and store takes its
+   share, to within a unit, wherever the grid allows it.
+8. An override that can fit is never refused for the sake of sharing.
 
 ## Other rules
 
@@ -32,12 +27,15 @@
 - If the cells to be rescaled are all zero, the total is spread as their original forecast was, or
   evenly if that was all zero too. Otherwise a zero's share is zero.
 - Cells under a locked total keep their numbers, unless nothing else makes room. That only happens
-  where a product's lock crosses a store's. Units then shift beneath those totals, and cells that are
-  under just the same locks keep their proportions. The cell where two locks cross may rise from
-  zero. The preview shows it.
+  where a product's lock crosses a store's. Units then shift beneath those totals, as README.md says.
+  A crossing may rise from zero. The preview shows it.
+- A shortfall's spare units go to the products and the stores with the largest remainders, unless the
+  crossings only allow another rounding.
+- An override beneath a locked total that would move that total is refused, naming it, even if the
+  cells beside it could have made up the difference.
 - An override to the number that a cell has already is accepted and recorded, even if it's locked.
-- Each lock that an override's refusal names helps to keep the cell from the number asked for, or from
-  one on the way there. Releasing all of them is always enough, though fewer may do.
+- A refusal names every lock in the way, and not just the fewest to release. Each helps to keep the
+  cell from the number asked for, or from one on the way there. Releasing all of them is always enough.
 - Any of a region's planners may release any lock there. A lock outlasts its planner's access.
 - A manager's decision waits for the version's edits that are under way, and later ones wait for it.
 - Withdrawing a region, or revoking or replacing a token, waits in the same way for that account's
@@ -49,7 +47,10 @@
   number, and once a grid has been overridden it can only add cells.
 - A new version starts empty, and can't be approved until it has forecasts. An approved one is frozen
   until a manager reopens it. One manager may both approve and publish.
+- "Furthest" is added distance of the family's total from its original, in that region and period. So
+  an override that brings it back counts as negative.
 - In the report, `furthest` has everyone who ties for first, and nobody if no one moved the family away.
+- Everyone who's signed in reads drafts and other regions.
 - Roles aren't ranks: a manager can't override, and the admin only reads and looks after accounts.
   An account's role never changes.
 - A code or a period is 1 to 40 letters, digits, hyphens or underscores, and case matters. A period
