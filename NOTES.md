@@ -2,10 +2,7 @@
 
 ## Open questions about the spec
 
-- **May a shared cut take longer to save?** It's meant to take about as long as an unshared one did,
-  and working it out does. But it changes every crossing. With most of the largest grid locked, that's
-  100,000 cells to save instead of 10,000, and about six seconds instead of one and a half, like any
-  override of every cell. Here the shares and the database's checks on each cell come first.
+None.
 
 ## Rules that must always hold
 
@@ -19,6 +16,11 @@
 7. When my override has to shift units beneath locked totals, each locked product and store takes its
    share, to within a unit, wherever the grid allows it.
 8. An override that can fit is never refused for the sake of sharing.
+9. A carry gives just the numbers that making the same steps by hand would give, and just what its
+   preview said.
+10. Nothing is dropped silently or carried twice: each covered override and lock is made once, or the
+    reply says why not.
+11. A standing lock that's carried has the number that it had.
 
 ## Other rules
 
@@ -31,6 +33,7 @@
   A crossing may rise from zero. The preview shows it.
 - A shortfall's spare units go to the products and the stores with the largest remainders, unless the
   crossings only allow another rounding.
+- A shared cut may take as long to save as any override of that many cells.
 - An override beneath a locked total that would move that total is refused, naming it, even if the
   cells beside it could have made up the difference.
 - An override to the number that a cell has already is accepted and recorded, even if it's locked.
@@ -56,3 +59,12 @@
 - A code or a period is 1 to 40 letters, digits, hyphens or underscores, and case matters. A period
   is only a label. A product can't share a code with a family, nor a store with a region.
 - Products, families, stores and regions can't be moved, renamed or deleted.
+- A carry's `revision` stands for all the grids that it covers in both versions, even those with no
+  steps. Like an override's, it doesn't depend on what's asked for, so it serves for either `keep`.
+- A carried record has the time of the carry, and `carried_from` is the version that it was last
+  carried from. A release stays its releaser's.
+- The override that brings a cell to its locked number has no reason. It's an override like any other:
+  it counts in the report, makes the grid's originals final, and is a step if it's carried on.
+- A grid whose steps are all skipped is listed as `carried`, but isn't edited, so it can be tried again.
+- Locks and releases that were saved before carrying was added have no revision. They're put in order
+  by their times, as far as the other records allow.
