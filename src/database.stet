@@ -318,5 +318,19 @@ pub Migrations is db.Schema {
         """,
     ),
     db_rules.drop("locks_hold"),
+    // These give a lock and its release their places among the grid's overrides. They're null for
+    // what was saved before this step.
+    db.step(
+      "add_lock_revisions",
+      "alter table cell_lock add column locked_revision bigint, add column released_revision bigint",
+    ),
+    db_rules.on_update(
+      "lock_keeps_its_place",
+      "cell_lock",
+      """
+        new.locked_revision is not distinct from old.locked_revision
+        and (new.released_revision is null or new.released_at is not null)
+        """,
+    ),
   ]
 }

@@ -38,12 +38,14 @@ fn add_lock(
   }
 
   units = Totals.of(change.grid.leaves).at(cell).units
+  revision = change.save(edit tx, change.grid.leaves)
   tx.execute("""
-    insert into {access.locks_for(planner)} (grid_id, product, store, units, locker_id)
-    values ({change.grid.id}, {cell.product}, {cell.store}, {units}, {planner.id})
+    insert into {access.locks_for(planner)}
+      (grid_id, product, store, units, locker_id, locked_revision)
+    values ({change.grid.id}, {cell.product}, {cell.store}, {units}, {planner.id}, {revision})
     """)
 
-  Saved { revision: change.save(edit tx, change.grid.leaves) }
+  Saved { revision }
 }
 
 data Release is http.Query { revision: Int }
@@ -61,12 +63,14 @@ fn release_lock(
   editor = planner.editing(edit tx, key.region)
   change = stored.begin_edit(edit tx, editor, key, release.revision)
   lock = change.grid.locks.get(cell) else fail error.not_found("That cell isn't locked.")
+  revision = change.save(edit tx, change.grid.leaves)
   tx.must_change("""
-    update {access.locks_for(planner)} set releaser_id = {planner.id}, released_at = now()
+    update {access.locks_for(planner)}
+    set releaser_id = {planner.id}, released_at = now(), released_revision = {revision}
     where id = {lock.id}
     """)
 
-  Saved { revision: change.save(edit tx, change.grid.leaves) }
+  Saved { revision }
 }
 
 data ListedLock is Json, Row {

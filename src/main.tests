@@ -427,6 +427,16 @@ test "a lock is only set or released by a region's planner who has seen the late
   })
 }
 
+test "a lock and its release are recorded with their revisions" {
+  with_server(() => {
+    (_, ann) = (add_draft(), add_planner("ann"))
+    expect lock(ann, "cola/york", 1).status() == 200
+    expect override_at(ann, "tea/york", 50, 2).status() == 201
+    expect release(ann, "cola/york", 3).status() == 200
+    expect test_db.rows("select locked_revision, released_revision from cell_lock") == [["2", "4"]]
+  })
+}
+
 test "a load can't move a locked number either" {
   with_server(() => {
     (meg, ann) = (add_draft(), add_planner("ann"))
@@ -967,6 +977,8 @@ test "the database refuses an edit that rewrites a lock or a record, or moves a 
     cases: List<(Sql, Text)> = [
       ("update forecast set units = 30 - units where store = 'leeds'", "locked_numbers_stay"),
       ("update cell_lock set product = 'tea', units = 20", "lock_is_only_released"),
+      ("update cell_lock set locked_revision = 9", "lock_keeps_its_place"),
+      ("update cell_lock set released_revision = 9", "lock_keeps_its_place"),
       ("delete from cell_lock", "lock_is_kept"),
       ("update override set planner_id = 2", "override_is_final"),
       ("delete from override", "override_is_kept"),
