@@ -1,0 +1,153 @@
+// Makes an old grid's steps again on a new one, in memory.
+import json { Json }
+import ./access { Person }
+import ./grid { Cell, Leaf, Units, top, units_at }
+import ./reconcile
+
+// What an override asks for: the same number as before, or the same change.
+pub type Keep = number | change
+pub Keep is Json
+
+// Something that a planner did to the old grid. `id` is its record's, and a release has its lock's.
+pub data Step { id: Int, cell: Cell, author: Person, action: Action }
+
+pub type Action =
+  | override(before: Units, after: Units, reason: Text)
+  | lock(units: Units, stands: Bool)
+  | release
+
+// What has to be recorded of a step that's been made on the new grid.
+pub data Made { cell: Cell, author: Person, record: Record }
+
+pub type Record =
+  | override(before: Int, after: Int, drift_before: Int, reason: Text)
+  | lock(units: Int)
+  | release
+
+pub type Obstacle = no_such_cell | below_zero | too_large | locks_in_the_way
+pub Obstacle is Json
+
+pub data Lock { cell: Cell, units: Int, locked_by: Text }
+
+// A step that couldn't be made, and the locks that were in its way.
+pub data Skip { step: Step, obstacle: Obstacle, locks: List<Lock> }
+
+type Blocked { obstacle: Obstacle, locks: List<Lock> = [] }
+
+// The new grid, after the steps so far.
+pub type Replay {
+  pub readonly leaves: List<Leaf>,
+  pub readonly locks: List<Lock> = [],
+  pub readonly made: List<Made> = [],
+  pub readonly skipped: List<Skip> = [],
+}
+  claim every lock in @locks { units_at(@leaves, lock.cell) == lock.units }
+
+// The grid has never had an override or a lock.
+pub fn Replay.new(take leaves: List<Leaf>) -> Replay { Replay { leaves } }
+
+pub fn Replay.make(edit self, step: Step, keep: Keep) {
+  // An override or a lock is either recorded, or listed as skipped and changes nothing.
+  claim if step.action is not :release {
+    is_skipped(step, old self, self) or is_made(step, keep, old self, self)
+  }
+
+  // A lock only ends by its own release, which moves no number.
+  claim every lock in old @locks {
+    @locks.has(lock) or (step.action is :release and step.cell == lock.cell)
+  }
+
+  claim if step.action is :release { @leaves == old @leaves and @skipped == old @skipped }
+
+  if step.action is :release { return @release(step) }
+  @attempt(step, keep) catch blocked {
+    @skipped.push(Skip { step, obstacle: blocked.obstacle, locks: blocked.locks })
+  }
+}
+
+spec fn is_skipped(step: Step, before: Replay, after: Replay) -> Bool {
+  after.skipped.size == before.skipped.size + 1
+    and after.skipped[before.skipped.size].step == step
+    and after.leaves == before.leaves
+    and after.locks == before.locks
+    and after.made == before.made
+}
+
+spec fn is_made(step: Step, keep: Keep, before: Replay, after: Replay) -> Bool {
+  had = units_at(before.leaves, step.cell)
+  has = units_at(after.leaves, step.cell)
+  after.skipped == before.skipped
+    and after.made.size > before.made.size
+    and after.made[after.made.size - 1].cell == step.cell
+    and after.made[after.made.size - 1].author == step.author
+    and match step.action {
+      :override(from, to, _) => if keep is :number { has == to } else { has - had == to - from }
+      :lock(units, stands) => has == (if stands { Int(units) } else { had })
+        and any lock in after.locks { lock.cell == step.cell }
+      :release => false
+    }
+}
+
+fn Replay.attempt(edit self, step: Step, keep: Keep) {
+  if not @leaves.any(leaf => step.cell.covers(leaf)) { fail Blocked { obstacle: :no_such_cell } }
+  now = number_at(@leaves, step.cell)
+  match step.action {
+    :override(before, after, reason) => {
+      @override(step, if keep is :number { Int(after) } else { now + after - before }, reason)
+    }
+    :lock(units, stands) => {
+      if stands and units != now { @override(step, units, "") }
+      @lock(step)
+    }
+    :release => {}
+  }
+}
+
+fn Replay.override(edit self, step: Step, wanted: Int, reason: Str) {
+  if wanted < 0 { fail Blocked { obstacle: :below_zero } }
+  units = Units.of(wanted) else fail Blocked { obstacle: :too_large }
+  locked = @locks.map(lock => copy lock.cell)
+  after = reconcile.override(@leaves, locked, step.cell, units) catch refusal {
+    fail blocked_by(refusal, @locks)
+  }
+
+  record = Record.override(
+    before: number_at(@leaves, step.cell),
+    after: units,
+    drift_before: number_at(@leaves, top) - @leaves.sum(leaf => leaf.original),
+    reason: reason,
+  )
+
+  @made.push(Made { cell: step.cell, author: step.author, record })
+  @leaves = after
+}
+
+fn blocked_by(refusal: reconcile.Refusal, locks: [Lock]) -> Blocked {
+  match refusal {
+    :locks_in_the_way(cells) => {
+      named = Set.of(cells)
+      Blocked { obstacle: :locks_in_the_way, locks: locks.filter(lock => named.has(lock.cell)) }
+    }
+    :too_large => Blocked { obstacle: :too_large }
+    :too_many_leaves | :originals_are_final => panic("only a load is refused that way")
+  }
+}
+
+fn Replay.lock(edit self, step: Step) {
+  units = number_at(@leaves, step.cell)
+  @locks.push(Lock { cell: step.cell, units, locked_by: step.author.name })
+  @made.push(Made { cell: step.cell, author: step.author, record: :lock(units) })
+}
+
+// A cell has one lock at a time, so if it has none now, that lock was skipped.
+fn Replay.release(edit self, step: Step) {
+  if not @locks.any(lock => lock.cell == step.cell) { return }
+  @locks.retain(lock => lock.cell != step.cell)
+  @made.push(Made { cell: step.cell, author: step.author, record: :release })
+}
+
+pub fn number_at(leaves: [Leaf], cell: Cell) -> Int {
+  claim result == units_at(leaves, cell)
+
+  leaves.sum(leaf => if cell.covers(leaf) { Int(leaf.units) } else { 0 })
+}

@@ -1,0 +1,81 @@
+import ./grid { max_units }
+import ./samples { numbers_of, sparse_table_of, table_of }
+
+const corner = Cell { product: "p0", store: "s0" }
+const first_product = Cell { product: "p0" }
+
+// Ann takes the steps, whose ids are their positions.
+fn replayed(leaves: [Leaf], keep: Keep, steps: [(Cell, Action)]) -> Replay {
+  var replay = Replay.new(copy leaves)
+  for id, (cell, action) in steps {
+    replay.make(Step { id, cell, author: Person { id: 3, name: "ann" }, action }, keep)
+  }
+
+  replay
+}
+
+fn Replay.records(self) -> List<Record> { @made.map(made => copy made.record) }
+
+fn Replay.skips(self) -> List<(Int, Obstacle)> {
+  @skipped.map(skip => (skip.step.id, skip.obstacle))
+}
+
+test "an override asks for its number again, or adds what it added" {
+  steps: List<(Cell, Action)> = [(corner, :override(5, 8, "Heat")), (top, :override(20, 16, ""))]
+  leaves = table_of([[10, 30]])
+  expect replayed(leaves, :number, steps).records()
+    == [:override(10, 8, 0, "Heat"), :override(38, 16, -2, "")]
+  expect replayed(leaves, :change, steps).records()
+    == [:override(10, 13, 0, "Heat"), :override(43, 39, 3, "")]
+}
+
+test "a lock is only overridden if it stands and its cell has another number" {
+  (leaves, keep) = (table_of([[10, 30]]), each(Keep.all))
+  expect replayed(leaves, keep, [(corner, :lock(10, true))]).records() == [:lock(10)]
+  expect replayed(leaves, keep, [(corner, :lock(0, true))]).records()
+    == [:override(10, 0, 0, ""), :lock(0)]
+
+  again = replayed(leaves, keep, [
+    (corner, :lock(7, false)),
+    (corner, :release),
+    (corner, :lock(8, true)),
+  ])
+  expect again.records() == [:lock(10), :release, :override(10, 8, 0, ""), :lock(8)]
+}
+
+test "a lock that was released is in the way until then, at the number that it holds now" {
+  replay = replayed(table_of([[10, 30]]), :number, [
+    (corner, :lock(1, false)),
+    (top, :override(9, 5, "")),
+    (corner, :release),
+    (top, :override(5, 4, "")),
+  ])
+
+  expect replay.skips() == [(1, :locks_in_the_way)]
+  expect replay.skipped[0].locks == [Lock { cell: corner, units: 10, locked_by: "ann" }]
+  expect numbers_of(replay.leaves) == [1, 3] and replay.locks.is_empty()
+}
+
+test "a skipped lock's release is left out" {
+  replay = replayed(sparse_table_of([[none, 30]]), each(Keep.all), [
+    (corner, :lock(1, false)),
+    (first_product, :lock(30, true)),
+    (corner, :release),
+  ])
+
+  expect replay.skips() == [(0, :no_such_cell)] and replay.records() == [:lock(30)]
+}
+
+test "a change may reach zero or the largest number, but not pass either" {
+  replay = replayed(table_of([[10, 30]]), :change, [
+    (corner, :override(11, 0, "")),
+    (corner, :override(0, max_units, "")),       // The cell would be too large.
+    (corner, :override(0, max_units - 39, "")),  // Only the total would be.
+    (corner, :lock(max_units, true)),
+    (corner, :override(10, 0, "")),
+    (corner, :override(0, max_units - 30, "")),
+  ])
+
+  expect replay.skips() == [(0, :below_zero), (1, :too_large), (2, :too_large), (3, :too_large)]
+  expect numbers_of(replay.leaves) == [max_units - 30, 30] and replay.locks.is_empty()
+}
