@@ -11,6 +11,7 @@ import server/http
 import ./access { Bearer }
 import ./accounts
 import ./approvals
+import ./carry
 import ./cells
 import ./database
 import ./forecasts
@@ -38,6 +39,7 @@ fn add_routes(edit router: http.Router<Bearer>) {
     cells.add_routes(edit group)
     overrides.add_routes(edit group)
     locks.add_routes(edit group)
+    carry.add_routes(edit group)
   })
 }
 

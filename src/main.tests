@@ -566,6 +566,102 @@ test "periods don't cancel out, other regions don't count, and a tie names both"
   })
 }
 
+// ## Carrying
+
+// Cy carries from version 1 into version 2, unless a test says otherwise.
+type Team { meg: TestClient, ann: TestClient, bob: TestClient, cy: TestClient }
+
+// `rows` has cola's numbers and then tea's, in leeds and then york. A dash has no forecast.
+fn load_rows(meg: TestClient, version: Int, rows: Str, period: Str = "jan", revision: Int = 0) {
+  numbers = rows.replace(",", "").words().list()
+  var cells = List<Text>()
+  for i, cell in ["cola leeds", "cola york", "tea leeds", "tea york"] {
+    if numbers[i] != "-" { cells.push("{cell} {numbers[i]}") }
+  }
+
+  body = load_of(cells.join(", "), revision, "drinks/north/{period}")
+  expect meg.post("/versions/{version}/forecasts", body).status() == 200
+}
+
+const old_rows: Str = "100 100, 300 300"
+
+fn add_team() -> Team {
+  meg = add_hierarchies()
+  for name in ["Spring", "Summer", "Autumn"] {
+    expect meg.post("/versions", json.object().put("name", name).finish()).status() == 201
+  }
+
+  Team { meg, ann: add_planner("ann"), bob: add_planner("bob"), cy: add_planner("cy") }
+}
+
+fn add_cycles(new_rows: Str) -> Team {
+  team = add_team()
+  load_rows(team.meg, 1, old_rows)
+  load_rows(team.meg, 2, new_rows)
+  team
+}
+
+// The ticket's case 1.
+fn Team.override_totals(self, period: Str = "jan") {
+  body = `{"units":300,"revision":1,"reason":"Heat"}`
+  expect @ann.post("{path_to("cola/north", period)}/overrides", body).status() == 201
+  expect override_at(@bob, "drinks/north", 1050, 2, period).status() == 201
+}
+
+fn carry_path(version: Int = 2) -> Text { "/versions/{version}/regions/north/carry" }
+
+test "a carry's preview gives each grid's totals, and saves nothing" {
+  with_server(() => {
+    team = add_cycles("100 150, 150 250")
+    team.override_totals()
+    for (keep, after) in [("number", 1050), ("change", 900)] {
+      expect team.cy.get("{carry_path()}?from=1&keep={keep}").json_at("grids")
+        == `[{"family":"drinks","period":"jan","status":"carried","before":650,"after":`
+          + "{after},\"skipped\":[]\}]"
+    }
+
+    expect team.cy.get("/versions/2").int_at("revision") == 1
+    expect team.cy.get("/versions/2/overrides").int_at("items.size") == 0
+  })
+}
+
+test "it lists the covered grids that have steps, by family and then period" {
+  with_server(() => {
+    Team { meg, ann, cy, .. } = add_cycles(old_rows)
+    for (cells, grid) in [
+      ("nuts york 1", "snacks/north/feb"),
+      ("cola york 1", "drinks/north/feb"),
+      ("cola york 1", "drinks/north/mar"),
+      ("cola bath 1", "drinks/south/jan"),
+    ] {
+      expect meg.post(spring_forecasts, load_of(cells, 0, grid)).status() == 200
+    }
+
+    expect lock(ann, "cola/york", 1).status() == 200
+    expect override_at(add_planner("sam", "south"), "cola/bath", 2, 1).status() == 201
+    for cell in ["nuts/york", "cola/york"] {
+      expect override_at(ann, cell, 2, 1, "feb").status() == 201
+    }
+
+    for (filter, expected) in [
+      ("", "drinks feb no_forecast, drinks jan carried, snacks feb no_forecast"),
+      ("&family=drinks", "drinks feb no_forecast, drinks jan carried"),
+      ("&period=feb", "drinks feb no_forecast, snacks feb no_forecast"),
+      ("&family=snacks&period=jan", ""),
+    ] {
+      expect statuses(cy.get("{carry_path()}?from=1&keep=number{filter}")) == expected
+    }
+  })
+}
+
+fn statuses(reply: Reply) -> Text {
+  List
+    .filled_by(reply.int_at("grids.size"), i => {
+      ["family", "period", "status"].map(field => reply.text_at("grids.{i}.{field}")).join(" ")
+    })
+    .join(", ")
+}
+
 // ## Whole histories
 
 fn play(seed: u64, steps: Int) -> Set<Text> {
@@ -1122,6 +1218,10 @@ fn set_up_team(name: Str) -> Customer {
   _ = meg.get("/versions/{version}/regions/{name}/movers")
   expect decide(meg, "approve", 4, version).status() == 200
   expect decide(meg, "reopen", 4, version).status() == 200
+
+  next = meg.post("/versions", json.object().put("name", "{name} next").finish()).int_at("id")
+  carry = "/versions/{next}/regions/{name}/carry"
+  expect ann.get("{carry}?from={version}&keep=number").status() == 200
 
   Customer {
     people: [meg, ann, vic],

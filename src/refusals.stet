@@ -5,7 +5,7 @@ import server/http
 import ./cells { CellName }
 import ./grid { Cell, max_leaves, max_units }
 import ./reconcile { Refusal }
-import ./stored { Grid }
+import ./stored { Grid, Key }
 
 pub fn error_for(refusal: Refusal, current: Grid) -> error.Error {
   match refusal {
@@ -22,7 +22,13 @@ pub fn error_for(refusal: Refusal, current: Grid) -> error.Error {
   }
 }
 
-data NamedLock is Json { item: Text, place: Text, units: Int, locked_by: Text }
+pub data NamedLock is Json { item: Text, place: Text, units: Int, locked_by: Text }
+
+pub fn NamedLock.of(key: Key, cell: Cell, units: Int, locked_by: Str) -> NamedLock {
+  CellName { item, place } = cells.name_of(key, cell)
+  NamedLock { item, place, units, locked_by }
+}
+
 data LockRefusal is Json { error: Text, code: Text, locks: List<NamedLock> }
 
 // The kind of attachment that holds an error's whole reply.
@@ -30,13 +36,7 @@ const whole_reply: Str = "reply"
 
 fn naming_locks(locked: [Cell], current: Grid) -> error.Error {
   locks = locked.map(cell => {
-    CellName { item, place } = cells.name_of(current.key, cell)
-    NamedLock {
-      item,
-      place,
-      units: current.locks[cell].units,
-      locked_by: current.locks[cell].locked_by,
-    }
+    NamedLock.of(current.key, cell, current.locks[cell].units, current.locks[cell].locked_by)
   })
 
   refused = error.conflict("That can't fit around the locks.", "locks_in_the_way")

@@ -1,0 +1,155 @@
+// Planners carry a region's overrides and locks from one version into another.
+import error
+import json { Json }
+import sql { Row, Rows }
+import server/db { Tx }
+import server/http
+import server/row
+import server/verbs { Verbs }
+import ./access { Bearer, Planner }
+import ./cells { CellName }
+import ./grid { top }
+import ./hierarchy
+import ./inputs { Code }
+import ./refusals { NamedLock }
+import ./replay { Keep, Obstacle, Replay, Skip }
+import ./steps
+import ./stored { GridFilter, Key }
+import ./versions
+
+pub fn add_routes(edit router: http.Router<Bearer>) {
+  router.query("GET /versions/:version/regions/:region/carry", preview)
+}
+
+data Proposal is http.Query { from: Int, keep: Keep, family: Code? = none, period: Code? = none }
+
+fn preview(planner: Planner, edit tx: Tx, version: Int, region: Code, asked: Proposal) -> Outcome {
+  scope = Scope.of(edit tx, version, region, asked)
+  planner.insist_has_region(edit tx, region)
+  versions.state_of(edit tx, version).insist_on_draft()
+  plans = plan(edit tx, scope.pairs(edit tx), asked.keep)
+  Outcome { revision: scope.revision(edit tx), grids: plans.map(each => each.outcome()) }
+}
+
+// ## Which grids are covered
+
+type Scope { from: Int, into: Int, filter: GridFilter }
+
+fn Scope.of(edit tx: Tx, version: Int, region: Code, asked: Proposal) -> Scope {
+  error.check(asked.from != version, "A version can't be carried into itself.", "same_version")
+  if not hierarchy.is_region(edit tx, region) { fail error.not_found("There's no such region.") }
+  versions.insist_exists(edit tx, asked.from)
+  filter = GridFilter { family: asked.family, region, period: asked.period }
+  Scope { from: asked.from, into: version, filter }
+}
+
+// Adding or editing a grid raises its revision, and nothing lowers one, so any change shows here.
+fn Scope.revision(self, edit tx: Tx) -> Int {
+  row.required(tx.one<Int>("""
+    select coalesce(sum(revision), 0)::bigint from (
+      select revision from {@filter.grids_of(@from)}
+      union all select revision from {@filter.grids_of(@into)}) covered
+    """))
+}
+
+type Status = carried | no_forecast | already_edited
+Status is Json
+
+// An old grid that has steps, and the `key` of the new one, which may not be there.
+data Pair is Row { old_id: Int, old_revision: Int, key: Key, is_loaded: Bool, is_edited: Bool }
+
+fn Scope.pairs(self, edit tx: Tx) -> List<Pair> {
+  tx.all<Pair>("""
+    select source.id as old_id, source.revision as old_revision,
+      {@into}::bigint as version_id, source.family, source.region, source.period,
+      target.id is not null as is_loaded,
+      exists (select 1 from {access.overrides()} where grid_id = target.id)
+        or exists (select 1 from {access.locks()} where grid_id = target.id) as is_edited
+    from {@filter.grids_of(@from)} source
+    left join {@filter.grids_of(@into)} target
+      on target.family = source.family and target.period = source.period
+    where exists (select 1 from {access.overrides()} where grid_id = source.id)
+      or exists (select 1 from {access.locks()} where grid_id = source.id)
+    order by source.family collate "C", source.period collate "C"
+    """)
+}
+
+table status_of(is_loaded: Bool, is_edited: Bool) -> Status {
+  false | _     => :no_forecast
+  true  | true  => :already_edited
+  true  | false => :carried
+}
+
+// ## What becomes of them
+
+type Plan { key: Key, status: Status, work: Work? = none }
+
+// `revision` and `before` are the new grid's, as it was found.
+type Work { revision: Int, before: Int, replay: Replay }
+
+// A preview and a carry share this, so at one revision they can't differ.
+fn plan(edit tx: Tx, pairs: [Pair], keep: Keep) -> List<Plan> {
+  var plans = List<Plan>()
+  for pair in pairs {
+    status = status_of(pair.is_loaded, pair.is_edited)
+    work = if status == :carried { some(work_out(edit tx, pair, keep)) } else { none }
+    plans.push(Plan { key: pair.key, status, work })
+  }
+
+  plans
+}
+
+fn work_out(edit tx: Tx, pair: Pair, keep: Keep) -> Work {
+  current = stored.read(edit tx, pair.key)
+  var remade = Replay.new(current.leaves)
+  for step in steps.read(edit tx, pair.old_id, pair.old_revision) { remade.make(step, keep) }
+  Work { revision: current.revision, before: replay.number_at(current.leaves, top), replay: remade }
+}
+
+// ## The reply
+
+data Outcome is Json { revision: Int, grids: List<GridOutcome> }
+
+data GridOutcome is Json {
+  family: Text,
+  period: Text,
+  status: Status,
+  before: Int?,
+  after: Int?,
+  skipped: List<Skipped>?,
+}
+
+type Kind = override | lock
+Kind is Json
+
+data Skipped is Json {
+  kind: Kind,
+  id: Int,
+  item: Text,
+  place: Text,
+  code: Obstacle,
+  locks: List<NamedLock>,
+}
+
+fn Plan.outcome(self) -> GridOutcome {
+  GridOutcome {
+    family: @key.family,
+    period: @key.period,
+    status: @status,
+    before: @work?.before,
+    after: @work.map(work => replay.number_at(work.replay.leaves, top)),
+    skipped: @work.map(work => work.replay.skipped.map(skip => view_of(@key, skip))),
+  }
+}
+
+fn view_of(key: Key, skip: Skip) -> Skipped {
+  CellName { item, place } = cells.name_of(key, skip.step.cell)
+  Skipped {
+    kind: if skip.step.action is :override(..) { :override } else { :lock },
+    id: skip.step.id,
+    item,
+    place,
+    code: skip.obstacle,
+    locks: skip.locks.map(lock => NamedLock.of(key, lock.cell, lock.units, lock.locked_by)),
+  }
+}
