@@ -5,6 +5,7 @@ import sql { Row, Rows }
 import server/db { Tx }
 import server/http
 import server/row
+import server/row_ids { Searchable }
 import server/verbs { Verbs }
 import ./access { Bearer, Planner }
 import ./cells { CellName }
@@ -19,6 +20,7 @@ import ./versions
 
 pub fn add_routes(edit router: http.Router<Bearer>) {
   router.query("GET /versions/:version/regions/:region/carry", preview)
+  router.change("POST /versions/:version/regions/:region/carry", carry)
 }
 
 data Proposal is http.Query { from: Int, keep: Keep, family: Code? = none, period: Code? = none }
@@ -29,6 +31,49 @@ fn preview(planner: Planner, edit tx: Tx, version: Int, region: Code, asked: Pro
   versions.state_of(edit tx, version).insist_on_draft()
   plans = plan(edit tx, scope.pairs(edit tx), asked.keep)
   Outcome { revision: scope.revision(edit tx), grids: plans.map(each => each.outcome()) }
+}
+
+data NewCarry is Json {
+  from: Int,
+  keep: Keep,
+  family: Code? = none,
+  period: Code? = none,
+  revision: Int,
+}
+
+fn carry(planner: Planner, edit tx: Tx, version: Int, region: Code, new: NewCarry) -> Outcome {
+  asked = Proposal { from: new.from, keep: new.keep, family: new.family, period: new.period }
+  scope = Scope.of(edit tx, version, region, asked)
+  editor = planner.editing(edit tx, region)
+  stored.hold_grids(edit tx, editor, scope.filter, scope.from, scope.into)
+
+  // The revision is read after the pairs, so that it counts any grid that's just been added to
+  // them.
+  pairs = scope.pairs(edit tx)
+  var revision = scope.revision(edit tx)
+  if revision != new.revision {
+    fail error.conflict(
+      "These grids are at revision {revision}, and not {new.revision}. Preview the carry again.",
+      "stale_revision",
+    )
+  }
+
+  plans = plan(edit tx, pairs, new.keep)
+  for each in plans {
+    work = each.work else continue
+    made = work.replay.made
+    if made.is_empty() { continue }
+
+    change = stored.begin_edit(edit tx, planner.editing(edit tx, region), each.key, work.revision)
+    _ = change.save(edit tx, work.replay.leaves, steps: made.size)
+    for i, step in made {
+      steps.record(edit tx, planner, scope.from, change.grid.id, work.revision + 1 + i, step)
+    }
+
+    revision += made.size
+  }
+
+  Outcome { revision, grids: plans.map(each => each.outcome()) }
 }
 
 // ## Which grids are covered
@@ -119,6 +164,11 @@ data GridOutcome is Json {
   skipped: List<Skipped>?,
 }
 
+GridOutcome is Searchable {
+  skip family
+  skip period
+}
+
 type Kind = override | lock
 Kind is Json
 
@@ -129,6 +179,12 @@ data Skipped is Json {
   place: Text,
   code: Obstacle,
   locks: List<NamedLock>,
+}
+
+Skipped is Searchable {
+  skip item
+  skip place
+  skip locks
 }
 
 fn Plan.outcome(self) -> GridOutcome {

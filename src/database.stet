@@ -332,5 +332,25 @@ pub Migrations is db.Schema {
         and (new.released_revision is null or new.released_at is not null)
         """,
     ),
+    // Who carried a record from which version. Its own author stays in the other columns.
+    db.step(
+      "add_override_carrier",
+      """
+        alter table override add column carrier_id bigint references account,
+          add column carried_from bigint references version
+        """,
+    ),
+    db.step(
+      "add_lock_carrier",
+      """
+        alter table cell_lock add column carrier_id bigint references account,
+          add column carried_from bigint references version
+        """,
+    ),
+    db_rules.on_update(
+      "lock_keeps_its_carrier",
+      "cell_lock",
+      "(new.carrier_id, new.carried_from) is not distinct from (old.carrier_id, old.carried_from)",
+    ),
   ]
 }

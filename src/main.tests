@@ -662,6 +662,169 @@ fn statuses(reply: Reply) -> Text {
     .join(", ")
 }
 
+fn carry_body(keep: Str, revision: Int, from: Int = 1) -> Text {
+  json.object().put("from", from).put("keep", keep).put("revision", revision).finish()
+}
+
+// Previews a carry and then makes it, which has to do what the preview said.
+fn Team.carry(self, keep: Str, from: Int = 1, into: Int = 2) -> Reply {
+  source = @cy.get("/versions/{from}").body
+  preview = @cy.get("{carry_path(into)}?from={from}&keep={keep}")
+  reply = @cy.post(carry_path(into), carry_body(keep, preview.int_at("revision"), from))
+  expect reply.status() == 200 and reply.json_at("grids") == preview.json_at("grids")
+  expect @cy.get("/versions/{from}").body == source
+  reply
+}
+
+// A grid's numbers, as `load_rows` takes them.
+fn Team.rows(self, version: Int = 2, period: Str = "jan") -> Text {
+  ["cola", "tea"]
+    .map(
+      product => ["leeds", "york"]
+        .map(store => {
+          reply = @cy.get("/versions/{version}/cells/{product}/{store}/{period}")
+          if reply.status() == 404 { "-" } else { reply.json_at("cell.units") }
+        })
+        .join(" ")
+    )
+    .join(", ")
+}
+
+fn Team.overrides(self, version: Int = 2) -> Text {
+  listed(@cy.get("/versions/{version}/overrides"), "items", ["before", "after", "planner"])
+}
+
+fn Team.locks(self, version: Int = 2) -> Text {
+  listed(@cy.get("/versions/{version}/locks"), "items", ["units", "locked_by"])
+}
+
+test "a carry asks for the same numbers, and the report has their authors" {
+  with_server(() => {
+    team = add_cycles("100 150, 150 250")
+    team.override_totals()
+    reply = team.carry("number")
+    expect team.rows() == "180 270, 225 375"
+    expect reply.int_at("grids.0.before") == 650 and reply.int_at("grids.0.after") == 1050
+    expect team.meg.get("/versions/2/regions/north/movers").json_at("items.0.planners")
+      == `[{"planner":"bob","overrides":1,"net":350,"away":350},`
+        + `{"planner":"ann","overrides":1,"net":50,"away":50}]`
+    expect listed(team.cy.get("/versions/2/overrides"), "items", ["revision", "reason"])
+      == `cola/north 2 "Heat", drinks/north 3 ""`
+    expect team.cy.get("/versions/2").int_at("revision") == 3
+  })
+}
+
+test "or it carries the same changes, even from a published version and a planner who has left" {
+  with_server(() => {
+    team = add_cycles("100 150, 150 250")
+    team.override_totals()
+    if each(false, true) {
+      expect admin().delete("/accounts/3/regions/north").status() == 204
+      for action in ["approve", "publish"] { expect decide(team.meg, action, 3).status() == 200 }
+    }
+
+    _ = team.carry("change")
+    expect team.rows() == "168 252, 180 300"
+    expect team.overrides() == `cola/north 250 350 "ann", drinks/north 750 900 "bob"`
+  })
+}
+
+// The ticket's case 3.
+fn add_locked_cycles() -> Team {
+  team = add_cycles("130 100, 200 200")
+  expect lock(team.ann, "cola/leeds", 1).status() == 200
+  expect override_at(team.bob, "drinks/north", 940, 2).status() == 201
+  team
+}
+
+test "a standing lock is carried with its number" {
+  with_server(() => {
+    team = add_locked_cycles()
+    (keep, rows, total) =
+      each(("change", "100 128, 256 256", 740), ("number", "100 168, 336 336", 940))
+    _ = team.carry(keep)
+    expect team.rows() == rows and team.locks() == `cola/leeds 100 "ann"`
+    expect team.overrides() == "cola/leeds 130 100 \"ann\", drinks/north 600 {total} \"bob\""
+
+    refused = team.cy.get("/versions/2/cells/cola/leeds/jan/preview?units=1")
+    expect listed(refused, "locks", ["units", "locked_by"]) == `cola/leeds 100 "ann"`
+  })
+}
+
+test "a released lock is carried with what the cell has, and can be carried on" {
+  with_server(() => {
+    team = add_locked_cycles()
+    (releaser, name) = each((team.ann, "ann"), (team.bob, "bob"))
+    expect release(releaser, "cola/leeds", 3).status() == 200
+    load_rows(team.meg, 3, "130 100, 200 200")
+    for into in [2, 3] {
+      _ = team.carry("change", into - 1, into)
+      expect team.rows(into) == "130 128, 256 256"
+      expect team.overrides(into) == `drinks/north 630 770 "bob"`
+      expect team.locks(into) == `cola/leeds 130 "ann"`
+      expect team.cy.get("/versions/{into}/locks").text_at("items.0.released_by") == name
+    }
+  })
+}
+
+test "a carry skips an override that can't be made, and goes on" {
+  with_server(() => {
+    team = add_cycles("100 -, 200 200")
+    for i, (cell, units) in [("cola/york", 150), ("tea/leeds", 50), ("tea/york", 330)] {
+      expect override_at(team.ann, cell, units, i + 1).status() == 201
+    }
+
+    expect listed(team.carry("change"), "grids.0.skipped", ["kind", "id", "code", "locks"])
+      == `cola/york "override" 1 "no_such_cell" [], tea/leeds "override" 2 "below_zero" []`
+    expect team.rows() == "100 -, 200 230"
+  })
+}
+
+test "a carry skips a lock whole if its override is refused" {
+  with_server(() => {
+    team = add_cycles("100 -, 300 300")
+    expect lock(team.ann, "cola/leeds", 1).status() == 200
+    expect lock(team.ann, "cola/north", 2).status() == 200
+    expect team.carry(each("number", "change")).json_at("grids.0.skipped")
+      == `[{"kind":"lock","id":2,"item":"cola","place":"north","code":"locks_in_the_way",`
+        + `"locks":[{"item":"cola","place":"leeds","units":100,"locked_by":"ann"}]}]`
+    expect team.rows() == "100 -, 300 300" and team.overrides() == ""
+    expect team.locks() == `cola/leeds 100 "ann"`
+  })
+}
+
+test "a carry leaves alone a grid that's missing or edited, so nothing is carried twice" {
+  with_server(() => {
+    team = add_team()
+    for period in ["2027-03", "2027-04", "2027-05"] {
+      load_rows(team.meg, 1, old_rows, period)
+      team.override_totals(period)
+    }
+
+    for period in ["2027-04", "2027-05", "2027-06"] {
+      load_rows(team.meg, 2, "100 150, 150 250", period)
+    }
+
+    locked = "/versions/2/cells/tea/york/2027-05/lock"
+    expect team.bob.put(locked, `{"revision":1}`).status() == 200
+    if each(false, true) {
+      expect team.bob.delete("{locked}?revision=2").status() == 200
+    }
+
+    expect statuses(team.carry("number"))
+      == "drinks 2027-03 no_forecast, drinks 2027-04 carried, drinks 2027-05 already_edited"
+    expect team.rows(2, "2027-04") == "180 270, 225 375"
+    expect team.rows(2, "2027-05") == "100 150, 150 250"
+
+    before = team.cy.get("/versions/2/forecasts").body
+    expect team.carry("number").json_at("grids")
+      == `[{"family":"drinks","period":"2027-03","status":"no_forecast"},`
+        + `{"family":"drinks","period":"2027-04","status":"already_edited"},`
+        + `{"family":"drinks","period":"2027-05","status":"already_edited"}]`
+    expect team.cy.get("/versions/2/forecasts").body == before
+  })
+}
+
 // ## Whole histories
 
 fn play(seed: u64, steps: Int) -> Set<Text> {
@@ -1075,6 +1238,7 @@ test "the database refuses an edit that rewrites a lock or a record, or moves a 
       ("update cell_lock set product = 'tea', units = 20", "lock_is_only_released"),
       ("update cell_lock set locked_revision = 9", "lock_keeps_its_place"),
       ("update cell_lock set released_revision = 9", "lock_keeps_its_place"),
+      ("update cell_lock set carrier_id = 3, carried_from = 2", "lock_keeps_its_carrier"),
       ("delete from cell_lock", "lock_is_kept"),
       ("update override set planner_id = 2", "override_is_final"),
       ("delete from override", "override_is_kept"),
@@ -1195,6 +1359,8 @@ test "the database only publishes what a manager approved, at that revision" {
 
 // ## Roles, on every route
 
+const carry_route: Str = "/versions/:version/regions/:region/carry"
+
 // Sends each route a request that works, for the access test to copy.
 fn set_up_team(name: Str) -> Customer {
   (meg, vic) = (add_account("{name} manager", "manager"), add_account("{name} viewer", "viewer"))
@@ -1221,7 +1387,9 @@ fn set_up_team(name: Str) -> Customer {
 
   next = meg.post("/versions", json.object().put("name", "{name} next").finish()).int_at("id")
   carry = "/versions/{next}/regions/{name}/carry"
-  expect ann.get("{carry}?from={version}&keep=number").status() == 200
+  _ = meg.post("/versions/{next}/forecasts", load_of("{name}-p {name}-s 7", 0, "{name}/{name}/jan"))
+  seen = ann.get("{carry}?from={version}&keep=number").int_at("revision")
+  expect ann.post(carry, carry_body("number", seen, from: version)).status() == 200
 
   Customer {
     people: [meg, ann, vic],
@@ -1229,8 +1397,10 @@ fn set_up_team(name: Str) -> Customer {
     staff_only: ["/accounts/*"],
     refused: [
       (vic, "POST PUT PATCH DELETE /*"),
-      (ann, "POST PUT PATCH DELETE /* except /versions/:version/cells/*"),
+      (ann, "POST PUT PATCH DELETE /* except /versions/:version/cells/* {carry_route}"),
       (meg, "POST PUT PATCH DELETE /versions/:version/cells/*"),
+      (meg, "GET POST {carry_route}"),
+      (vic, "GET {carry_route}"),
     ],
   }
 }

@@ -83,6 +83,19 @@ pub fn create(edit tx: Tx, editor: Editor, key: Key) {
     """)
 }
 
+// Waits for the edits that are under way in some of the editor's grids, in both versions, and keeps
+// others out until the commit. A grid can still be added.
+pub fn hold_grids(edit tx: Tx, editor: Editor, filter: GridFilter, from: Int, into: Int) {
+  versions.hold_draft(edit tx, editor, into)
+
+  var rows = access.grids_for(editor).where("version_id in ({from}, {into})")
+  if filter.family is some(family) { rows = rows.where("family = {family}") }
+  if filter.period is some(period) { rows = rows.where("period = {period}") }
+
+  // Every carry takes them in one order, so that two can't each wait for the other.
+  _ = tx.one<Int>("select count(*) from (select id from {rows} order by id for no key update) held")
+}
+
 pub check Edit { pub readonly editor: Editor, pub readonly grid: Grid }
 
 // `seen` is the revision that the caller decided on their change from.
@@ -113,17 +126,22 @@ pub data Saved is Json { revision: Int }
 
 data StoredLeaf is Row { grid_id: Int, leaf: Leaf }
 
-// Ends the edit with these leaves, and returns the grid's new revision.
-pub fn Edit.save(self, edit tx: Tx, leaves: [Leaf]) -> Int {
-  total = Totals.of(leaves).at(top)
-  revision = @grid.revision + 1
+// Ends the edit with these leaves, and returns the grid's new revision. Each of its steps takes
+// one.
+pub fn Edit.save(self, edit tx: Tx, leaves: [Leaf], steps: Int = 1) -> Int {
+  require steps > 0
 
-  // This comes first, or the database refuses the forecasts.
-  tx.must_change("""
-    update {access.grids_for(@editor)}
-    set revision = {revision}, original = {total.original}, units = {total.units}
-    where id = {@grid.id}
-    """)
+  total = Totals.of(leaves).at(top)
+  revision = @grid.revision + steps
+
+  // This comes first, or the database refuses the forecasts. A revision can only rise by one.
+  for next in @grid.revision + 1..=revision {
+    tx.must_change("""
+      update {access.grids_for(@editor)}
+      set revision = {next}, original = {total.original}, units = {total.units}
+      where id = {@grid.id}
+      """)
+  }
 
   unchanged = Set.of(@grid.leaves)
   changed = leaves.filter(leaf => not unchanged.has(leaf))
