@@ -1,5 +1,6 @@
 // Planners lock and release cells. A lock's record stays after it's released.
 import error
+import format
 import json { Json }
 import sql { Row }
 import server/db { Page, Tx }
@@ -83,7 +84,12 @@ data ListedLock is Json, Row {
   locked_at: Moment,
   released_by: Text?,
   released_at: Moment?,
+  carried: format.Flat<Carried>,
 }
+
+// These are null for a lock that wasn't carried, whereas a standing lock's release is left out.
+data Carried is Row { carried_by: Text?, carried_from: Int? }
+Carried is Json { writes_null = true }
 
 fn list_locks(
   _: Reader,
@@ -95,11 +101,13 @@ fn list_locks(
   versions.insist_exists(edit tx, version)
   rows: sql.Rows<ListedLock> = """
     select cell_lock.id, coalesce(product, family) as item, coalesce(store, region) as place, period,
-      cell_lock.units, locker.name as locked_by, locked_at, releaser.name as released_by, released_at
+      cell_lock.units, locker.name as locked_by, locked_at, releaser.name as released_by, released_at,
+      carrier.name as carried_by, carried_from
     from {access.locks()}
     join {filter.grids_of(version)} on grid.id = cell_lock.grid_id
     join {access.people()} locker on locker.id = cell_lock.locker_id
     left join {access.people()} releaser on releaser.id = cell_lock.releaser_id
+    left join {access.people()} carrier on carrier.id = cell_lock.carrier_id
     """
   tx.page<ListedLock>(rows, "id", paging.page())
 }

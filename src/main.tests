@@ -708,8 +708,9 @@ test "a carry asks for the same numbers, and the report has their authors" {
     expect team.meg.get("/versions/2/regions/north/movers").json_at("items.0.planners")
       == `[{"planner":"bob","overrides":1,"net":350,"away":350},`
         + `{"planner":"ann","overrides":1,"net":50,"away":50}]`
-    expect listed(team.cy.get("/versions/2/overrides"), "items", ["revision", "reason"])
-      == `cola/north 2 "Heat", drinks/north 3 ""`
+    expect listed(team.cy.get("/versions/2/overrides"), "items", [
+      "revision", "reason", "carried_by",
+    ]) == `cola/north 2 "Heat" "cy", drinks/north 3 "" "cy"`
     expect team.cy.get("/versions/2").int_at("revision") == 3
   })
 }
@@ -763,6 +764,22 @@ test "a released lock is carried with what the cell has, and can be carried on" 
       expect team.overrides(into) == `drinks/north 630 770 "bob"`
       expect team.locks(into) == `cola/leeds 130 "ann"`
       expect team.cy.get("/versions/{into}/locks").text_at("items.0.released_by") == name
+    }
+  })
+}
+
+test "the lists say who carried a record, and from which version" {
+  with_server(() => {
+    team = add_locked_cycles()
+    load_rows(team.meg, 3, old_rows)
+    for into in [2, 3] { _ = team.carry("number", into - 1, into) }
+    for (version, carrier, from) in [(1, "null", "null"), (2, `"cy"`, "1"), (3, `"cy"`, "2")] {
+      for list in ["overrides", "locks"] {
+        reply = team.meg.get("/versions/{version}/{list}")
+        expect reply.json_at("items.0.carried_by") == carrier
+        expect reply.json_at("items.0.carried_from") == from
+        expect not reply.contains("released_by")
+      }
     }
   })
 }

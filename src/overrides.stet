@@ -95,7 +95,7 @@ fn add_override(
   Created(Effect { revision, changes })
 }
 
-data ListedOverride is Json, Row {
+data ListedOverride is Row {
   id: Int,
   item: Text,
   place: Text,
@@ -106,7 +106,11 @@ data ListedOverride is Json, Row {
   reason: Text,
   planner: Text,
   made_at: Moment,
+  carried_by: Text?,
+  carried_from: Int?,
 }
+
+ListedOverride is Json { writes_null = true }
 
 fn list_overrides(
   _: Reader,
@@ -118,10 +122,12 @@ fn list_overrides(
   versions.insist_exists(edit tx, version)
   rows: sql.Rows<ListedOverride> = """
     select override.id, coalesce(product, family) as item, coalesce(store, region) as place, period,
-      override.revision, before, after, reason, person.name as planner, made_at
+      override.revision, before, after, reason, person.name as planner, made_at,
+      carrier.name as carried_by, carried_from
     from {access.overrides()}
     join {filter.grids_of(version)} on grid.id = override.grid_id
     join {access.people()} person on person.id = override.planner_id
+    left join {access.people()} carrier on carrier.id = override.carrier_id
     """
   tx.page<ListedOverride>(rows, "id", paging.page())
 }
