@@ -842,6 +842,120 @@ test "a carry leaves alone a grid that's missing or edited, so nothing is carrie
   })
 }
 
+fn Team.previewed(self, filter: Str = "") -> Int {
+  @cy.get("{carry_path()}?from=1&keep=number{filter}").int_at("revision")
+}
+
+test "a carry is refused if a covered grid has been added or edited since its preview" {
+  with_server(() => {
+    team = add_cycles("100 150, 150 250")
+    team.override_totals()
+    for change in 0..5 {
+      seen = team.previewed()
+      match change {
+        0 => load_rows(team.meg, 2, "101 -, - -", revision: 1)
+        1 => expect override_at(team.ann, "cola/york", 1, 3).status() == 201
+        2 => expect lock(team.ann, "cola/york", 4).status() == 200
+        else => load_rows(team.meg, change - 2, old_rows, "feb")
+      }
+
+      before = team.cy.get("/versions/2/forecasts").body
+      expect refusal(team.cy.post(carry_path(), carry_body("number", seen))) == "409 stale_revision"
+      expect team.cy.get("/versions/2/forecasts").body == before
+    }
+  })
+}
+
+test "other grids don't stop a carry, and aren't carried" {
+  with_server(() => {
+    team = add_cycles("100 150, 150 250")
+    team.override_totals()
+    seen = team.previewed("&family=drinks&period=jan")
+    for version in 1..=3 {
+      for (cells, grid) in [
+        ("cola bath 1", "drinks/south/jan"),
+        ("nuts york 1", "snacks/north/jan"),
+        ("cola york 1", "drinks/north/feb"),
+      ] {
+        expect team.meg.post("/versions/{version}/forecasts", load_of(cells, 0, grid)).status()
+          == 200
+      }
+    }
+
+    load_rows(team.meg, 3, old_rows)
+    expect override_at(add_planner("sam", "south"), "cola/bath", 2, 1).status() == 201
+    expect override_at(team.ann, "nuts/york", 2, 1).status() == 201
+    expect override_at(team.ann, "cola/york", 2, 1, "feb").status() == 201
+    body = json.object().put("from", 1).put("keep", "number").put("revision", seen)
+    reply = team.cy.post(carry_path(), body.put("family", "drinks").put("period", "jan").finish())
+    expect statuses(reply) == "drinks jan carried"
+    expect team.overrides() == `cola/north 250 300 "ann", drinks/north 700 1050 "bob"`
+    expect reply.int_at("revision") == team.previewed("&family=drinks&period=jan")
+  })
+}
+
+test "only a region's planners carry, into a draft, from another version that exists" {
+  with_server(() => {
+    team = add_cycles("100 150, 150 250")
+    team.override_totals()
+    load_rows(team.meg, 3, old_rows)
+    expect decide(team.meg, "approve", 1, version: 3).status() == 200
+    seen = team.previewed()
+    for (client, path, from, keep, status) in [
+      (team.meg, carry_path(), 1, "number", 403),
+      (add_planner("sam", "south"), carry_path(), 1, "number", 403),
+      (team.cy, carry_path(), 2, "number", 400),
+      (team.cy, carry_path(), 1, "both", 400),
+      (team.cy, carry_path(), 9, "number", 404),
+      (team.cy, carry_path(9), 1, "number", 404),
+      (team.cy, "/versions/2/regions/york/carry", 1, "number", 404),
+    ] {
+      expect client.get("{path}?from={from}&keep={keep}").status() == status
+      expect client.post(path, carry_body(keep, seen, from)).status() == status
+    }
+
+    expect refusal(team.cy.get("{carry_path(3)}?from=1&keep=number")) == "409 not_a_draft"
+    expect refusal(team.cy.post(carry_path(3), carry_body("number", seen))) == "409 not_a_draft"
+    expect team.cy.post(carry_path(), `{"from":1,"keep":"number"}`).status() == 400
+    expect team.overrides(2) == "" and team.overrides(3) == ""
+  })
+}
+
+// Case 4 and then a second lock, as they used to be recorded. That lock's time is out of order.
+const undated_records: List<Sql> = [
+  "insert into account (name, role) values ('old', 'planner')",
+  "insert into family values ('drinks', 'Drinks')",
+  "insert into product values ('cola', 'Cola', 'drinks'), ('tea', 'Tea', 'drinks')",
+  "insert into region values ('north', 'North')",
+  "insert into store values ('leeds', 'Leeds', 'north'), ('york', 'York', 'north')",
+  "insert into version (name) values ('Spring'), ('Summer')",
+  """
+    do $$ begin
+      insert into grid (version_id, family, region, period) values (1, 'drinks', 'north', 'jan');
+      for i in 1..5 loop update grid set revision = i, original = 800, units = 940; end loop;
+      insert into forecast values (1, 'cola', 'leeds', 100, 100), (1, 'cola', 'york', 100, 120),
+        (1, 'tea', 'leeds', 300, 360), (1, 'tea', 'york', 300, 360);
+      insert into cell_lock values
+        (default, 1, 'cola', 'leeds', 100, 2, '2026-12-01', 2, '2026-12-03'),
+        (default, 1, 'tea', 'york', 360, 2, '2026-11-30', null, null);
+      insert into override values (default, 1, 3, 2, null, null, 800, 940, 0, '', '2026-12-02');
+    end $$
+    """,
+]
+
+test "a version that was saved before locks had revisions can be carried from" {
+  before_lock_revisions = database.Migrations.steps[..40]
+  test_db.run(main, before_lock_revisions, inserts: undated_records, () => {
+    (meg, cy) = (add_account("meg", "manager"), add_planner("cy"))
+    team = Team { meg, ann: cy, bob: cy, cy }
+    load_rows(meg, 2, "130 100, 200 200")
+    expect release(cy, "tea/york", 5).status() == 200
+    _ = team.carry("change")
+    expect team.rows() == "130 128, 256 256"
+    expect team.locks() == `cola/leeds 130 "old", tea/york 256 "old"`
+  })
+}
+
 // ## Whole histories
 
 fn play(seed: u64, steps: Int) -> Set<Text> {
@@ -1164,6 +1278,95 @@ test "whatever fails, an override that's retried is made once, and whole" {
     expect ann.get("/versions/1/overrides").int_at("items.size") == 1
     expect listed(ann.get(path_to("cola/north")), "beneath", ["units"])
       == "cola/leeds 20, cola/york 60"
+  })
+}
+
+test "of two carries at once from one preview, one is saved and the other is told" {
+  with_server(() => {
+    team = add_cycles("100 150, 150 250")
+    team.override_totals()
+    body = carry_body("change", team.previewed())
+    replies = simulate(only: [], () => tasks.map_index(2, i => {
+      (if i == 0 { team.cy } else { team.bob }).post(carry_path(), body)
+    }))
+
+    winner = replies.find_where(reply => reply.status() == 200) else panic("one is saved")
+    expect refusal(replies[1 - winner]) == "409 stale_revision"
+    expect team.rows() == "168 252, 180 300"
+  })
+}
+
+test "so it is if they go opposite ways" {
+  with_server(() => {
+    team = add_cycles(old_rows)
+    team.override_totals()
+    for version in [1, 2] { load_rows(team.meg, version, old_rows, "feb") }
+    expect team.bob.put("/versions/2/cells/tea/york/feb/lock", `{"revision":1}`).status() == 200
+    seen = team.previewed()
+    replies = while_holding(["lock table forecast"], 2, i => {
+      team.cy.post(carry_path(2 - i), carry_body("number", seen, from: 1 + i))
+    })
+
+    expect replies[0].0.status() == 200 and refusal(replies[1].0) == "409 stale_revision"
+  })
+}
+
+test "a carry sees an edit or a new grid that's saved after it has begun" {
+  with_server(() => {
+    team = add_cycles(old_rows)
+    load_rows(team.meg, 1, old_rows, "feb")
+    for period in ["jan", "feb"] { team.override_totals(period) }
+    body = carry_body("number", team.previewed())
+    statements: List<Sql> = match each("old", "new", "added") {
+      "old" => ["update grid set revision = revision + 1 where id = 1"]
+      "new" => ["update grid set revision = revision + 1 where id = 2"]
+      else => [
+        "lock table override",
+        "insert into grid values (9, 2, 'drinks', 'north', 'feb')",
+        "update grid set revision = 1 where id = 9",
+        "insert into forecast values (9, 'cola', 'york', 0, 0)",
+      ]
+    }
+
+    replies = while_holding(statements, 1, _ => team.cy.post(carry_path(), body))
+    expect refusal(replies[0].0) == "409 stale_revision" and team.overrides() == ""
+  })
+}
+
+test "a carry that's under way is saved before its planner is stopped, or its version approved" {
+  with_server(() => {
+    team = add_cycles(old_rows)
+    team.override_totals()
+    (stop, body) = (each(Stop.all), carry_body("number", team.previewed()))
+    replies = while_holding(["select from grid for update"], 2, i => {
+      if i == 0 { return team.ann.post(carry_path(), body) }
+      sent = if stop is :approval {
+        decide(team.meg, "approve", 3, 2)
+      } else {
+        stop.send(team.meg, 3)
+      }
+
+      expect sent.status() < 300
+      admin().get("/versions/2")
+    })
+
+    expect replies[0].0.status() == 200 and replies[1].0.int_at("revision") == 3
+  })
+}
+
+test "whatever fails, a carry is saved whole or not at all, and once if it's retried" {
+  set_time_limit(5m)
+  with_server(() => {
+    team = add_locked_cycles()
+    for version in [1, 2] { load_rows(team.meg, version, old_rows, "feb") }
+    team.override_totals("feb")
+    body = carry_body("change", team.previewed())
+    retrying = team.cy.with_header("idempotency-key", "k")
+    _ = simulate(() => retrying.post(carry_path(), body))
+    expect team.cy.get("/versions/2").int_at("revision") is 2 | 7
+    expect statuses(retrying.post(carry_path(), body)) == "drinks feb carried, drinks jan carried"
+    expect team.cy.get("/versions/2").int_at("revision") == 7
+    expect team.rows() == "100 128, 256 256"
   })
 }
 
