@@ -45,13 +45,20 @@ fn mostly_right(edit rng: Rng, revision: Int) -> Int {
 
 // The server has the hierarchies, and no versions yet. Returns the ways in which steps ended.
 pub fn play(manager: TestClient, planners: [Planner], seed: u64, steps: Int) -> Set<Text> {
-  var rng = random.new(seed), versions = [new_version(1), new_version(2)], outcomes = Set<Text>()
+  var rng = random.new(seed)
+  var versions: List<Version> = [new_version(1), new_version(2)]
+  var outcomes = Set<Text>()
   for name in ["Spring", "Summer"] {
     expect manager.post("/versions", json.object().put("name", name).finish()).status() == 201
   }
 
   outcomes.add(decide(edit versions[0], manager, "approve", 0))  // A draw is seldom this early.
   for step in 0..steps {
+    // The new version takes the second place, so that its carried steps are followed by others.
+    if step == steps * 2 / 3 {
+      versions.insert(1, next_cycle(3, versions[0], manager, planners[0], edit rng, edit outcomes))
+    }
+
     edit version = versions[mostly_first(edit rng, 2)]
     if rng.below(if version.state == "approved" { 2 } else { 14 }) == 0 {
       // Publishing ends a version's history, so it's left until late.
@@ -70,6 +77,12 @@ pub fn play(manager: TestClient, planners: [Planner], seed: u64, steps: Int) -> 
       edit_grid(edit chosen, attempt, manager, planners[rng.below(planners.size)], edit rng)
     )
     chosen.expect_cells(manager)
+  }
+
+  for from in 0..2 {
+    versions.push(
+      next_cycle(4 + from, versions[from], manager, planners[0], edit rng, edit outcomes)
+    )
   }
 
   for version in versions { version.expect_shown(manager) }
@@ -215,6 +228,7 @@ fn lock(edit chosen: Grid, attempt: Attempt, planner: Planner, cell: Cell) -> Te
   if attempt.refusal(chosen, planner, cell) is some(why) { return expect_outcome(reply, why) }
   if chosen.locked().has(cell) { return expect_outcome(reply, "already_locked") }
 
+  chosen.steps.push(:lock(chosen.locks.size))
   chosen.locks.push(model.Lock {
     cell,
     units: sum_at(chosen.leaves, cell),
@@ -232,6 +246,7 @@ fn release(edit chosen: Grid, attempt: Attempt, planner: Planner, cell: Cell) ->
     else return expect_outcome(reply, "404")
 
   chosen.locks[at].released_by = planner.name
+  chosen.steps.push(:release(at))
   count_edit(edit chosen, reply)
   "release"
 }
@@ -262,6 +277,7 @@ fn override(edit chosen: Grid, attempt: Attempt, planner: Planner, cell: Cell, u
   judge.expect_rescaled(before, chosen.locked(), cell, units, after)
   count_edit(edit chosen, reply)
   chosen.leaves = after
+  chosen.steps.push(:override(chosen.overrides.size))
   chosen.overrides.push(model.Override {
     planner: planner.name,
     cell,
@@ -287,4 +303,102 @@ fn with_changes(chosen: Grid, changes: [Change]) -> List<Leaf> {
 
   expect changes == expected.filter(change => change.before != change.after)
   after
+}
+
+// ## Carrying
+
+// Starts a version with most of the forecasts, and carries the north into it twice.
+fn next_cycle(
+  id: Int,
+  source: Version,
+  manager: TestClient,
+  planner: Planner,
+  edit rng: Rng,
+  edit outcomes: Set<Text>,
+) -> Version {
+  expect manager.post("/versions", json.object().put("name", "{id}").finish()).int_at("id") == id
+  var version = new_version(id)
+  for edit each in version.grids {
+    var loaded = List<Leaf>()
+    for leaf in possible_leaves(each.key) {
+      units = rng.below(8)
+      if rng.below(5) > 0 { loaded.push(Leaf { ..copy leaf, original: units, units }) }
+    }
+
+    if loaded.is_empty() { continue }
+    _ = load(edit each, Attempt { is_draft: true, revision: 0 }, manager, loaded)
+  }
+
+  for _ in 0..2 {
+    outcomes.extend(carry(edit version, source, planner, ["number", "change"][rng.below(2)]))
+  }
+
+  version
+}
+
+data BlockingLock is Json { item: Text, place: Text, units: Int, locked_by: Text }
+
+data Skipped is Json {
+  kind: Text,
+  id: Int,
+  item: Text,
+  place: Text,
+  code: Text,
+  locks: List<BlockingLock>,
+}
+
+data CarriedGrid is Json {
+  family: Text,
+  period: Text,
+  status: Text,
+  before: Int? = none,
+  after: Int? = none,
+  skipped: List<Skipped> = [],
+}
+
+// Returns the grids' statuses, and why steps were skipped.
+fn carry(edit version: Version, source: Version, planner: Planner, keep: Str) -> List<Text> {
+  path = "/versions/{version.id}/regions/north/carry"
+  preview = planner.client.get("{path}?from={source.id}&keep={keep}")
+  body = json.object().put("from", source.id).put("keep", keep)
+  reply = planner.client.post(path, body.put("revision", preview.int_at("revision")).finish())
+  expect reply.json_at("grids") == preview.json_at("grids")
+
+  var expected = List<CarriedGrid>()
+  for i, from in source.grids {
+    if from.key.region != "north" or from.steps.is_empty() { continue }
+    expected.push(carry_grid(edit version.grids[i], from, planner, keep))
+  }
+
+  expected.sort_by(each => (each.family[..], each.period[..]))
+  expect json.decode<List<CarriedGrid>>(reply.json_at("grids")) == expected
+  expected.flat_map(each => [copy each.status] + each.skipped.map(skip => "skipped {skip.code}"))
+}
+
+fn carry_grid(edit into: Grid, from: Grid, planner: Planner, keep: Str) -> CarriedGrid {
+  key = from.key
+  (family, period) = (key.family, key.period)
+  if into.leaves.is_empty() { return CarriedGrid { family, period, status: "no_forecast" } }
+  if not into.steps.is_empty() {
+    return CarriedGrid { family, period, status: "already_edited" }
+  }
+
+  before = sum_at(into.leaves, Cell {})
+  skips = into.carry(from, keep, model.Carrier { name: planner.name, from: key.version })
+  skipped = skips.map(skip => Skipped {
+    kind: if skip.step is :override(_) { "override" } else { "lock" },
+    id: from.id_of(skip.step, planner.client),
+    item: key.item(skip.cell),
+    place: key.place(skip.cell),
+    code: skip.code,
+    locks: skip.locks.map(held => BlockingLock {
+      item: key.item(held.cell),
+      place: key.place(held.cell),
+      units: held.units,
+      locked_by: held.locked_by,
+    }),
+  })
+
+  after = sum_at(into.leaves, Cell {})
+  CarriedGrid { family, period, status: "carried", before, after, skipped }
 }

@@ -978,9 +978,10 @@ test "so they are after a long one, whose steps end in every way that they can" 
   set_time_limit(5m)
   with_server(() => {
     expect play(1, 400).keys().sorted().join(", ")
-      == "404, already_locked, approve, empty_version, load, load met a lock, lock, not_a_draft, "
-        + "not_your_region, originals_are_final, override, override met a lock, publish, release, "
-        + "reopen, stale_revision, wrong_state"
+      == "404, already_edited, already_locked, approve, carried, empty_version, load, "
+        + "load met a lock, lock, not_a_draft, not_your_region, originals_are_final, override, "
+        + "override met a lock, publish, release, reopen, skipped below_zero, "
+        + "skipped locks_in_the_way, skipped no_such_cell, stale_revision, wrong_state"
   })
 }
 

@@ -2,6 +2,7 @@
 import json { Json }
 import server/scenarios { TestClient }
 import ./grid { Cell, Leaf, top }
+import ./reconcile
 import ./samples { sum_at }
 
 pub data Key { version: Int, family: Text, region: Text, period: Text }
@@ -16,11 +17,21 @@ pub fn Key.cell_at(self, item: Str, place: Str) -> Cell {
   }
 }
 
+fn Key.filter(self) -> Text { "family={@family}&region={@region}&period={@period}" }
+
 pub fn Key.path_to(self, cell: Cell) -> Text {
   "/versions/{@version}/cells/{@item(cell)}/{@place(cell)}/{@period}"
 }
 
-pub data Lock { cell: Cell, units: Int, locked_by: Text, released_by: Text? = none }
+pub data Carrier { name: Text, from: Int }
+
+pub data Lock {
+  cell: Cell,
+  units: Int,
+  locked_by: Text,
+  released_by: Text? = none,
+  carrier: Carrier? = none,
+}
 
 // It keeps the whole grid, so that the report needn't be worked out as the server does it.
 pub data Override {
@@ -29,7 +40,11 @@ pub data Override {
   revision: Int,
   before: List<Leaf>,
   after: List<Leaf>,
+  carrier: Carrier? = none,
 }
+
+// Each has a position in the grid's overrides or its locks.
+pub type Step = override(Size) | lock(Size) | release(Size)
 
 pub data Grid {
   key: Key,
@@ -37,6 +52,7 @@ pub data Grid {
   leaves: List<Leaf> = [],
   locks: List<Lock> = [],
   overrides: List<Override> = [],
+  steps: List<Step> = [],
 }
 
 pub fn Grid.has(self, cell: Cell) -> Bool { samples.cells_of(@leaves).has(cell) }
@@ -60,11 +76,97 @@ fn original_at(leaves: [Leaf], cell: Cell) -> Int {
   sum_at(leaves.map(leaf => Leaf { ..copy leaf, units: leaf.original }), cell)
 }
 
+// ## Carrying
+
+pub data Skip { step: Step, cell: Cell, code: Text, locks: List<Lock> }
+
+// Takes the old grid's steps as their planners would by hand, and returns those that it couldn't.
+// No number here is near the largest.
+pub fn Grid.carry(edit self, source: Grid, keep: Str, carrier: Carrier) -> List<Skip> {
+  var skipped = List<Skip>(), made_as = Map<Size, Size>()
+  for step in source.steps {
+    match step {
+      :override(at) => {
+        made = source.overrides[at]
+        (before, after) = (sum_at(made.before, made.cell), sum_at(made.after, made.cell))
+        units = if keep == "number" { after } else { sum_at(@leaves, made.cell) + (after - before) }
+        if @try_override(step, made.planner, made.cell, units, carrier) is some(skip) {
+          skipped.push(skip)
+        }
+      }
+      :lock(at) => {
+        Lock { cell, units, locked_by, released_by, .. } = source.locks[at]
+        if not @has(cell) or (released_by is none and sum_at(@leaves, cell) != units) {
+          if @try_override(step, locked_by, cell, units, carrier) is some(skip) {
+            skipped.push(skip)
+            continue
+          }
+        }
+
+        made_as[at] = @locks.size
+        @steps.push(:lock(@locks.size))
+        @locks.push(Lock { cell, units: sum_at(@leaves, cell), locked_by, carrier })
+        @revision += 1
+      }
+      :release(at) => {
+        lock = made_as.get(at) else continue
+        @locks[lock].released_by = source.locks[at].released_by
+        @steps.push(:release(lock))
+        @revision += 1
+      }
+    }
+  }
+
+  skipped
+}
+
+fn Grid.try_override(
+  edit self,
+  step: Step,
+  planner: Str,
+  cell: Cell,
+  units: Int,
+  carrier: Carrier,
+) -> Skip? {
+  if not @has(cell) { return Skip { step, cell, code: "no_such_cell", locks: [] } }
+  if units < 0 { return Skip { step, cell, code: "below_zero", locks: [] } }
+  after = reconcile.override(@leaves, @locked(), cell, units) catch refusal {
+    :locks_in_the_way(named) = refusal else panic("the numbers are small")
+    locks = @locks.filter(lock => lock.released_by is none and named.has(lock.cell))
+    return Skip { step, cell, code: "locks_in_the_way", locks }
+  }
+
+  @revision += 1
+  @steps.push(:override(@overrides.size))
+  @overrides.push(Override { planner, cell, revision: @revision, before: @leaves, after, carrier })
+  @leaves = after
+  none
+}
+
+// The id of a step's record.
+pub fn Grid.id_of(self, step: Step, client: TestClient) -> Int {
+  (list, at) = match step {
+    :override(at) => ("overrides", at)
+    :lock(at) | :release(at) => ("locks", at)
+  }
+
+  client.get("/versions/{@key.version}/{list}?{@key.filter()}").int_at("items.{at}.id")
+}
+
 // ## Cells and records
 
 data ShownCell is Json { item: Text, place: Text, original: Int, units: Int, locked: Bool }
 data ShownGrid is Json { revision: Int, original: Int, units: Int }
-data ShownLock is Json { item: Text, place: Text, units: Int, locked_by: Text, released_by: Text? }
+
+data ShownLock is Json {
+  item: Text,
+  place: Text,
+  units: Int,
+  locked_by: Text,
+  released_by: Text?,
+  carried_by: Text?,
+  carried_from: Int?,
+}
 
 data ShownOverride is Json {
   item: Text,
@@ -73,6 +175,8 @@ data ShownOverride is Json {
   before: Int,
   after: Int,
   planner: Text,
+  carried_by: Text?,
+  carried_from: Int?,
 }
 
 fn items_at<T: Json + Owned>(client: TestClient, path: Str) -> List<T> {
@@ -101,7 +205,7 @@ pub fn Grid.expect_cells(self, client: TestClient) {
 
 fn Grid.expect_records(self, client: TestClient) {
   version = "/versions/{@key.version}"
-  filter = "family={@key.family}&region={@key.region}&period={@key.period}"
+  filter = @key.filter()
   total = ShownGrid {
     revision: @revision,
     original: original_at(@leaves, top),
@@ -117,6 +221,8 @@ fn Grid.expect_records(self, client: TestClient) {
     units: lock.units,
     locked_by: lock.locked_by,
     released_by: lock.released_by,
+    carried_by: lock.carrier?.name,
+    carried_from: lock.carrier?.from,
   })
 
   expect items_at<ShownOverride>(client, "{version}/overrides?{filter}")
@@ -127,6 +233,8 @@ fn Grid.expect_records(self, client: TestClient) {
       before: sum_at(made.before, made.cell),
       after: sum_at(made.after, made.cell),
       planner: made.planner,
+      carried_by: made.carrier?.name,
+      carried_from: made.carrier?.from,
     })
 }
 
