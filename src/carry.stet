@@ -8,6 +8,7 @@ import server/row
 import server/row_ids { Searchable }
 import server/verbs { Verbs }
 import ./access { Bearer, Planner }
+import ./allowance { Allowance, Measure }
 import ./cells { CellName }
 import ./grid { top }
 import ./hierarchy
@@ -103,6 +104,7 @@ Status is Json
 // An old grid that has steps, and the `key` of the new one, which may not be there.
 data Pair is Row { old_id: Int, old_revision: Int, key: Key, is_loaded: Bool, is_edited: Bool }
 
+// One more than the limit is enough to show that there are too many.
 fn Scope.pairs(self, edit tx: Tx) -> List<Pair> {
   tx.all<Pair>("""
     select source.id as old_id, source.revision as old_revision,
@@ -115,7 +117,7 @@ fn Scope.pairs(self, edit tx: Tx) -> List<Pair> {
       on target.family = source.family and target.period = source.period
     where exists (select 1 from {access.overrides()} where grid_id = source.id)
       or exists (select 1 from {access.locks()} where grid_id = source.id)
-    order by source.family collate "C", source.period collate "C"
+    order by source.family collate "C", source.period collate "C" limit {Measure.grids.most + 1}
     """)
 }
 
@@ -134,20 +136,34 @@ type Work { revision: Int, before: Int, replay: Replay }
 
 // A preview and a carry share this, so at one revision they can't differ.
 fn plan(edit tx: Tx, pairs: [Pair], keep: Keep) -> List<Plan> {
-  var plans = List<Plan>()
+  var plans = List<Plan>(), left = Allowance.start()
+  left.spend(:grids, pairs.size)
   for pair in pairs {
     status = status_of(pair.is_loaded, pair.is_edited)
-    work = if status == :carried { some(work_out(edit tx, pair, keep)) } else { none }
+    work = if status == :carried { some(work_out(edit tx, pair, keep, edit left)) } else { none }
     plans.push(Plan { key: pair.key, status, work })
   }
 
   plans
 }
 
-fn work_out(edit tx: Tx, pair: Pair, keep: Keep) -> Work {
+fn work_out(edit tx: Tx, pair: Pair, keep: Keep, edit left: Allowance) -> Work {
+  left.spend(:steps, steps.count(edit tx, pair.old_id))
   current = stored.read(edit tx, pair.key)
+  left.spend(:cells, current.leaves.size)
+  taken = steps.read(edit tx, pair.old_id, pair.old_revision)
+  for step in taken {
+    left.spend(:effort, allowance.effort_of(current.leaves, step.cell))
+  }
+
   var remade = Replay.new(current.leaves)
-  for step in steps.read(edit tx, pair.old_id, pair.old_revision) { remade.make(step, keep) }
+  for step in taken {
+    left.keep_going(edit tx)
+    known = remade.skipped.size
+    remade.make(step, keep)
+    left.spend(:named_locks, remade.skipped[known..].sum(skip => skip.locks.size))
+  }
+
   Work { revision: current.revision, before: replay.number_at(current.leaves, top), replay: remade }
 }
 

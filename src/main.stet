@@ -39,6 +39,11 @@ fn add_routes(edit router: http.Router<Bearer>) {
     cells.add_routes(edit group)
     overrides.add_routes(edit group)
     locks.add_routes(edit group)
+  })
+
+  // A carry does that work for each of its steps, and keeps to limits of its own. With a time
+  // limit, `cpu` is for each stretch between its pauses.
+  router.with(http.Options { cpu: grid_work_limit, memory: 1 << 30, time_limit: 5m }, group => {
     carry.add_routes(edit group)
   })
 }

@@ -921,6 +921,46 @@ test "only a region's planners carry, into a draft, from another version that ex
   })
 }
 
+// Each gives version 1 more than a carry may have.
+const too_many_steps: Sql = """
+  do $$ begin
+    for i in 2..10002 loop update grid set revision = i where id = 1; end loop;
+    insert into override (grid_id, revision, planner_id, before, after, drift_before, reason)
+    select 1, n, 3, 800, 800, 0, '' from generate_series(2, 10002) n;
+  end $$
+  """
+
+const too_many_grids: Sql = """
+  do $$ begin
+    insert into grid (version_id, family, region, period)
+    select 1, 'drinks', 'north', 'w' || n from generate_series(1, 2001) n;
+    update grid set revision = 1 where id > 4;
+    update grid set revision = 2 where id > 4;
+    insert into forecast select id, 'cola', 'york', 0, 0 from grid where id > 4;
+    insert into cell_lock (grid_id, units, locker_id) select id, 0, 3 from grid where id > 4;
+  end $$
+  """
+
+test "a carry that's too large changes nothing, and a part of it can still be carried" {
+  set_time_limit(5m)
+  with_server(() => {
+    team = add_cycles(old_rows)
+    for version in [1, 2] { load_rows(team.meg, version, old_rows, "feb") }
+    team.override_totals("feb")
+    expect forced([each(too_many_steps, too_many_grids)]) == "saved"
+
+    seen = [1, 2].sum(version => team.cy.get("/versions/{version}").int_at("revision"))
+    expect refusal(team.cy.get("{carry_path()}?from=1&keep=number")) == "409 too_much_to_carry"
+    expect refusal(team.cy.post(carry_path(), carry_body("number", seen)))
+      == "409 too_much_to_carry"
+    expect team.overrides() == ""
+
+    body = json.object().put("from", 1).put("keep", "number").put("period", "feb")
+    reply = team.cy.post(carry_path(), body.put("revision", team.previewed("&period=feb")).finish())
+    expect statuses(reply) == "drinks feb carried"
+  })
+}
+
 // Case 4 and then a second lock, as they used to be recorded. That lock's time is out of order.
 const undated_records: List<Sql> = [
   "insert into account (name, role) values ('old', 'planner')",

@@ -1,10 +1,18 @@
 // Reads a grid's steps from its records, and records those that are carried.
 import sql { Row }
 import server/db { Tx }
+import server/row
 import ./access { Person, Planner }
 import ./grid { Cell, Units }
 import ./replay { Made, Step }
 import ./timeline { Event, LockEvents }
+
+pub fn count(edit tx: Tx, grid_id: Int) -> Int {
+  row.required(tx.one<Int>("""
+    select (select count(*) from {access.overrides()} where grid_id = {grid_id})
+      + (select count(*) + count(released_at) from {access.locks()} where grid_id = {grid_id})
+    """))
+}
 
 // The grid has to stay at `revision` meanwhile.
 pub fn read(edit tx: Tx, grid_id: Int, revision: Int) -> List<Step> {

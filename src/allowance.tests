@@ -1,0 +1,14 @@
+import ./grid { top }
+import ./samples { table_of }
+
+test "a carry may reach every limit, but not pass one" {
+  var left = Allowance.start()
+  for measure in Measure.all { left.spend(measure, measure.most) }
+  expect left.spend(each(Measure.all), 1) fails error.Error { status: 409, .. }
+}
+
+test "a step's effort is its grid's cells, and four more for each beneath its own" {
+  leaves = table_of([[1, 2, 3], [4, 5, 6]])
+  cells = [Cell { product: "p9" }, Cell { product: "p0", store: "s0" }, Cell { product: "p0" }, top]
+  expect cells.map(cell => effort_of(leaves, cell)) == [6, 10, 18, 30]
+}
