@@ -132,7 +132,8 @@ pub fn override(leaves: [Leaf], locks: [Cell], target: Cell, units: Units) -> Li
     named.size > 0 and every cell in named { locks.has(cell) }
   }
 
-  fitted = fit_or_refuse(leaves.filter(leaf => target.covers(leaf)), locks, units)
+  beneath = leaves.filter(leaf => target.covers(leaf))
+  fitted = fit_freely(beneath, Set.of(locks), units) else fit_or_refuse(beneath, locks, units)
   after = leaves.map(leaf => {
     Leaf { ..copy leaf, units: if target.covers(leaf) { fitted[leaf.cell()] } else { leaf.units } }
   })
@@ -155,6 +156,21 @@ fn moved_locks(before: Totals, after: Totals, locks: [Cell]) -> List<Cell> {
 
 // From here on, `leaves` are just those beneath the target, so `top` stands for all of them. No
 // other leaf moves, so a lock holds exactly when the part of it that's among these keeps its sum.
+
+// Usually the leaves that are under no lock can take the whole change. This then gives what
+// `fit_or_refuse` would, without its search, which a carry hasn't time to make for every step.
+fn fit_freely(leaves: [Leaf], locks: Set<Cell>, units: Units) -> Map<Cell, Units>? {
+  free = leaves.filter(leaf => locks_over(leaf, locks).is_empty())
+  left = units - (leaves.sum(leaf => leaf.units) - free.sum(leaf => leaf.units))
+  if locks.has(top) or free.is_empty() or left < 0 { return none }
+
+  is_line = free.all(leaf => leaf.product == free[0].product)
+    or free.all(leaf => leaf.store == free[0].store)
+  rescaled = if is_line { rescale.rescale_line(free, left) } else { rescale.rescale(free, left) }
+  var numbers = Map.of(leaves, leaf => (leaf.cell(), leaf.units))
+  for leaf in rescaled { numbers[leaf.cell()] = leaf.units }
+  numbers
+}
 
 // One lock can hide behind another, as a leaf's does behind its store's. So a refusal goes on
 // setting aside the locks that it meets until the rest leave room, and releasing them all is then

@@ -97,6 +97,23 @@ table Shape | originals: Int | units: Int {
   all_zero  | 0              | 0
 }
 
+fn Shape.leaves_of(self, rows: [[(Digit, Digit)?; 4]; 4]) -> List<Leaf> {
+  var leaves = List<Leaf>()
+  for p, row in rows {
+    for s, drawn in row {
+      (original, units) = drawn else continue
+      leaves.push(Leaf {
+        product: "p{p}",
+        store: "s{s}",
+        original: original * @originals,
+        units: units * @units,
+      })
+    }
+  }
+
+  leaves
+}
+
 type FewPicks = List<u8> where it.size <= 5
 
 test "the free leaves take the whole change in proportion, and the others stay" (
@@ -106,19 +123,7 @@ test "the free leaves take the whole change in proportion, and the others stay" 
   amount: u8,
 ) {
   for shape in Shape.all {
-    var leaves = List<Leaf>()
-    for p, row in rows {
-      for s, drawn in row {
-        (original, units) = drawn else continue
-        leaves.push(Leaf {
-          product: "p{p}",
-          store: "s{s}",
-          original: original * shape.originals,
-          units: units * shape.units,
-        })
-      }
-    }
-
+    leaves = shape.leaves_of(rows)
     if leaves.is_empty() { return }
     cells = samples.cells_of(leaves)
     locks = Set.of(locked.map(pick => copy cells[pick % cells.size])).keys()
@@ -141,6 +146,27 @@ test "so they do beneath every total of a grid, around every pair of locks" {
         for units in [now / 2, now + 10] {
           expect_in_proportion(leaves, [first, second], target, units)
         }
+      }
+    }
+  }
+}
+
+test "the shortcut for that gives just the numbers that the search would" (
+  rows: [[(Digit, Digit)?; 4]; 4],
+  locked: FewPicks,
+  amount: u8,
+) {
+  for shape in Shape.all {
+    leaves = shape.leaves_of(rows)
+    if leaves.is_empty() { return }
+    cells = samples.cells_of(leaves)
+    locks = Set.of(locked.map(pick => copy cells[pick % cells.size]))
+    for target in cells {
+      beneath = leaves.filter(each => target.covers(each))
+      now = sum_at(leaves, target)
+      for units in [Int(amount), now, now + amount, now * 2 / 3] {
+        numbers = fit_freely(beneath, locks, units) else continue
+        expect numbers == fit_or_refuse(beneath, locks.keys(), units)
       }
     }
   }

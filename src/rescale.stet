@@ -61,6 +61,36 @@ pub fn rescale(leaves: [Leaf], total: Units) -> List<Leaf> {
   with_units(leaves, numbers)
 }
 
+// The same, for leaves that are all of one product or all in one store. Every total above them is
+// then a single leaf's or the whole line's, so rounding the leaves is enough.
+pub fn rescale_line(leaves: [Leaf], total: Units) -> List<Leaf> {
+  require not leaves.is_empty()
+  claim result.size == leaves.size
+  spec before = units_at(leaves, top)
+  claim if before > 0 {
+    every i, leaf in leaves {
+      share_down(total, leaf.units, before) <= result[i].units
+        and result[i].units <= share_up(total, leaf.units, before)
+    }
+  }
+
+  weights = weights_of(leaves)
+  shares = decimal.split_by_weights(total, weights) else panic("some weight is positive")
+  prove if before > 0 {
+    any leaf in leaves { leaf.units > 0 }
+  }
+
+  prove if before > 0 { weights.sum() == before }
+  prove every i, weight in weights {
+    if before > 0 {
+      share_down(total, weight, before) <= shares[i]
+        and shares[i] <= share_up(total, weight, before)
+    }
+  }
+
+  with_units(leaves, shares)
+}
+
 spec fn share_down(total: Int, part: Int, whole: Int) -> Int { (total * part).floor_div(whole) }
 spec fn share_up(total: Int, part: Int, whole: Int) -> Int { (total * part).ceil_div(whole) }
 
