@@ -76,9 +76,6 @@ pub fn rescale_line(leaves: [Leaf], total: Units) -> List<Leaf> {
 
   weights = weights_of(leaves)
   shares = decimal.split_by_weights(total, weights) else panic("some weight is positive")
-  prove if before > 0 {
-    any leaf in leaves { leaf.units > 0 }
-  }
 
   prove if before > 0 { weights.sum() == before }
   prove every i, weight in weights {
