@@ -1,7 +1,7 @@
 // Keeps one carry to what a request has the time and the memory for. README.md gives these limits.
 import error
 import server/db { Tx }
-import ./grid { Cell, Leaf }
+import ./grid { Cell, Leaf, top }
 
 pub table Measure | most: Int  | noun: Literal {
   grids           | 2_000      | "grids"
@@ -11,9 +11,9 @@ pub table Measure | most: Int  | noun: Literal {
   named_locks     | 100_000    | "locks in the way"
 }
 
-// A step goes through the whole grid, and does far more with the leaves beneath its cell.
+// A step goes through the whole grid, and does far more if it's on the total.
 pub fn effort_of(leaves: [Leaf], cell: Cell) -> Int {
-  leaves.size + 4 * leaves.count(leaf => cell.covers(leaf))
+  if cell == top { 5 * leaves.size } else { leaves.size }
 }
 
 // Only a slow or a busy server needs this long for a carry that's within the other limits.

@@ -7,8 +7,8 @@ test "a carry may reach every limit, but not pass one" {
   expect left.spend(each(Measure.all), 1) fails error.Error { status: 409, .. }
 }
 
-test "a step's effort is its grid's cells, and four more for each beneath its own" {
+test "a step's effort is its grid's cells, or five times that if it's on the total" {
   leaves = table_of([[1, 2, 3], [4, 5, 6]])
   cells = [Cell { product: "p9" }, Cell { product: "p0", store: "s0" }, Cell { product: "p0" }, top]
-  expect cells.map(cell => effort_of(leaves, cell)) == [6, 10, 18, 30]
+  expect cells.map(cell => effort_of(leaves, cell)) == [6, 6, 6, 30]
 }
