@@ -21,6 +21,10 @@ None.
 10. Nothing is dropped silently or carried twice: each covered override and lock is made once, or the
     reply says why not.
 11. A standing lock that's carried has the number that it had.
+12. After an undo, every product-and-store cell that the override changed has exactly the number that
+    it had before.
+13. An undone override stays on record, but doesn't count against its planner and is never made again
+    by a carry.
 
 ## Other rules
 
@@ -68,3 +72,10 @@ None.
 - A grid whose steps are all skipped is listed as `carried`, but isn't edited, so it can be tried again.
 - Locks and releases that were saved before carrying was added have no revision. They're put in order
   by their times, as far as the other records allow.
+- An undo that would move a number that's been locked since the override is refused, naming those
+  locks, since rule 2 comes first. So is one that would take a total past 10^12, after a later load.
+  It changes nothing, and can be tried again once the locks are released.
+- An undo at a cell that has no forecast gets 404, as any edit there does.
+- An override that changed no number can be undone like any other, and it's still the grid's latest.
+- An undone override is skipped as `undone` whatever else would have stopped it, and counts towards a
+  carry's limits like any other skipped step. The undo itself isn't a step.
