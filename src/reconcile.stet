@@ -1,4 +1,4 @@
-// Works out what an override or a load does to a grid, given its locks.
+// Works out what an override, an undo or a load does to a grid, given its locks.
 import ./balance { Slot }
 import ./grid { Cell, Leaf, Totals, Units, is_beneath, max_leaves, max_units, top, units_at }
 import ./rescale
@@ -147,6 +147,37 @@ pub fn override(leaves: [Leaf], locks: [Cell], target: Cell, units: Units) -> Li
     panic("an override missed its number or moved a lock")
   }
 
+  after
+}
+
+// Returns the leaves with their `earlier` numbers back. A lock or a load that has come since then
+// may leave no room for those.
+pub fn undo(leaves: [Leaf], locks: [Cell], earlier: Map<Cell, Units>) -> List<Leaf> {
+  claim if succeeds {
+    result.size == leaves.size and every i in 0..leaves.size {
+      result[i] == Leaf { ..leaves[i], units: result[i].units }
+        and match earlier.get(leaves[i].cell()) {
+          some(units) => result[i].units == units
+          none => result[i].units == leaves[i].units
+        }
+    }
+  }
+
+  claim if succeeds {
+    every lock in locks { units_at(result, lock) == units_at(leaves, lock) }
+  }
+
+  claim if succeeds { units_at(result, top) <= max_units }
+
+  claim if fails Refusal.locks_in_the_way(named) {
+    named.size > 0 and every cell in named { locks.has(cell) }
+  }
+
+  after = leaves.map(leaf => Leaf { ..copy leaf, units: earlier.get(leaf.cell()) else leaf.units })
+  totals = Totals.of(after)
+  moved = moved_locks(Totals.of(leaves), totals, locks)
+  if not moved.is_empty() { fail Refusal.locks_in_the_way(moved) }
+  if totals.at(top).units > max_units { fail Refusal.too_large }
   after
 }
 

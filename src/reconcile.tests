@@ -393,3 +393,29 @@ test "that holds for a grid of four products" (seed: u64, units: Amount) {
     expect_in_proportion(leaves, locks, target, units)
   }
 }
+
+// ## Undoing
+
+test "an undo gives back the earlier numbers, and leaves the others" {
+  earlier = Map<Cell, Units>.of_pairs([(leaf(0, 0), 7), (leaf(1, 1), 0)])
+  expect numbers_of(undo(table_of([[10, 30], [20, 40]]), [], earlier)) == [7, 30, 20, 0]
+}
+
+test "an undo names just the locks that it would move, and may shift units beneath the others" {
+  leaves = table_of([[10, 30], [20, 40]])
+  earlier = Map<Cell, Units>.of_pairs([(leaf(0, 0), 15), (leaf(0, 1), 25)])
+  unmoved = [top, product(0), product(1), leaf(1, 0)]
+  expect numbers_of(undo(leaves, unmoved, earlier)) == [15, 25, 20, 40]
+  expect undo(leaves, samples.cells_of(leaves), earlier) fails Refusal.locks_in_the_way([
+    store(0),
+    leaf(0, 0),
+    store(1),
+    leaf(0, 1),
+  ])
+}
+
+test "an undo may bring the total to the largest number, but not past it" {
+  leaves = table_of([[0, max_units - 5]])
+  expect numbers_of(undo(leaves, [], Map.of_pairs([(leaf(0, 0), 5)]))) == [5, max_units - 5]
+  expect undo(leaves, [], Map.of_pairs([(leaf(0, 0), 6)])) fails :too_large
+}
