@@ -241,6 +241,12 @@ Overrides is tables.Shared { name = "override" }
 pub fn overrides() -> Rows<Overrides> { Overrides.rows().read_only() }
 pub fn overrides_for(_: Planner) -> Writable<Overrides, Everyone> { Overrides.rows() }
 
+pub type Undos {}
+Undos is tables.Shared { name = "undo" }
+
+pub fn undos() -> Rows<Undos> { Undos.rows().read_only() }
+pub fn undos_for(_: Planner) -> Writable<Undos, Everyone> { Undos.rows() }
+
 pub type Locks {}
 
 Locks is tables.Shared {

@@ -352,5 +352,41 @@ pub Migrations is db.Schema {
       "cell_lock",
       "(new.carrier_id, new.carried_from) is not distinct from (old.carrier_id, old.carried_from)",
     ),
+    // The revision that last changed a forecast, and the number that it had until then. An undo
+    // only goes one override back, so that's all the history that it needs.
+    db.step(
+      "add_forecast_last_change",
+      "alter table forecast add column changed_revision bigint, add column units_before bigint",
+    ),
+    // This is true if the forecasts were saved with the numbers from just before the override. So
+    // it's false for what was saved before this step, and for a carry, which only saves its result.
+    db.step(
+      "add_override_is_undoable",
+      "alter table override add column is_undoable boolean not null default false",
+    ),
+    // An undo has a record of its own, so that the override's stays final.
+    db.step(
+      "create_undo",
+      """
+        create table undo (
+          override_id bigint primary key references override,
+          grid_id bigint not null references grid,
+          revision bigint not null,
+          undoer_id bigint not null references account,
+          undone_at timestamptz not null default now());
+        create constraint trigger written_in_edit after insert on undo
+          initially deferred for each row execute function insist_on_edit()
+        """,
+    ),
+    db_rules.on_insert(
+      "undo_goes_one_back",
+      "undo",
+      """
+        (select id = new.override_id and is_undoable from override
+          where grid_id = new.grid_id order by revision desc limit 1)
+        """,
+    ),
+    db_rules.on_update("undo_is_final", "undo", "false"),
+    db_rules.on_delete("undo_is_kept", "undo", "false"),
   ]
 }

@@ -996,6 +996,174 @@ test "a version that was saved before locks had revisions can be carried from" {
   })
 }
 
+// ## Undoing
+
+fn undo(client: TestClient, cell: Str, revision: Int, version: Int = 1) -> Reply {
+  body = json.object().put("revision", revision).finish()
+  client.post("/versions/{version}/cells/{cell}/jan/undo", body)
+}
+
+fn Team.undoers(self) -> Text {
+  listed(@cy.get("/versions/1/overrides"), "items", ["before", "after", "planner", "undone_by"])
+}
+
+// Ann types 5 for 500. Returns the grid's cells as they were loaded.
+fn Team.mistype(self) -> Text {
+  expect @meg.post("/products", entry_in("water", "family", "drinks")).status() == 201
+  expect @meg.post("/stores", entry_in("yorkgate", "region", "north")).status() == 201
+  cells = "cola leeds 5, cola york 20, cola yorkgate 300, tea leeds 11, tea york 7, "
+    + "tea yorkgate 90, water leeds 40, water york 3, water yorkgate 24"
+  expect @meg.post(spring_forecasts, load_of(cells)).status() == 200
+  loaded = @cy.get(path_to("drinks/north")).json_at("beneath")
+  expect override_at(@ann, "drinks/north", 5, 1).status() == 201
+  loaded
+}
+
+test "an undo brings back the mix that a mistyped override lost" {
+  with_server(() => {
+    team = add_team()
+    loaded = team.mistype()
+    expect ["cola", "tea", "water"].flat_map(product => {
+      ["leeds", "york", "yorkgate"].map(store => units_of(team.cy, "{product}/{store}"))
+    }) == [0, 0, 3, 0, 0, 1, 1, 0, 0]
+
+    scenarios.wait(1h)
+    reply = undo(team.ann, "drinks/north", 2)
+    expect reply.status() == 200 and reply.int_at("revision") == 3
+    expect reply.json_at("changes.0") == `{"item":"drinks","place":"north","before":5,"after":500}`
+    expect team.cy.get(path_to("drinks/north")).json_at("beneath") == loaded
+    expect team.undoers() == `drinks/north 500 5 "ann" "ann"`
+
+    records = team.cy.get("/versions/1/overrides")
+    expect records.text_at("items.0.made_at").starts_with("2027-03-01T09:")
+    expect records.text_at("items.0.undone_at").starts_with("2027-03-01T10:")
+  })
+}
+
+// Cy undoes Bob's override, which followed Ann's. That leaves revision 4.
+fn add_undone_cycles() -> Team {
+  team = add_cycles("100 150, 150 250")
+  expect override_at(team.ann, "cola/north", 300, 1).status() == 201
+  expect override_at(team.bob, "drinks/north", 1800, 2).status() == 201
+  expect refusal(undo(team.ann, "cola/north", 3)) == "409 cannot_undo"
+  expect undo(team.cy, "drinks/north", 3).status() == 200
+  team
+}
+
+test "any of the region's planners undoes the latest override, and no other" {
+  with_server(() => {
+    team = add_undone_cycles()
+    expect team.rows(1) == "150 150, 300 300"
+    expect team.undoers() == `cola/north 200 300 "ann" null, drinks/north 900 1800 "bob" "cy"`
+    expect team.cy.get("/versions/1/overrides").json_at("items.0.undone_at") == "null"
+  })
+}
+
+test "an undo only goes one override back, and a later override can be undone in its turn" {
+  with_server(() => {
+    team = add_undone_cycles()
+    for cell in ["drinks/north", "cola/north"] {
+      expect refusal(undo(team.cy, cell, 4)) == "409 cannot_undo"
+    }
+
+    expect override_at(team.bob, "tea/leeds", 0, 4).status() == 201
+    expect listed(undo(team.bob, "tea/leeds", 5), "changes", ["before", "after"])
+      == "drinks/north 600 900, drinks/leeds 150 450, tea/north 300 600, tea/leeds 0 300"
+    expect team.rows(1) == "150 150, 300 300"
+
+    // This one changes nothing, and so does its undo.
+    expect override_at(team.bob, "drinks/north", 900, 6).status() == 201
+    expect undo(team.bob, "drinks/north", 7).body == `{"revision":8,"changes":[]}`
+  })
+}
+
+test "an undo leaves a cell that was loaded since, and the originals stay final" {
+  with_server(() => {
+    team = add_team()
+    load_rows(team.meg, 1, "100 -, 300 300")
+    expect refusal(undo(team.ann, "drinks/north", 1)) == "409 cannot_undo"
+    expect override_at(team.ann, "drinks/north", 1400, 1).status() == 201
+    expect undo(team.ann, "cola/york", 2).status() == 404
+
+    load_rows(team.meg, 1, each("- 50, - -", "100 50, 300 300"), revision: 2)
+    expect undo(team.ann, "drinks/north", 3).status() == 200
+    expect team.rows(1) == "100 50, 300 300" and units_of(team.ann, "drinks/north") == 750
+    expect refusal(team.meg.post(spring_forecasts, load_of("cola leeds 101", 4)))
+      == "409 originals_are_final"
+  })
+}
+
+test "only a region's planners undo, in a draft, from its latest revision" {
+  with_server(() => {
+    team = add_team()
+    _ = team.mistype()
+    for cell in ["drinks/north", "cola/north"] {
+      expect refusal(undo(team.ann, cell, 1)) == "409 stale_revision"
+    }
+
+    for client in [team.meg, add_account("vic", "viewer"), add_planner("sam", "south")] {
+      expect undo(client, "drinks/north", 2).status() == 403
+    }
+
+    expect team.ann.post("{path_to("drinks/north")}/undo", `{}`).status() == 400
+    expect decide(team.meg, "approve", 2).status() == 200
+    expect refusal(undo(team.ann, "drinks/north", 2)) == "409 not_a_draft"
+    expect decide(team.meg, "reopen", 2).status() == 200
+
+    replies = simulate(only: [], () => tasks.map_index(2, i => {
+      undo(if i == 0 { team.ann } else { team.bob }, "drinks/north", 2)
+    }))
+
+    winner = replies.find_where(reply => reply.status() == 200) else panic("one is saved")
+    expect refusal(replies[1 - winner]) == "409 stale_revision"
+    expect team.undoers() == "drinks/north 500 5 \"ann\" \"{["ann", "bob"][winner]}\""
+  })
+}
+
+test "an undo can't move a number that's been locked since, until that's released" {
+  with_server(() => {
+    team = add_cycles(old_rows)
+    expect override_at(team.ann, "cola/north", 2, 1).status() == 201
+    for i, cell in ["drinks/york", "tea/north", "cola/leeds"] {
+      expect lock(team.bob, cell, 2 + i).status() == 200
+    }
+
+    refused = undo(team.ann, "cola/north", 5)
+    expect refusal(refused) == "409 locks_in_the_way"
+    expect listed(refused, "locks", ["units", "locked_by"])
+      == `drinks/york 301 "bob", cola/leeds 1 "bob"`
+
+    for i, cell in ["drinks/york", "cola/leeds"] {
+      expect release(team.ann, cell, 5 + i).status() == 200
+    }
+
+    expect undo(team.ann, "cola/north", 7).status() == 200 and team.rows(1) == old_rows
+  })
+}
+
+test "nor can it take a total past the largest number, after a load" {
+  with_server(() => {
+    team = add_team()
+    load_rows(team.meg, 1, "1 -, - -")
+    expect override_at(team.ann, "cola/leeds", 1_000_000_000_000, 1).status() == 201
+    expect override_at(team.ann, "cola/leeds", 1, 2).status() == 201
+    load_rows(team.meg, 1, "- 1, - -", revision: 3)
+    expect refusal(undo(team.ann, "cola/leeds", 4)) == "409 too_large"
+  })
+}
+
+test "an override that was saved before undoing was added can't be undone, but the next can" {
+  before_undoing = database.Migrations.steps[..45]
+  test_db.run(main, before_undoing, inserts: undated_records, () => {
+    cy = add_planner("cy")
+    team = Team { meg: cy, ann: cy, bob: cy, cy }
+    expect refusal(undo(cy, "drinks/north", 5)) == "409 cannot_undo"
+    expect override_at(cy, "drinks/north", 363, 5).status() == 201
+    expect undo(cy, "drinks/north", 6).status() == 200 and team.rows(1) == "100 120, 360 360"
+    expect team.undoers() == `drinks/north 800 940 "old" null, drinks/north 940 363 "cy" "cy"`
+  })
+}
+
 // ## Whole histories
 
 fn play(seed: u64, steps: Int) -> Set<Text> {
@@ -1642,9 +1810,11 @@ fn set_up_team(name: Str) -> Customer {
   _ = ann.post("{cell}/overrides", `{"units":6,"revision":1}`)
   _ = ann.put("{cell}/lock", `{"revision":2}`)
   _ = ann.delete("{cell}/lock?revision=3")
+  _ = ann.post("{cell}/undo", `{"revision":4}`)
+  _ = ann.post("{cell}/overrides", `{"units":6,"revision":5}`)
   _ = meg.get("/versions/{version}/regions/{name}/movers")
-  expect decide(meg, "approve", 4, version).status() == 200
-  expect decide(meg, "reopen", 4, version).status() == 200
+  expect decide(meg, "approve", 6, version).status() == 200
+  expect decide(meg, "reopen", 6, version).status() == 200
 
   next = meg.post("/versions", json.object().put("name", "{name} next").finish()).int_at("id")
   carry = "/versions/{next}/regions/{name}/carry"

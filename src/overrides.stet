@@ -1,4 +1,5 @@
-// Planners preview and make overrides, and each one that's made is recorded.
+// Planners preview, make and undo overrides. An override's record stays after it's undone.
+import error
 import json { Json }
 import sql { Row }
 import server/db { Page, Tx }
@@ -17,6 +18,7 @@ import ./versions
 pub fn add_routes(edit router: http.Router<Bearer>) {
   router.query("GET /versions/:version/cells/:item/:place/:period/preview", preview)
   router.change("POST /versions/:version/cells/:item/:place/:period/overrides", add_override)
+  router.change("POST /versions/:version/cells/:item/:place/:period/undo", undo_override)
   router.query("GET /versions/:version/overrides", list_overrides)
 }
 
@@ -39,6 +41,10 @@ fn plan(current: Grid, target: Cell, units: Units) -> Plan {
     fail refusals.error_for(refusal, current)
   }
 
+  Plan.of(current, leaves)
+}
+
+fn Plan.of(current: Grid, take leaves: List<Leaf>) -> Plan {
   before = Totals.of(current.leaves)
   changes = Totals.of(leaves).by_cell.filter_map((cell, total) => {
     if total.units == before.at(cell).units { return none }
@@ -87,13 +93,73 @@ fn add_override(
   drift = before.at(top).units - before.at(top).original
   tx.execute("""
     insert into {access.overrides_for(planner)}
-      (grid_id, revision, planner_id, product, store, before, after, drift_before, reason)
+      (grid_id, revision, planner_id, product, store, before, after, drift_before, reason,
+      is_undoable)
     values ({change.grid.id}, {revision}, {planner.id}, {cell.product}, {cell.store},
-      {before.at(cell).units}, {new.units}, {drift}, {new.reason})
+      {before.at(cell).units}, {new.units}, {drift}, {new.reason}, true)
     """)
 
   Created(Effect { revision, changes })
 }
+
+data NewUndo is Json { revision: Int }
+
+fn undo_override(
+  planner: Planner,
+  edit tx: Tx,
+  version: Int,
+  item: Code,
+  place: Code,
+  period: Code,
+  new: NewUndo,
+) -> Effect {
+  (key, cell) = cells.locate(edit tx, version, item, place, period)
+  editor = planner.editing(edit tx, key.region)
+  change = stored.begin_edit(edit tx, editor, key, new.revision)
+  current = change.grid
+  cells.insist_exists(current, cell)
+  latest = find_to_undo(edit tx, current, cell)
+  earlier = change.numbers_before(edit tx, latest.revision)
+  restored = reconcile.undo(current.leaves, current.locks.keys(), earlier) catch refusal {
+    fail refusals.error_for(refusal, current)
+  }
+
+  Plan { leaves, changes, .. } = Plan.of(current, restored)
+  revision = change.save(edit tx, leaves)
+  tx.execute("""
+    insert into {access.undos_for(planner)} (override_id, grid_id, revision, undoer_id)
+    values ({latest.id}, {current.id}, {revision}, {planner.id})
+    """)
+
+  Effect { revision, changes }
+}
+
+data LatestOverride is Row {
+  id: Int,
+  revision: Int,
+  cell: Cell,
+  is_undoable: Bool,
+  is_undone: Bool,
+}
+
+fn find_to_undo(edit tx: Tx, current: Grid, cell: Cell) -> LatestOverride {
+  latest = tx.one<LatestOverride>("""
+    select id, revision, product, store, is_undoable,
+      exists (select 1 from {access.undos()} where override_id = override.id) as is_undone
+    from {access.overrides()} where grid_id = {current.id} order by revision desc limit 1
+    """)
+    else fail cannot_undo("These cells have no override.")
+
+  if latest.cell != cell { fail cannot_undo("The latest override is of another cell.") }
+  if latest.is_undone { fail cannot_undo("The latest override is undone already.") }
+  if not latest.is_undoable {
+    fail cannot_undo("The latest override was made by a carry, or before undoing was possible.")
+  }
+
+  latest
+}
+
+fn cannot_undo(why: error.Sentence) -> error.Error { error.conflict(why, "cannot_undo") }
 
 data ListedOverride is Row {
   id: Int,
@@ -108,6 +174,8 @@ data ListedOverride is Row {
   made_at: Moment,
   carried_by: Text?,
   carried_from: Int?,
+  undone_by: Text?,
+  undone_at: Moment?,
 }
 
 ListedOverride is Json { writes_null = true }
@@ -123,11 +191,13 @@ fn list_overrides(
   rows: sql.Rows<ListedOverride> = """
     select override.id, coalesce(product, family) as item, coalesce(store, region) as place, period,
       override.revision, before, after, reason, person.name as planner, made_at,
-      carrier.name as carried_by, carried_from
+      carrier.name as carried_by, carried_from, undoer.name as undone_by, undone_at
     from {access.overrides()}
     join {filter.grids_of(version)} on grid.id = override.grid_id
     join {access.people()} person on person.id = override.planner_id
     left join {access.people()} carrier on carrier.id = override.carrier_id
+    left join {access.undos()} on undo.override_id = override.id
+    left join {access.people()} undoer on undoer.id = undo.undoer_id
     """
   tx.page<ListedOverride>(rows, "id", paging.page())
 }

@@ -6,7 +6,7 @@ import sql { Row }
 import server/db { Tx }
 import server/http
 import ./access { Editor }
-import ./grid { Cell, Leaf, Totals, top }
+import ./grid { Cell, Leaf, Totals, Units, top }
 import ./inputs { Code }
 import ./versions
 
@@ -121,10 +121,23 @@ pub fn begin_edit(edit tx: Tx, take editor: Editor, key: Key, seen: Int) -> Edit
   Edit { editor, grid: read_rest(edit tx, key, head) }
 }
 
+data Earlier is Row { cell: Cell, units_before: Units? }
+
+// What the leaves that an override changed had just before it. It has to be the grid's latest,
+// since nothing but another override or an undo changes those leaves again.
+pub fn Edit.numbers_before(self, edit tx: Tx, override_revision: Int) -> Map<Cell, Units> {
+  rows = tx.all<Earlier>("""
+    select product, store, units_before from {access.forecasts()}
+    where grid_id = {@grid.id} and changed_revision = {override_revision}
+    """)
+
+  Map.of(rows, row => (copy row.cell, row.units_before else panic("an override adds no leaf")))
+}
+
 // The reply to an edit.
 pub data Saved is Json { revision: Int }
 
-data StoredLeaf is Row { grid_id: Int, leaf: Leaf }
+data StoredLeaf is Row { grid_id: Int, leaf: Leaf, changed_revision: Int }
 
 // Ends the edit with these leaves, and returns the grid's new revision. Each of its steps takes
 // one.
@@ -147,8 +160,11 @@ pub fn Edit.save(self, edit tx: Tx, leaves: [Leaf], steps: Int = 1) -> Int {
   changed = leaves.filter(leaf => not unchanged.has(leaf))
   _ = tx.insert_all(
     access.forecasts_for(@editor),
-    changed.map(leaf => StoredLeaf { grid_id: @grid.id, leaf }),
-    on_conflict: "(grid_id, product, store) do update set original = excluded.original, units = excluded.units",
+    changed.map(leaf => StoredLeaf { grid_id: @grid.id, leaf, changed_revision: revision }),
+    on_conflict: """
+      (grid_id, product, store) do update set original = excluded.original, units = excluded.units,
+        changed_revision = excluded.changed_revision, units_before = forecast.units
+      """,
   )
 
   revision
