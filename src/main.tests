@@ -1033,6 +1033,8 @@ test "an undo brings back the mix that a mistyped override lost" {
     expect reply.json_at("changes.0") == `{"item":"drinks","place":"north","before":5,"after":500}`
     expect team.cy.get(path_to("drinks/north")).json_at("beneath") == loaded
     expect team.undoers() == `drinks/north 500 5 "ann" "ann"`
+    expect team.meg.get(north_movers).json_at("items")
+      == `[{"family":"drinks","original":500,"units":500,"furthest":[],"planners":[]}]`
 
     records = team.cy.get("/versions/1/overrides")
     expect records.text_at("items.0.made_at").starts_with("2027-03-01T09:")
@@ -1056,6 +1058,14 @@ test "any of the region's planners undoes the latest override, and no other" {
     expect team.rows(1) == "150 150, 300 300"
     expect team.undoers() == `cola/north 200 300 "ann" null, drinks/north 900 1800 "bob" "cy"`
     expect team.cy.get("/versions/1/overrides").json_at("items.0.undone_at") == "null"
+  })
+}
+
+test "the report leaves out an undone override, and doesn't count the undo" {
+  with_server(() => {
+    expect add_undone_cycles().meg.get(north_movers).json_at("items")
+      == `[{"family":"drinks","original":800,"units":900,"furthest":["ann"],"planners":[`
+        + `{"planner":"ann","overrides":1,"net":100,"away":100}]}]`
   })
 }
 

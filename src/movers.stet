@@ -67,7 +67,7 @@ fn list_movers(
 data FamilyMover is Row { family: Text, mover: Mover }
 
 // Only leaves beneath an override move, so it changes the family's total by just what it changes
-// its own cell.
+// its own cell. An undo takes back just that much, so the two are left out together.
 fn movers_in(edit tx: Tx, grids: Rows<Grids>, families: [Text]) -> List<FamilyMover> {
   tx.all<FamilyMover>("""
     select family, person.name as planner, count(*) as overrides, sum(after - before)::bigint as net,
@@ -76,6 +76,7 @@ fn movers_in(edit tx: Tx, grids: Rows<Grids>, families: [Text]) -> List<FamilyMo
     join {grids} on grid.id = override.grid_id
     join {access.people()} person on person.id = override.planner_id
     where family = any({families})
+      and not exists (select 1 from {access.undos()} where override_id = override.id)
     group by family, person.name order by away desc, planner
     """)
 }
