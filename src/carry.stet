@@ -217,7 +217,7 @@ fn Plan.outcome(self) -> GridOutcome {
 fn view_of(key: Key, skip: Skip) -> Skipped {
   CellName { item, place } = cells.name_of(key, skip.step.cell)
   Skipped {
-    kind: if skip.step.action is :override(..) { :override } else { :lock },
+    kind: if skip.step.action is :lock(..) { :lock } else { :override },
     id: skip.step.id,
     item,
     place,

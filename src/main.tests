@@ -1103,6 +1103,32 @@ test "an undo leaves a cell that was loaded since, and the originals stay final"
   })
 }
 
+test "a carry skips an undone override, and what it makes can't be undone" {
+  with_server(() => {
+    team = add_undone_cycles()
+    reply = team.carry("number")
+    expect team.rows() == "120 180, 150 250"
+    expect reply.int_at("grids.0.before") == 650 and reply.int_at("grids.0.after") == 700
+    expect listed(reply, "grids.0.skipped", ["kind", "id", "code", "locks"])
+      == `drinks/north "override" 2 "undone" []`
+    expect team.overrides() == `cola/north 250 300 "ann"`
+    expect refusal(undo(team.ann, "cola/north", 2, version: 2)) == "409 cannot_undo"
+  })
+}
+
+test "an undo makes a carry's preview stale, and its grid can't be carried into" {
+  with_server(() => {
+    team = add_cycles(old_rows)
+    expect override_at(team.ann, "cola/north", 2, 1).status() == 201
+    seen = team.previewed()
+    expect undo(team.ann, "cola/north", 2).status() == 200
+    expect refusal(team.cy.post(carry_path(), carry_body("number", seen))) == "409 stale_revision"
+
+    expect team.bob.put("/versions/2/cells/tea/york/jan/lock", `{"revision":1}`).status() == 200
+    expect statuses(team.carry("number", from: 2, into: 1)) == "drinks jan already_edited"
+  })
+}
+
 test "only a region's planners undo, in a draft, from its latest revision" {
   with_server(() => {
     team = add_team()

@@ -13,6 +13,7 @@ pub data Step { id: Int, cell: Cell, author: Person, action: Action }
 
 pub type Action =
   | override(before: Units, after: Units, reason: Text)
+  | undone_override
   | lock(units: Units, stands: Bool)
   | release
 
@@ -24,7 +25,7 @@ pub type Record =
   | lock(units: Int)
   | release
 
-pub type Obstacle = no_such_cell | below_zero | too_large | locks_in_the_way
+pub type Obstacle = no_such_cell | below_zero | too_large | locks_in_the_way | undone
 pub Obstacle is Json
 
 pub data Lock { cell: Cell, units: Int, locked_by: Text }
@@ -50,6 +51,11 @@ pub fn Replay.make(edit self, step: Step, keep: Keep) {
   // An override or a lock is either recorded, or listed as skipped and changes nothing.
   claim if step.action is not :release {
     is_skipped(step, old self, self) or is_made(step, keep, old self, self)
+  }
+
+  // An undone override is never made again, and that's given as the reason.
+  claim if step.action is :undone_override {
+    is_skipped(step, old self, self) and @skipped[(old @skipped).size].obstacle == :undone
   }
 
   // A lock only ends by its own release, which moves no number.
@@ -84,11 +90,12 @@ spec fn is_made(step: Step, keep: Keep, before: Replay, after: Replay) -> Bool {
       :override(from, to, _) => if keep is :number { has == to } else { has - had == to - from }
       :lock(units, stands) => has == (if stands { Int(units) } else { had })
         and any lock in after.locks { lock.cell == step.cell }
-      :release => false
+      :undone_override | :release => false
     }
 }
 
 fn Replay.attempt(edit self, step: Step, keep: Keep) {
+  if step.action is :undone_override { fail Blocked { obstacle: :undone } }
   if not @leaves.any(leaf => step.cell.covers(leaf)) { fail Blocked { obstacle: :no_such_cell } }
   now = number_at(@leaves, step.cell)
   match step.action {
@@ -99,7 +106,7 @@ fn Replay.attempt(edit self, step: Step, keep: Keep) {
       if stands and units != now { @override(step, units, "") }
       @lock(step)
     }
-    :release => {}
+    :undone_override | :release => {}
   }
 }
 

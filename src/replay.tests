@@ -79,3 +79,13 @@ test "a change may reach zero or the largest number, but not pass either" {
   expect replay.skips() == [(0, :below_zero), (1, :too_large), (2, :too_large), (3, :too_large)]
   expect numbers_of(replay.leaves) == [max_units - 30, 30] and replay.locks.is_empty()
 }
+
+test "an undone override is skipped as that, even if its cell is missing or locked" {
+  replay = replayed(sparse_table_of([[none, 30]]), each(Keep.all), [
+    (corner, :undone_override),
+    (top, :lock(30, true)),
+    (top, :undone_override),
+  ])
+
+  expect replay.skips() == [(0, :undone), (2, :undone)] and replay.records() == [:lock(30)]
+}

@@ -4,7 +4,7 @@ import server/db { Tx }
 import server/row
 import ./access { Person, Planner }
 import ./grid { Cell, Units }
-import ./replay { Made, Step }
+import ./replay { Action, Made, Step }
 import ./timeline { Event, LockEvents }
 
 pub fn count(edit tx: Tx, grid_id: Int) -> Int {
@@ -18,7 +18,8 @@ pub fn count(edit tx: Tx, grid_id: Int) -> Int {
 pub fn read(edit tx: Tx, grid_id: Int, revision: Int) -> List<Step> {
   overrides = tx.all<OverrideRow>("""
     select override.id, product, store, before, after, reason, revision, made_at,
-      planner_id, person.name as planner
+      planner_id, person.name as planner,
+      exists (select 1 from {access.undos()} where override_id = override.id) as is_undone
     from {access.overrides()} join {access.people()} person on person.id = override.planner_id
     where grid_id = {grid_id} order by revision
     """)
@@ -51,11 +52,13 @@ data OverrideRow is Row {
   made_at: Moment,
   planner_id: Int,
   planner: Text,
+  is_undone: Bool,
 }
 
 fn OverrideRow.event(self) -> Event {
   author = Person { id: @planner_id, name: @planner }
-  step = Step { id: @id, cell: @cell, author, action: :override(@before, @after, @reason) }
+  action: Action = if @is_undone { :undone_override } else { :override(@before, @after, @reason) }
+  step = Step { id: @id, cell: @cell, author, action }
   Event { step, revision: @revision, at: @made_at }
 }
 
