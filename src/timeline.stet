@@ -15,9 +15,10 @@ pub fn in_order(overrides: [Event], locks: [LockEvents], last_revision: Int) -> 
   waiting = with_releases(locks)
   var steps = List<Step>(), next = 0
   var taken = 1  // No revision up to this is free. The first is a load.
-  for done, override in overrides {
+  var reserved = overrides.sum(override => override.revisions_used())  // by those still to come
+  for override in overrides {
     revision = override.revision else panic("an override has a revision")
-    free_later = last_revision - revision - (overrides.size - done - 1)
+    free_later = last_revision - revision - (reserved - 1)
     while waiting.get(next) is some(event) and taken + 1 < revision {
       if not event.is_before(override) and waiting.size - next <= free_later { break }
       steps.push(event.step)
@@ -27,9 +28,15 @@ pub fn in_order(overrides: [Event], locks: [LockEvents], last_revision: Int) -> 
 
     steps.push(override.step)
     taken = revision
+    reserved -= override.revisions_used()
   }
 
   steps + waiting[next..].map(event => copy event.step)
+}
+
+// An undo isn't a step, but it takes a revision, between its override's and the next one's.
+fn Event.revisions_used(self) -> Int {
+  if @step.action is :undone_override { 2 } else { 1 }
 }
 
 fn Event.is_before(self, other: Event) -> Bool {

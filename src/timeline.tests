@@ -11,13 +11,14 @@ type Past {
   revision: Int = 1,
 }
 
-// Locks and releases record their revisions from `dated_from` on, and `time_of` gives each
-// revision's time in seconds.
+// From `dated_from` on, locks and releases record their revisions, and overrides can be undone.
+// `time_of` gives each revision's time in seconds.
 fn draw_past(edit rng: Rng, has_loads: Bool, dated_from: Int, time_of: fn(Int) -> Int) -> Past {
   var past = Past {}
   for _ in 0..rng.below(20) {
     past.revision += 1
     if has_loads and rng.below(4) == 0 { continue }
+    if rng.below(3) == 0 and past.undo_latest(dated_from) { continue }
 
     cell = Cell { product: "p{rng.below(3)}" }
     held = past.locks.find_where(each => each.lock.step.cell == cell and each.release is none)
@@ -48,6 +49,16 @@ fn draw_past(edit rng: Rng, has_loads: Bool, dated_from: Int, time_of: fn(Int) -
   past
 }
 
+fn Past.undo_latest(edit self, dated_from: Int) -> Bool {
+  at = @steps.find_last_where(is_override) else return false
+  if @steps[at].action is :undone_override or @steps[at].id < dated_from { return false }
+  @steps[at].action = :undone_override
+  @overrides[@overrides.size - 1].step.action = :undone_override
+  true
+}
+
+fn is_override(step: Step) -> Bool { step.action is :override(..) | :undone_override }
+
 fn Past.recovered(self) -> List<Step> { in_order(@overrides, @locks, @revision) }
 
 test "revisions give the order, whatever the times" (seed: u64, times: [u8; 22]) {
@@ -72,6 +83,20 @@ test "with one load, the overrides have their places whatever the times" (
   for i, step in past.steps { expect step.action is not :override(..) or steps[i] == step }
 }
 
+test "they keep those places when later overrides are undone" (
+  seed: u64,
+  times: [u8; 22],
+  dated_from: u8,
+) {
+  var rng = random.new(seed)
+  past = draw_past(edit rng, false, dated_from % 24, revision => {
+    if revision < dated_from % 24 { times[revision] % 4 } else { 4 + revision }
+  })
+
+  steps = past.recovered()
+  for i, step in past.steps { expect not is_override(step) or steps[i] == step }
+}
+
 test "no times lose a step, or reorder the overrides or a cell's locks and releases" (
   seed: u64,
   times: [u8; 22],
@@ -83,5 +108,5 @@ test "no times lose a step, or reorder the overrides or a cell's locks and relea
 }
 
 fn strands(steps: [Step]) -> Map<Cell?, List<Step>> {
-  steps.group_by(step => if step.action is :override(..) { none } else { some(copy step.cell) })
+  steps.group_by(step => if is_override(step) { none } else { some(copy step.cell) })
 }
