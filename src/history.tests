@@ -151,9 +151,13 @@ fn edit_grid(
 
   cells = samples.cells_of(possible)
   cell = cells[if rng.below(4) == 0 { 0 } else { rng.below(cells.size) }]
-  match rng.below(7) {
+  match rng.below(9) {
     0 | 1 => lock(edit chosen, attempt, planner, cells[rng.below(cells.size)])
     2 => release(edit chosen, attempt, planner, copy (rng.choice(chosen.locked()) else cell))
+    3 | 4 => {
+      latest = chosen.overrides.last()?.cell else cell
+      undo(edit chosen, attempt, planner, copy (if rng.below(5) == 0 { cell } else { latest }))
+    }
     else => override(edit chosen, attempt, planner, cell, rng.below(10))
   }
 }
@@ -287,6 +291,31 @@ fn override(edit chosen: Grid, attempt: Attempt, planner: Planner, cell: Cell, u
   })
 
   "override"
+}
+
+fn undo(edit chosen: Grid, attempt: Attempt, planner: Planner, cell: Cell) -> Text {
+  body = json.object().put("revision", attempt.revision).finish()
+  reply = planner.client.post("{chosen.key.path_to(cell)}/undo", body)
+  if attempt.refusal(chosen, planner, cell) is some(why) { return expect_outcome(reply, why) }
+  latest = chosen.overrides.last() else return expect_outcome(reply, "cannot_undo")
+  if latest.cell != cell or latest.undone_by is not none or latest.carrier is not none {
+    return expect_outcome(reply, "cannot_undo")
+  }
+
+  changed = latest.before.filter(leaf => not latest.after.has(leaf))
+  after = chosen.leaves.map(leaf => {
+    copy (changed.first_where(earlier => earlier.cell() == leaf.cell()) else leaf)
+  })
+
+  moved = chosen.locked().filter(held => sum_at(after, held) != sum_at(chosen.leaves, held))
+  expect named_by(reply, chosen) == moved
+  if not moved.is_empty() { return "undo met a lock" }
+
+  expect with_changes(chosen, json.decode<List<Change>>(reply.json_at("changes"))) == after
+  count_edit(edit chosen, reply)
+  chosen.leaves = after
+  chosen.overrides[chosen.overrides.size - 1].undone_by = planner.name
+  "undo"
 }
 
 // Returns the leaves as the changes leave them, which have to list just the cells that then differ.

@@ -1215,17 +1215,18 @@ fn play(seed: u64, steps: Int) -> Set<Text> {
 
 test "after any history, the cells, the records and the report are the model's" (seed: u64) {
   set_time_limit(5m)
-  with_server(() => { _ = play(seed, 50) })
+  with_server(() => { _ = play(seed, 65) })
 }
 
 test "so they are after a long one, whose steps end in every way that they can" {
   set_time_limit(5m)
   with_server(() => {
-    expect play(1, 400).keys().sorted().join(", ")
-      == "404, already_edited, already_locked, approve, carried, empty_version, load, "
+    expect play(4, 520).keys().sorted().join(", ")
+      == "404, already_edited, already_locked, approve, cannot_undo, carried, empty_version, load, "
         + "load met a lock, lock, not_a_draft, not_your_region, originals_are_final, override, "
         + "override met a lock, publish, release, reopen, skipped below_zero, "
-        + "skipped locks_in_the_way, skipped no_such_cell, stale_revision, wrong_state"
+        + "skipped locks_in_the_way, skipped no_such_cell, skipped undone, stale_revision, undo, "
+        + "undo met a lock, wrong_state"
   })
 }
 

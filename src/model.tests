@@ -41,6 +41,7 @@ pub data Override {
   before: List<Leaf>,
   after: List<Leaf>,
   carrier: Carrier? = none,
+  undone_by: Text? = none,
 }
 
 // Each has a position in the grid's overrides or its locks.
@@ -88,6 +89,11 @@ pub fn Grid.carry(edit self, source: Grid, keep: Str, carrier: Carrier) -> List<
     match step {
       :override(at) => {
         made = source.overrides[at]
+        if made.undone_by is not none {
+          skipped.push(Skip { step, cell: made.cell, code: "undone", locks: [] })
+          continue
+        }
+
         (before, after) = (sum_at(made.before, made.cell), sum_at(made.after, made.cell))
         units = if keep == "number" { after } else { sum_at(@leaves, made.cell) + (after - before) }
         if @try_override(step, made.planner, made.cell, units, carrier) is some(skip) {
@@ -177,6 +183,7 @@ data ShownOverride is Json {
   planner: Text,
   carried_by: Text?,
   carried_from: Int?,
+  undone_by: Text?,
 }
 
 fn items_at<T: Json + Owned>(client: TestClient, path: Str) -> List<T> {
@@ -235,6 +242,7 @@ fn Grid.expect_records(self, client: TestClient) {
       planner: made.planner,
       carried_by: made.carrier?.name,
       carried_from: made.carrier?.from,
+      undone_by: made.undone_by,
     })
 }
 
@@ -283,7 +291,8 @@ fn expect_report(shown: [FamilyReport], grids: [Grid]) {
 }
 
 fn report_on(family: Str, grids: [Grid]) -> FamilyReport {
-  by_planner = grids.flat_map(each => copy each.overrides).group_by(made => copy made.planner)
+  standing = grids.flat_map(each => each.overrides.filter(made => made.undone_by is none))
+  by_planner = standing.group_by(made => copy made.planner)
   var planners = by_planner.map((planner, theirs) => Mover {
     planner,
     overrides: theirs.size,
