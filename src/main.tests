@@ -1616,6 +1616,50 @@ test "whatever fails, a carry is saved whole or not at all, and once if it's ret
   })
 }
 
+test "an undo that races a lock or an override is either seen by it or refused" {
+  with_server(() => {
+    (_, ann, bo) = (add_draft(), add_planner("ann"), add_planner("bo"))
+    expect override_at(ann, "drinks/north", 1, 1).status() == 201
+    (kind, total) = each((EditKind.lock, 1), (EditKind.override, 32))
+    replies = simulate(only: [], () => tasks.map_index(2, i => {
+      if i == 0 { undo(ann, "drinks/north", 2) } else { edit_of(kind, bo, 2) }
+    }))
+
+    winner = replies.find_where(reply => reply.status() < 300) else panic("one is saved")
+    expect refusal(replies[1 - winner]) == "409 stale_revision"
+    expect units_of(ann, "drinks/north") == [100, total][winner]
+  })
+}
+
+test "an undo that's under way is saved before its planner is stopped, or its version approved" {
+  with_server(() => {
+    (meg, ann) = (add_draft(), add_planner("ann"))
+    expect override_at(ann, "drinks/north", 1, 1).status() == 201
+    stop = each(Stop.all)
+    replies = while_holding(["select from grid for update"], 2, i => {
+      if i == 0 { return undo(ann, "drinks/north", 2) }
+      expect stop.send(meg, 3).status() < 300
+      admin().get("/versions/1")
+    })
+
+    expect replies[0].0.status() == 200 and replies[1].0.int_at("revision") == 3
+  })
+}
+
+test "whatever fails, an undo that's retried is made once, and whole" {
+  set_time_limit(5m)
+  with_server(() => {
+    (_, ann) = (add_draft(), add_planner("ann"))
+    expect override_at(ann, "drinks/north", 1, 1).status() == 201
+    retrying = ann.with_header("idempotency-key", "k")
+    _ = simulate(() => undo(retrying, "drinks/north", 2))
+    expect undo(retrying, "drinks/north", 2).int_at("revision") == 3
+    expect ann.get("/versions/1/overrides").text_at("items.0.undone_by") == "ann"
+    expect listed(ann.get(path_to("cola/north")), "beneath", ["units"])
+      == "cola/leeds 10, cola/york 30"
+  })
+}
+
 // ## What the database refuses, even from a route with a bug
 
 // Edits the grid as a route does, but with no checks. Returns whether the database took it.
@@ -1718,11 +1762,35 @@ test "the database refuses an edit that rewrites a lock or a record, or moves a 
   })
 }
 
+fn record_undo(override: Int, grid: Int = 1) -> Sql {
+  "insert into undo values ({override}, {grid}, 9, 3)"
+}
+
+test "the database only records an undo of a grid's latest override by hand, and keeps it" {
+  with_server(() => {
+    team = add_cycles(old_rows)
+    team.override_totals()
+    _ = team.carry("number")
+    expect forced([record_undo(2)]) == "writes_are_edits"
+    cases: List<(Sql, Text)> = [
+      (record_undo(1), "undo_goes_one_back"),
+      (record_undo(2, grid: 2), "undo_goes_one_back"),
+      (record_undo(4, grid: 2), "undo_goes_one_back"),
+      (record_undo(2), "saved"),
+      ("update undo set undoer_id = 4", "undo_is_final"),
+      ("delete from undo", "undo_is_kept"),
+    ]
+    for (statement, expected) in cases { expect forced([next_revision, statement]) == expected }
+    expect forced([next_revision, record_undo(2)]) != "saved"
+  })
+}
+
 test "the database refuses to truncate the forecasts or the records" {
   with_server(() => {
     _ = add_draft()
-    names: List<Sql> = ["forecast", "override", "cell_lock", "approval"]
+    names: List<Sql> = ["forecast", "override", "undo", "cell_lock", "approval"]
     for name in names { expect forced(["truncate {name}"]) == "it failed" }
+    expect forced(["truncate override cascade"]) == "it failed"
     expect forced(["truncate planner_region"]) == "saved"  // No rule is about this table.
   })
 }
