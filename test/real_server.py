@@ -118,10 +118,18 @@ def largest_grid(manager, planner, products, stores):
     scaled = read_grid(planner, "big")
     assert all(abs(scaled[cell] * whole - before[cell] * total) < whole for cell in before)
 
+    # A slip loses the whole mix, and its undo brings every cell back.
+    slip = call(planner, "POST", f"{top}/overrides", {"units": 5, "revision": 2})
+    undone = call(planner, "POST", f"{top}/undo", {"revision": 3})
+    assert undone["changes"] == [
+        {**change, "before": change["after"], "after": change["before"]} for change in slip["changes"]
+    ]
+    assert read_grid(planner, "big") == scaled
+
     # With crossing locks, the total can fall to the larger side's sum, and no further.
     rows = [(product, "north") for product in products[:2]]
     columns = [("drinks", store) for store in stores[:2]]
-    revision = 2
+    revision = 4
     for item, place in rows + columns:
         path = f"/versions/1/cells/{item}/{place}/big/lock"
         revision = call(planner, "PUT", path, {"revision": revision})["revision"]
