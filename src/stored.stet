@@ -123,8 +123,8 @@ pub fn begin_edit(edit tx: Tx, take editor: Editor, key: Key, seen: Int) -> Edit
 
 data Earlier is Row { cell: Cell, units_before: Units? }
 
-// What the leaves that an override changed had just before it. It has to be the grid's latest,
-// since nothing but another override or an undo changes those leaves again.
+// What the leaves that an override changed had just before it. It has to be the grid's latest, and
+// not undone. Nothing else changes those leaves again, since a later load can only add others.
 pub fn Edit.numbers_before(self, edit tx: Tx, override_revision: Int) -> Map<Cell, Units> {
   rows = tx.all<Earlier>("""
     select product, store, units_before from {access.forecasts()}
