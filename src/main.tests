@@ -921,12 +921,13 @@ test "only a region's planners carry, into a draft, from another version that ex
   })
 }
 
-// Each gives version 1 more than a carry may have.
-const too_many_steps: Sql = """
+const more_steps: Sql = """
   do $$ begin
-    for i in 2..10002 loop update grid set revision = i where id = 1; end loop;
-    insert into override (grid_id, revision, planner_id, before, after, drift_before, reason)
-    select 1, n, 3, 800, 800, 0, '' from generate_series(2, 10002) n;
+    for i in 1..137 loop
+      update grid set revision = revision + 1 where id = 1;
+      insert into override (grid_id, revision, planner_id, before, after, drift_before, reason)
+      select id, revision, 3, 800, 800, 0, '' from grid where id = 1;
+    end loop;
   end $$
   """
 
@@ -941,13 +942,28 @@ const too_many_grids: Sql = """
   end $$
   """
 
+type TooMany = steps | grids
+
+// Gives version 1 more than a carry may have. The steps are saved in batches, since a row gets
+// slower with each update in one transaction, and the test database cancels a call after 20 real
+// seconds.
+fn add_too_many(measure: TooMany) {
+  match measure {
+    :grids => { expect forced([too_many_grids]) == "saved" }
+    :steps => {
+      for _ in 0..73 { expect forced([more_steps]) == "saved" }
+      expect test_db.rows("select count(*) from override where grid_id = 1") == [[some("10001")]]
+    }
+  }
+}
+
 test "a carry that's too large changes nothing, and a part of it can still be carried" {
   set_time_limit(5m)
   with_server(() => {
     team = add_cycles(old_rows)
     for version in [1, 2] { load_rows(team.meg, version, old_rows, "feb") }
     team.override_totals("feb")
-    expect forced([each(too_many_steps, too_many_grids)]) == "saved"
+    add_too_many(each(TooMany.all))
 
     seen = [1, 2].sum(version => team.cy.get("/versions/{version}").int_at("revision"))
     expect refusal(team.cy.get("{carry_path()}?from=1&keep=number")) == "409 too_much_to_carry"
