@@ -1,10 +1,17 @@
 #!/usr/bin/env python3
-"""Carries 100 steps onto the largest grid when it has just two products, so each covers half of it."""
+"""Carries 100 steps onto the largest grid when it has just two products, so each covers half of it.
+
+This can take over a minute, so the gate doesn't run it. After `stet build`, from the project's top:
+
+    export PROGRAM=tmp/main PORT=8123 URL=http://127.0.0.1:8123
+    DATA=$(mktemp -d) kit/bin/with-database slow/carry_thin_grid.py
+"""
 import os
 import subprocess
 import sys
 
 sys.dont_write_bytecode = True
+sys.path.insert(0, os.path.join(os.path.dirname(__file__), "..", "test"))
 from carrying import PRODUCTS, STORES, add_version, carry, load, take_steps, with_server
 from real_server import code
 
