@@ -69,3 +69,56 @@ All of it was on the built server and Postgres.
 - Killing the server during overrides and undos, and retrying them on another copy.
 
 Databases that older builds wrote weren't tried.
+
+## 2027-01-07, a second review, of 50dc293
+
+No new bug was found. The program hasn't changed since the review above, so its bug is still open.
+
+### For the owner to decide
+
+Today's build follows the written rules in each of these. They're numbered on from the list above.
+
+7. **A slip that was typed back can double a forecast when it's carried.** In [100, 100], [300, 300],
+   override the total from 800 to 5, and then back to 800. Carry that with `change` onto [90, 90],
+   [270, 270]. The cut of 795 is skipped as `below_zero` and the rise of 795 is made, so 720 becomes
+   1,515, though the planner's net change was nothing. The preview shows it, but a carry can't be undone.
+   Until undoing was added, typing back was the only way to mend a slip. Should a skipped cut stop the grid?
+8. **An older build brings an undone override back.** The build from just before undoing (8ddd9ee) still
+   starts on today's database, as it would in a rollback or a gradual deploy. Override 500 to 5 and undo
+   it on today's build, and then carry through the older one. The new version is at 5 with nothing
+   skipped. Today's build then has the planner at 495 `away`, and answers `cannot_undo`. Should older
+   builds be kept from starting, or README.md warn of this?
+9. **A carry onto a half-loaded grid puts the whole number on that half.** Override [100, 100], [300, 300]
+   to 1,000. Load only the first store in the new version, carry with `number`, and then load the second.
+   The grid is [250, 100], [750, 300], or 1,400. Nothing was skipped, and another carry gets
+   `already_edited`. Should the preview say when the new grid lacks cells that the old one has?
+10. **A lock that was released can cost a standing one its place.** This is case 4, but with the total's
+    lock released afterwards. Carried onto [130, 100], [300, 300], the cell's lock is skipped for the
+    total's, which the same carry then releases. The grid ends with no lock at all.
+11. **Edits that wait for a carry can stall everyone.** During a carry of 200 grids, 14 overrides were sent
+    to its old grids. A viewer's `GET /published` and an override in another region then took 10 seconds,
+    until the carry ended. With 10 waiting they weren't delayed. This was with the default 16 connections.
+
+### What was tried
+
+All of it was on the built server and Postgres.
+
+- One database taken through three older builds (bab51c7, 3727ec3 and 8ddd9ee) to today's, with drawn
+  edits under each. Each upgrade kept the cells, the report and the published version. Its 724 steps were
+  then carried, and matched making them by hand.
+- A dump and a restore, followed by an undo, a load and a carry.
+- A database of 52 versions, 260,000 grids and 3 million cells, whose newest versions were loaded after
+  it was analyzed. A carry of 1,500 grids took up to 17 seconds, and a list or a report under one.
+- A carry at the limits on grids, cells and steps all at once, which took 35 seconds, while another
+  region went on editing.
+- 44,000 overrides, undos, locks, releases, carries and approvals, racing on two copies. Each saved edit
+  was checked against the grid before and after it, and each version's report against its totals.
+- Cutting the database's connection during a carry, and retrying it twice at once under one key.
+- Previews on 400 drawn grids of up to 100,000 cells, shaped as blocks, stairs, rings, trees and
+  lattices, with up to nearly every total locked. These were checked only for failures and time. None
+  got a 500, or took over five seconds.
+- The largest grids with the longest codes, a load of 455,000 cells, and 40 reads of the largest at once.
+- Adding one code as a product and a family, or a store and a region, at once. Empty, repeated and
+  misspelled fields and filters, and one idempotency key used by two callers.
+
+A database that sorts text by a language's rules wasn't tried.
