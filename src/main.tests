@@ -1305,14 +1305,19 @@ test "an edit that races an approval is either seen by it or refused" {
 fn while_holding(
   statements: [Sql],
   count: Size,
+  lasts: Duration? = none,
   call: concurrent fn(Int) -> Reply,
 ) -> List<(Reply, Moment)> {
   (_, replies) = tasks.all(
     () => with db.Pool = db.new_pool(), Db = test_db.of_scene() {
       db.transaction_no_retry(tx => {
         for statement in statements { tx.execute(db.unchecked(statement)) }
-        _ = tx.one<Int>("select 1")  // A write is only sent with the next read.
-        sim.sleep(500ms * (count + 1))
+        ends = Clock.now() + (lasts else (500ms * (count + 1)))
+        while Clock.now() < ends {
+          // A write is only sent with the next read, and an idle transaction is soon ended.
+          _ = tx.one<Int>("select 1")
+          sim.sleep(min(2s, ends - Clock.now()))
+        }
       })
     },
     () => tasks.map_index(count, i => {
@@ -1673,6 +1678,39 @@ test "whatever fails, an undo that's retried is made once, and whole" {
     expect ann.get("/versions/1/overrides").text_at("items.0.undone_by") == "ann"
     expect listed(ann.get(path_to("cola/north")), "beneath", ["units"])
       == "cola/leeds 10, cola/york 30"
+  })
+}
+
+// ## Around a long carry
+
+// This stops a carry or its preview as it reads the steps. Overrides, locks and loads go past it.
+const stall_carries: Sql = "lock table undo"
+
+// That's longer than an ordinary request may take.
+const long_carry = 45s
+
+// Ann is about to carry January from version 1 into version 2. Version 3 has it too.
+fn add_long_carry() -> (Team, Text) {
+  team = add_cycles(old_rows)
+  load_rows(team.meg, 3, old_rows)
+  team.override_totals()
+  (team, carry_body("number", team.previewed()))
+}
+
+// Puts an end to Ann's edits of version 2.
+fn Team.stop(self, stop: Stop, revision: Int) -> Reply {
+  if stop is :approval { decide(@meg, "approve", revision, 2) } else { stop.send(@meg, revision) }
+}
+
+test "a long carry is saved, and then its planner is stopped or its version approved" {
+  with_server(() => {
+    (team, body) = add_long_carry()
+    stop = each(Stop.all)
+    replies = while_holding([stall_carries], 2, lasts: long_carry, i => {
+      if i == 0 { team.ann.post(carry_path(), body) } else { team.stop(stop, 3) }
+    })
+
+    expect replies[0].0.status() == 200 and replies[1].0.status() < 300
   })
 }
 
