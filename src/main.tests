@@ -1714,6 +1714,60 @@ test "a long carry is saved, and then its planner is stopped or its version appr
   })
 }
 
+// Long work that may be under way, and whether it's a write that stopping Ann has to wait for.
+table Busy      | is_waited_for: Bool {
+  her_carry     | true
+  her_preview   | false
+  other_carry   | false
+  other_preview | false
+  other_saving  | false
+}
+
+// A carry saves Ann's override and then Bob's, and here it stops between them.
+const stall_saving: Sql = "select from account where name = 'bob' for update"
+
+fn Busy.stall(self) -> Sql {
+  if self is :other_saving { stall_saving } else { stall_carries }
+}
+
+fn Busy.send(self, team: Team, body: Str) -> Reply {
+  match self {
+    :her_carry => team.ann.post(carry_path(), body)
+    :her_preview => team.ann.get("{carry_path()}?from=1&keep=number")
+    :other_carry | :other_saving => team.cy.post(carry_path(3), body)
+    :other_preview => team.cy.get("{carry_path()}?from=1&keep=number")
+  }
+}
+
+// The server has 16 connections.
+const crowd = 20
+
+test "whatever carries are under way, a stop waits only for its own writes, and isn't overtaken" {
+  set_time_limit(5m)
+  with_server(() => {
+    (team, _) = add_long_carry()
+    load_rows(team.meg, 2, old_rows, "feb")
+    (stop, busy, count) = (each(Stop.all), each(Busy.all), each(1, crowd))
+    body = carry_body("number", if busy is :her_carry { 5 } else { 4 })
+    started = Clock.now()
+    replies = while_holding([busy.stall()], count + 2, lasts: long_carry, i => {
+      if i < count { return busy.send(team, body) }
+      if i == count {
+        return team.stop(stop, if busy.is_waited_for { 4 } else { 2 })
+      }
+
+      team.ann.put("/versions/2/cells/tea/york/feb/lock", `{"revision":1}`)
+    })
+
+    (stopped, answered) = replies[count]
+    due = if busy.is_waited_for { long_carry } else { 500ms * (count + 1) }
+    expect stopped.status() < 300 and answered - started < due + 1s
+    expect replies[0].0.status() == 200 or busy is :her_preview
+    expect replies[count + 1].0.status() is 401 | 403 | 409
+    expect team.meg.get("/versions/2/locks").int_at("items.size") == 0
+  })
+}
+
 // ## What the database refuses, even from a route with a bug
 
 // Edits the grid as a route does, but with no checks. Returns whether the database took it.
