@@ -63,7 +63,7 @@ fn insist_on(role: Role, caller: SignedIn<Bearer>) {
   }
 }
 
-// Returns the caller's account, whose token and regions they then keep until the commit.
+// Returns the caller's account. A write then keeps its token and regions until the commit.
 fn admit_as(role: Role, caller: SignedIn<Bearer>, edit tx: Tx) -> Int {
   insist_on(role, caller)
   bearer = caller.id

@@ -10,16 +10,20 @@ import ./access { Admin, Bearer, Role }
 import ./hierarchy
 import ./inputs { Code, Name, Paging }
 import ./turns
+import ./waiting
 
 pub fn add_routes(edit router: http.Router<Bearer>) {
   router.change("POST /accounts", add_account)
   router.read("GET /accounts", list_accounts)
-
-  // A token is never stored, so a retry can't be sent the same one. It gets a new one.
-  router.change("POST /accounts/:id/token", replace_token, key: :ignored)
-  router.change("DELETE /accounts/:id/token", revoke_token)
   router.change("PUT /accounts/:id/regions/:region", grant_region)
-  router.change("DELETE /accounts/:id/regions/:region", withdraw_region)
+
+  // These wait for the account's writes that are under way.
+  router.with(http.Options { time_limit: waiting.outlasts_a_carry }, group => {
+    // A token is never stored, so a retry can't be sent the same one. It gets a new one.
+    group.change("POST /accounts/:id/token", replace_token, key: :ignored)
+    group.change("DELETE /accounts/:id/token", revoke_token)
+    group.change("DELETE /accounts/:id/regions/:region", withdraw_region)
+  })
 }
 
 data NewAccount is Json { name: Name, role: Role }

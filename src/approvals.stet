@@ -8,9 +8,13 @@ import server/verbs { Verbs }
 import ./access { Bearer, Manager, Reader }
 import ./inputs { Paging }
 import ./versions { State, Version }
+import ./waiting
 
 pub fn add_routes(edit router: http.Router<Bearer>) {
-  router.change("POST /versions/:version/approvals", decide)
+  router.with(http.Options { time_limit: waiting.outlasts_a_carry }, group => {
+    group.change("POST /versions/:version/approvals", decide)
+  })
+
   router.query("GET /versions/:version/approvals", list_decisions)
   router.query("GET /published", show_published)
 }

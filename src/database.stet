@@ -388,5 +388,16 @@ pub Migrations is db.Schema {
     ),
     db_rules.on_update("undo_is_final", "undo", "false"),
     db_rules.on_delete("undo_is_kept", "undo", "false"),
+    // A carry names each step's author, which locks the keys of that account until it ends.
+    // Postgres counts any unique column as a key, unless its index is partial, and a token has to
+    // be free to change.
+    db.step(
+      "token_is_no_key",
+      """
+        alter table account drop constraint account_token_hash_key;
+        create unique index account_token_hash_key on account (token_hash)
+          where token_hash is not null
+        """,
+    ),
   ]
 }

@@ -21,6 +21,7 @@ import ./movers
 import ./overrides
 import ./refusals
 import ./versions
+import ./waiting
 
 const grid_work_limit = 10s
 
@@ -43,7 +44,8 @@ fn add_routes(edit router: http.Router<Bearer>) {
 
   // A carry does that work for each of its steps, and keeps to limits of its own. With a time
   // limit, `cpu` is for each stretch between its pauses.
-  router.with(http.Options { cpu: grid_work_limit, memory: 1 << 30, time_limit: 5m }, group => {
+  time_limit = waiting.carry_time_limit
+  router.with(http.Options { cpu: grid_work_limit, memory: 1 << 30, time_limit }, group => {
     carry.add_routes(edit group)
   })
 }

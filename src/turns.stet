@@ -7,9 +7,13 @@ import server/db { Tx }
 // Take an account's turn before a version's, and either before the row locks that go with it.
 pub type Subject = account(Int) | version(Int)
 
-// For work that relies on the subject, alongside any other that does.
+// For a write that relies on the subject, alongside any other that does. A transaction that only
+// reads takes no turn, so that nothing has to wait for a long preview.
 pub fn share(edit tx: Tx, subject: Subject) {
-  _ = tx.one<Int>("select 1 from pg_advisory_xact_lock_shared({subject.key()})")
+  _ = tx.one<Int>("""
+    select 1 from pg_advisory_xact_lock_shared({subject.key()})
+    where not current_setting('transaction_read_only')::boolean
+    """)
 }
 
 // For a change to the subject. It waits for those who are sharing it, and later ones wait for it.
