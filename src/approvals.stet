@@ -11,10 +11,7 @@ import ./versions { State, Version }
 import ./waiting
 
 pub fn add_routes(edit router: http.Router<Bearer>) {
-  router.with(http.Options { time_limit: waiting.outlasts_a_carry }, group => {
-    group.change("POST /versions/:version/approvals", decide)
-  })
-
+  waiting.change(edit router, "POST /versions/:version/approvals", decide, :decision)
   router.query("GET /versions/:version/approvals", list_decisions)
   router.query("GET /published", show_published)
 }

@@ -18,10 +18,11 @@ import ./replay { Keep, Obstacle, Replay, Skip }
 import ./steps
 import ./stored { GridFilter, Key }
 import ./versions
+import ./waiting
 
 pub fn add_routes(edit router: http.Router<Bearer>) {
   router.query("GET /versions/:version/regions/:region/carry", preview)
-  router.change("POST /versions/:version/regions/:region/carry", carry)
+  waiting.change(edit router, "POST /versions/:version/regions/:region/carry", carry, :carry)
 }
 
 data Proposal is http.Query { from: Int, keep: Keep, family: Code? = none, period: Code? = none }

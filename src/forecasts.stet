@@ -13,10 +13,11 @@ import ./reconcile
 import ./refusals
 import ./stored { GridFilter, Saved }
 import ./versions
+import ./waiting
 
 pub fn add_routes(edit router: http.Router<Bearer>) {
   router.with(http.Options { max_body: 20_000_000 }, group => {
-    group.change("POST /versions/:version/forecasts", load_forecasts)
+    waiting.change(edit group, "POST /versions/:version/forecasts", load_forecasts)
   })
 
   router.query("GET /versions/:version/forecasts", list_grids)

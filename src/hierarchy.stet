@@ -10,12 +10,13 @@ import server/row_ids { Searchable }
 import server/verbs { Verbs }
 import ./access { Bearer, Manager, Reader }
 import ./inputs { Code, Name, Paging }
+import ./waiting
 
 pub fn add_routes(edit router: http.Router<Bearer>) {
-  router.change("POST /families", add_family)
-  router.change("POST /products", add_product)
-  router.change("POST /regions", add_region)
-  router.change("POST /stores", add_store)
+  waiting.change(edit router, "POST /families", add_family)
+  waiting.change(edit router, "POST /products", add_product)
+  waiting.change(edit router, "POST /regions", add_region)
+  waiting.change(edit router, "POST /stores", add_store)
   router.read("GET /families", list_families)
   router.read("GET /products", list_products)
   router.read("GET /regions", list_regions)

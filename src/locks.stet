@@ -12,10 +12,15 @@ import ./grid { Totals }
 import ./inputs { Code, Paging }
 import ./stored { GridFilter, Saved }
 import ./versions
+import ./waiting
 
 pub fn add_routes(edit router: http.Router<Bearer>) {
-  router.change("PUT /versions/:version/cells/:item/:place/:period/lock", add_lock)
-  router.change("DELETE /versions/:version/cells/:item/:place/:period/lock", release_lock)
+  waiting.change(edit router, "PUT /versions/:version/cells/:item/:place/:period/lock", add_lock)
+  waiting.change(
+    edit router,
+    "DELETE /versions/:version/cells/:item/:place/:period/lock",
+    release_lock,
+  )
   router.query("GET /versions/:version/locks", list_locks)
 }
 

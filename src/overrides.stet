@@ -14,11 +14,20 @@ import ./reconcile
 import ./refusals
 import ./stored { Grid, GridFilter }
 import ./versions
+import ./waiting
 
 pub fn add_routes(edit router: http.Router<Bearer>) {
   router.query("GET /versions/:version/cells/:item/:place/:period/preview", preview)
-  router.change("POST /versions/:version/cells/:item/:place/:period/overrides", add_override)
-  router.change("POST /versions/:version/cells/:item/:place/:period/undo", undo_override)
+  waiting.change(
+    edit router,
+    "POST /versions/:version/cells/:item/:place/:period/overrides",
+    add_override,
+  )
+  waiting.change(
+    edit router,
+    "POST /versions/:version/cells/:item/:place/:period/undo",
+    undo_override,
+  )
   router.query("GET /versions/:version/overrides", list_overrides)
 }
 

@@ -1,22 +1,31 @@
 // Has transactions take turns in the order that they came. Row locks alone don't do that: Postgres
 // lets a new `for share` go past a writer who's waiting, so a stream of edits could keep one
 // waiting for ever. Its advisory locks do queue. A turn lasts until its transaction ends.
+import error
 import sql
 import server/db { Tx }
 
 // Take an account's turn before a version's, and either before the row locks that go with it.
 pub type Subject = account(Int) | version(Int)
 
-// For a write that relies on the subject, alongside any other that does. A transaction that only
-// reads takes no turn, so that nothing has to wait for a long preview.
+// For a write that relies on the subject, alongside any other that does. It doesn't wait for a
+// stop, which may be waiting for a carry, but fails so that src/waiting can try again. A
+// transaction that only reads takes no turn, so that nothing has to wait for a long preview.
 pub fn share(edit tx: Tx, subject: Subject) {
-  _ = tx.one<Int>("""
-    select 1 from pg_advisory_xact_lock_shared({subject.key()})
+  is_shared = tx.one<Bool>("""
+    select pg_try_advisory_xact_lock_shared({subject.key()})
     where not current_setting('transaction_read_only')::boolean
     """)
+
+  if is_shared == false { fail error.with_code(error.unavailable(), behind_a_stop) }
 }
 
-// For a change to the subject. It waits for those who are sharing it, and later ones wait for it.
+const behind_a_stop: Str = "behind_a_stop"
+
+pub fn is_behind_a_stop(failure: error.Error) -> Bool { failure.code == behind_a_stop }
+
+// For a stop, which is a change to the subject that may rule out its writes. It waits for those who
+// are sharing it, and later ones wait for it.
 pub fn take_alone(edit tx: Tx, subject: Subject) {
   _ = tx.one<Int>("select 1 from pg_advisory_xact_lock({subject.key()})")
 }

@@ -9,9 +9,10 @@ import server/verbs { Verbs }
 import ./access { Bearer, Editor, Manager, Reader }
 import ./inputs { Name, Paging }
 import ./turns
+import ./waiting
 
 pub fn add_routes(edit router: http.Router<Bearer>) {
-  router.change("POST /versions", add_version)
+  waiting.change(edit router, "POST /versions", add_version)
   router.read("GET /versions", list_versions)
   router.query("GET /versions/:version", show_version)
 }

@@ -1,6 +1,88 @@
-// How long a request may wait for a carry.
+// Adds routes whose writes may have to wait for a carry. One that waited in its transaction would
+// keep a connection from everyone else, so it's rolled back, and run again after a pause.
+import error
+import tasks
+import type_parts
+import server/db { Tx }
+import server/http { Input }
+import server/marks
+import server/repeats
+import server/row_ids { Searchable }
+import server/verbs { Caller, Outcome }
+import ./access { Bearer }
+import ./turns
 
 pub const carry_time_limit = 5m
 
 // This is for a request that may have to wait for a whole carry, and then do its own work.
 pub const outlasts_a_carry = carry_time_limit * 3
+
+// `time_limit` is for each try.
+pub table Kind | time_limit: Duration {
+  ordinary     | 30s
+  carry        | carry_time_limit
+  decision     | outlasts_a_carry
+}
+
+// Use this in place of `router.change` for a planner or a manager.
+pub fn change<W: Caller<Bearer>, A: record of Input, O: Searchable + Outcome of db.Recorded>(
+  edit router: http.Router<Bearer>,
+  route: Route<W, A>,
+  handler: pure fn(W, edit Tx, ..A) -> O fails error.Error allowing marks.InTx,
+  kind: Kind = :ordinary,
+) {
+  from handler
+
+  use = router.use_of_keys<O>(:optional)
+  router.with(
+    http.Options { time_limit: outlasts_a_carry },
+    group => group.writes(
+      route.planned,
+      call => {
+        key = repeats.key_sent(call, use)
+        in_turn(() => tasks.limit_waits(kind.time_limit, () => {
+          verbs.change_once<http.Router<Bearer>, W, A, O>(call, key, use, (caller, tx) => {
+            handler(caller, edit tx, ..call.inputs<A>())
+          })
+        }))
+      },
+      before_body: call => W.Tx.by_itself(tx => {
+        _ = W.admit(call.verified(), call.inputs<W.Given>(), edit tx)
+      }),
+    ),
+  )
+}
+
+fn in_turn(attempt: fn() -> http.Response fails error.Error) -> http.Response {
+  started = Clock.monotonic()
+  loop {
+    return attempt() catch failure {
+      if not turns.is_behind_a_stop(failure) { fail failure }
+      pause(Clock.monotonic() - started)
+      continue
+    }
+  }
+}
+
+// Pauses grow with the time waited, up to a second. They vary, so that writes that came together
+// don't keep trying together.
+fn pause(waited: Duration) {
+  longest = min(20ms + waited / 2, 1s)
+  _ = tasks.sleep(Duration.from_ms(1 + Random.below(longest.ms())))
+  if tasks.is_canceled() { fail error.unavailable() }
+}
+
+// A method and a path, which is checked against its handler as for `router.change`.
+pub type Route<W: Caller<Bearer>, A> { planned: read http.Planned<http.Writes, W.By> }
+
+pub Route<W: Caller<Bearer>, A: record of Input> is FromLiteral<()> {
+  fn plan(pieces: [Str], _known: [type_parts.Nothing?]) -> http.Planned<http.Writes, W.By>
+      fails type_parts.Refused {
+    (inputs, for_caller) = (http.taken_by<A>, http.taken_by<W.Given>)
+    http.plan<http.Writes, Bearer, W.By>(pieces[0], W.checks, inputs, for_caller, W.role)
+  }
+
+  fn fill(planned: http.Planned<http.Writes, W.By>, .._holes: ()) -> Route<W, A> {
+    Route { planned }
+  }
+}
