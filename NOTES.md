@@ -25,6 +25,7 @@ None.
     it had before.
 13. An undone override stays on record, but doesn't count against its planner and is never made again
     by a carry.
+14. No stream of carries can hold off a revocation, a withdrawal or a manager's decision.
 
 ## Other rules
 

@@ -21,18 +21,20 @@ import ./versions
 import ./waiting
 
 pub fn add_routes(edit router: http.Router<Bearer>) {
-  router.query("GET /versions/:version/regions/:region/carry", preview)
+  router.read("GET /versions/:version/regions/:region/carry", preview)
   waiting.change(edit router, "POST /versions/:version/regions/:region/carry", carry, :carry)
 }
 
 data Proposal is http.Query { from: Int, keep: Keep, family: Code? = none, period: Code? = none }
 
-fn preview(planner: Planner, edit tx: Tx, version: Int, region: Code, asked: Proposal) -> Outcome {
-  scope = Scope.of(edit tx, version, region, asked)
-  planner.insist_has_region(edit tx, region)
-  versions.state_of(edit tx, version).insist_on_draft()
-  plans = plan(edit tx, scope.pairs(edit tx), asked.keep)
-  Outcome { revision: scope.revision(edit tx), grids: plans.map(each => each.outcome()) }
+fn preview(planner: Planner, version: Int, region: Code, asked: Proposal) -> Outcome {
+  waiting.Kind.carry.run(() => db.snapshot(tx => {
+    scope = Scope.of(edit tx, version, region, asked)
+    planner.insist_has_region(edit tx, region)
+    versions.state_of(edit tx, version).insist_on_draft()
+    plans = plan(edit tx, scope.pairs(edit tx), asked.keep)
+    Outcome { revision: scope.revision(edit tx), grids: plans.map(each => each.outcome()) }
+  }))
 }
 
 data NewCarry is Json {

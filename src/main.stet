@@ -8,6 +8,7 @@ import system
 import server/config
 import server/db { Db }
 import server/http
+import server/slots
 import ./access { Bearer }
 import ./accounts
 import ./approvals
@@ -21,7 +22,7 @@ import ./movers
 import ./overrides
 import ./refusals
 import ./versions
-import ./waiting
+import ./waiting { Room }
 
 const grid_work_limit = 10s
 
@@ -44,7 +45,7 @@ fn add_routes(edit router: http.Router<Bearer>) {
 
   // A carry does that work for each of its steps, and keeps to limits of its own. With a time
   // limit, `cpu` is for each stretch between its pauses.
-  time_limit = waiting.carry_time_limit
+  time_limit = waiting.outlasts_a_carry
   router.with(http.Options { cpu: grid_work_limit, memory: 1 << 30, time_limit }, group => {
     carry.add_routes(edit group)
   })
@@ -60,6 +61,7 @@ fn main() {
     fail config.invalid("ADMIN_TOKEN", "it's under 16 bytes, so it could be guessed")
   }
 
+  connections = settings.int("SQL_POOL", 1) else 16  // That's the library's default.
   http_config = http.Config { max_body: 65_536 }
 
   // Check the settings first, since a migration can't be undone.
@@ -74,16 +76,18 @@ fn main() {
 
   // Up to four cores serve requests. They share what's created above, and the database's
   // connections. Each has its own copy of anything that's created inside this call.
-  cores.each(config.core_count(port), _ => {
-    with Db = opened {
-      http.serve(
-        host,
-        port,
-        http_config,
-        request => access.sign_in(request, admin_token),
-        refusals.respond,
-        add_routes,
-      )
-    }
-  })
+  with slots.Slots = slots.SlotTable.new(), settings.Given = settings.give(Room.of(connections)) {
+    cores.each(config.core_count(port), _ => {
+      with Db = opened {
+        http.serve(
+          host,
+          port,
+          http_config,
+          request => access.sign_in(request, admin_token),
+          refusals.respond,
+          add_routes,
+        )
+      }
+    })
+  }
 }

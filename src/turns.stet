@@ -24,6 +24,10 @@ const behind_a_stop: Str = "behind_a_stop"
 
 pub fn is_behind_a_stop(failure: error.Error) -> Bool { failure.code == behind_a_stop }
 
+pub fn carry_under_way() -> error.Error {
+  error.conflict("A carry is under way. Try again when it has ended.", "carry_under_way")
+}
+
 // For a stop, which is a change to the subject that may rule out its writes. It waits for those who
 // are sharing it, and later ones wait for it.
 pub fn take_alone(edit tx: Tx, subject: Subject) {

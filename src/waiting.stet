@@ -1,6 +1,7 @@
 // Adds routes whose writes may have to wait for a carry. One that waited in its transaction would
 // keep a connection from everyone else, so it's rolled back, and run again after a pause.
 import error
+import settings
 import tasks
 import type_parts
 import server/db { Tx }
@@ -8,11 +9,12 @@ import server/http { Input }
 import server/marks
 import server/repeats
 import server/row_ids { Searchable }
+import server/slots
 import server/verbs { Caller, Outcome }
 import ./access { Bearer }
 import ./turns
 
-pub const carry_time_limit = 5m
+const carry_time_limit = 5m
 
 // This is for a request that may have to wait for a whole carry, and then do its own work.
 pub const outlasts_a_carry = carry_time_limit * 3
@@ -22,6 +24,23 @@ pub table Kind | time_limit: Duration {
   ordinary     | 30s
   carry        | carry_time_limit
   decision     | outlasts_a_carry
+}
+
+// How many carries and previews may run at once, on all cores.
+pub type Room { carries: Int }
+
+// They get half of the connections, apart from two that no transaction may use.
+pub fn Room.of(connections: Int) -> Room { Room { carries: max((connections - 2) / 2, 1) } }
+
+const longest_wait_for_room = 1m
+
+// Makes one try, within its time limit. A carry first waits for room.
+pub fn Kind.run<R: Owned>(self, work: fn() -> R fails error.Error) -> R {
+  if self != :carry { return tasks.limit_waits(@time_limit, work) }
+  most = settings.Given<Room>.get().carries
+  slots.run_when_free("carries", () => most, longest_wait_for_room, () => {
+    tasks.limit_waits(@time_limit, work)
+  }) else fail turns.carry_under_way()
 }
 
 // Use this in place of `router.change` for a planner or a manager.
@@ -40,7 +59,7 @@ pub fn change<W: Caller<Bearer>, A: record of Input, O: Searchable + Outcome of 
       route.planned,
       call => {
         key = repeats.key_sent(call, use)
-        in_turn(() => tasks.limit_waits(kind.time_limit, () => {
+        in_turn(() => kind.run(() => {
           verbs.change_once<http.Router<Bearer>, W, A, O>(call, key, use, (caller, tx) => {
             handler(caller, edit tx, ..call.inputs<A>())
           })
