@@ -88,6 +88,27 @@ def stream_of_carries(manager, ann, old):
     while_carrying(ann, old, new, 5, approve)
 
 
+def two_honest_carries(manager, ann, old):
+    first, second = add_version(manager, "Winter"), add_version(manager, "Next spring")
+    for version in first, second:
+        load(manager, version, "a", PRODUCTS, STORES)
+    eve, seen = add_planner("eve"), revision_of(ann, old) + 1
+
+    with ThreadPoolExecutor(5) as pool:
+        anns = pool.submit(send_carry, ann, old, first, seen)
+        time.sleep(1)
+        eves = pool.submit(send_carry, eve, old, second, seen)
+        time.sleep(1)
+        revoked = pool.submit(send, ADMIN, "DELETE", f"{account_path('eve')}/token")
+        approved = pool.submit(send_approval, manager, second, 1)
+        overridden = pool.submit(send_override, ann, old, 71)
+
+    assert (anns.result(), outcome(revoked.result())) == (200, 204)
+    assert eves.result() in ("carry_under_way", "token_revoked", "not_a_draft")
+    assert (approved.result(), revision_of(ann, second)) == (200, 1)
+    assert overridden.result() == "carry_under_way"
+
+
 def long_carries(manager, ann):
     old = add_version(manager, "Spring")
     for period, overrides in ("a", 70), ("b", 1):
@@ -96,6 +117,7 @@ def long_carries(manager, ann):
         take_steps(ann, old, period, steps)
 
     stream_of_carries(manager, ann, old)
+    two_honest_carries(manager, ann, old)
 
 
 with_server(long_carries)

@@ -1768,6 +1768,23 @@ test "whatever carries are under way, a stop waits only for its own writes, and 
   })
 }
 
+test "overrides that wait for a carry don't stall a viewer" {
+  with_server(() => {
+    (team, body) = add_long_carry()
+    vic = add_account("vic", "viewer")
+    started = Clock.now()
+    replies = while_holding([stall_carries], 16, lasts: long_carry, i => match i {
+      0 => team.cy.post(carry_path(), body)
+      15 => vic.get("/versions")
+      else => override_at(team.ann, "cola/york", 1, 3)
+    })
+
+    expect replies[15].0.status() == 200 and replies[15].1 - started < 9s
+    for (reply, _) in replies[1..15] { expect refusal(reply) == "409 carry_under_way" }
+    expect replies[0].0.status() == 200
+  })
+}
+
 // ## What the database refuses, even from a route with a bug
 
 // Edits the grid as a route does, but with no checks. Returns whether the database took it.
