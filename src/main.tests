@@ -1785,6 +1785,134 @@ test "overrides that wait for a carry don't stall a viewer" {
   })
 }
 
+type Write = override | lock | release | undo | load | carry_from | carry_into | carry_of_family
+
+// Each is to January's drinks in the north. Version 3 is the carries' other end.
+fn Write.send(self, team: Team, version: Int) -> Reply {
+  (cell, body) = ("/versions/{version}/cells/drinks/north/jan", `{"revision":1}`)
+  match self {
+    :override => team.ann.post("{cell}/overrides", `{"units":1,"revision":1}`)
+    :lock => team.ann.put("{cell}/lock", body)
+    :release => team.ann.delete("{cell}/lock?revision=1")
+    :undo => team.ann.post("{cell}/undo", body)
+    :load => team.meg.post("/versions/{version}/forecasts", load_of("cola york 1", 1))
+    :carry_from => team.ann.post(carry_path(3), carry_body("number", 1, from: version))
+    :carry_into => team.ann.post(carry_path(version), carry_body("number", 1, from: 3))
+    :carry_of_family => {
+      asked = json.object().put("from", 3).put("keep", "number").put("revision", 1)
+      team.ann.post(carry_path(version), asked.put("family", "drinks").finish())
+    }
+  }
+}
+
+// Sends each kind of write five times, all at once. None may be answered within a second.
+fn expect_crowd_refused(team: Team, version: Int, expected: Str) -> Reply {
+  replies = tasks.map_index(5 * Write.all.size, i => {
+    (write, sent) = (Write.all[i % Write.all.size], Clock.now())
+    reply = write.send(team, version)
+    expect Clock.now() - sent >= 1s
+    expect refusal(reply) == if write is :carry_from { "409 carry_under_way" } else { expected }
+    reply
+  })
+
+  copy replies[0]
+}
+
+fn promptly(call: fn() -> Reply) -> Reply {
+  sent = Clock.now()
+  reply = call()
+  expect Clock.now() - sent < 500ms
+  reply
+}
+
+test "whatever waits for a carry, directly or behind an approval, is answered and stalls nobody" {
+  set_time_limit(5m)
+  with_server(() => {
+    (team, body) = add_long_carry()
+    (vic, sam) = (add_account("vic", "viewer"), add_planner("sam", "south"))
+    expect team.meg.post(spring_forecasts, load_of("cola bath 5", 0, "drinks/south/jan")).status()
+      == 200
+    stall = each(stall_carries, stall_saving)
+    (version, is_approving) = each((1, false), (2, false), (2, true))
+    expected = if is_approving { "409 not_a_draft" } else { "409 carry_under_way" }
+    replies = while_holding([stall], 5, lasts: long_carry, i => match i {
+      0 => team.cy.post(carry_path(), body)
+      1 => if is_approving { team.stop(:approval, 3) } else { vic.get("/versions") }
+      2 => expect_crowd_refused(team, version, expected)
+      3 => promptly(() => vic.get("/versions"))
+      else => promptly(() => override_at(sam, "cola/bath", 6, 1))
+    })
+
+    expect [0, 1, 3, 4].map(i => replies[i].0.status()) == [200, 200, 200, 201]
+    expect [1, 2, 3].map(id => vic.get("/versions/{id}").int_at("revision")) == [5, 3, 1]
+  })
+}
+
+test "a write that a carry holds up for less than a second gets its usual answer" {
+  with_server(() => {
+    (team, body) = add_long_carry()
+    write = each(Write.all)
+    replies = while_holding([stall_carries], 2, lasts: 1.8s, i => {
+      if i == 0 { team.cy.post(carry_path(), body) } else { write.send(team, 2) }
+    })
+
+    expect replies[0].0.status() == 200 and refusal(replies[1].0) == "409 stale_revision"
+  })
+}
+
+fn covering(family: Str?, period: Str?, revision: Int, from: Int = 1) -> Text {
+  var body = json.object().put("from", from).put("keep", "number").put("revision", revision)
+  if family is some(code) { body = body.put("family", code) }
+  if period is some(code) { body = body.put("period", code) }
+  body.finish()
+}
+
+test "a carry holds up just the grids that it covers, and a new one can still be loaded" {
+  set_time_limit(5m)
+  with_server(() => {
+    (team, _) = add_long_carry()
+    load_rows(team.meg, 2, old_rows, "feb")
+    nuts = load_of("nuts york 1", 0, "snacks/north/jan")
+    expect team.meg.post("/versions/2/forecasts", nuts).status() == 200
+    (has_snacks, has_february) = (each(false, true), each(false, true))
+    body = covering(
+      if has_snacks { none } else { "drinks" },
+      if has_february { none } else { "jan" },
+      4 + [has_snacks, has_february].count(is_covered => is_covered),
+    )
+    replies = while_holding([stall_carries], 10, lasts: 10s, i => match i {
+      0 => team.cy.post(carry_path(), body)
+      1 => team.meg.post("/versions/2/forecasts", load_of("cola york 1", 0, "drinks/north/mar"))
+      2 => team.ann.put("/versions/2/cells/drinks/north/jan/lock", `{"revision":9}`)
+      3 => team.ann.put("/versions/2/cells/snacks/north/jan/lock", `{"revision":9}`)
+      4 => team.ann.put("/versions/2/cells/drinks/north/feb/lock", `{"revision":9}`)
+      5 => team.ann.put("/versions/3/cells/drinks/north/jan/lock", `{"revision":9}`)
+      6 => team.ann.post(carry_path(3), covering("snacks", none, 9, from: 2))
+      7 => team.ann.post(carry_path(3), covering(none, "feb", 9, from: 2))
+      8 => team.ann.post(carry_path(3), covering("drinks", none, 9, from: 2))
+      else => team.ann.post(carry_path(3), covering(none, "jan", 9, from: 2))
+    })
+
+    expect replies[0].0.status() == 200 and replies[1].0.status() == 200
+    held = [true, has_snacks, has_february, false, has_snacks, has_february, true, true]
+    for i, is_held in held {
+      expect refusal(replies[2 + i].0)
+        == if is_held { "409 carry_under_way" } else { "409 stale_revision" }
+    }
+  })
+}
+
+test "a carry's repeat that can't wait for the first is told so, and later gets its reply" {
+  with_server(() => {
+    (team, body) = add_long_carry()
+    retrying = team.cy.with_header("idempotency-key", "k")
+    replies =
+      while_holding([stall_carries], 2, lasts: long_carry, _ => retrying.post(carry_path(), body))
+    expect refusal(replies[1].0) == "409 carry_under_way"
+    expect retrying.post(carry_path(), body).body == replies[0].0.body
+  })
+}
+
 // ## What the database refuses, even from a route with a bug
 
 // Edits the grid as a route does, but with no checks. Returns whether the database took it.
