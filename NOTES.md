@@ -25,7 +25,8 @@ None.
     it had before.
 13. An undone override stays on record, but doesn't count against its planner and is never made again
     by a carry.
-14. No stream of carries can hold off a revocation, a withdrawal or a manager's decision.
+14. No stream of carries can hold off a revocation, a withdrawal or a manager's decision, and edits
+    that wait for a carry don't stall anyone else.
 
 ## Other rules
 
@@ -48,6 +49,8 @@ None.
 - A manager's decision waits for the version's edits that are under way, and later ones wait for it.
 - Withdrawing a region, or revoking or replacing a token, waits in the same way for that account's
   writes. None that it rules out is saved after it's answered, though a read that's running may finish.
+- A write that's waiting for a carry, a revocation or a decision isn't under way yet. It keeps no place
+  in a queue, and a revocation or a decision that's sent later may come first.
 - Two edits to one grid conflict even if they're to different cells. Edits to different grids don't.
 - A cell exists only once a forecast is loaded at it or beneath it, so an override never gives a store
   a product that it has no forecast for.

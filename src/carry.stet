@@ -49,7 +49,7 @@ fn carry(planner: Planner, edit tx: Tx, version: Int, region: Code, new: NewCarr
   asked = Proposal { from: new.from, keep: new.keep, family: new.family, period: new.period }
   scope = Scope.of(edit tx, version, region, asked)
   editor = planner.editing(edit tx, region)
-  stored.hold_grids(edit tx, editor, scope.filter, scope.from, scope.into)
+  held = stored.hold_grids(edit tx, editor, scope.filter, scope.from, scope.into)
 
   // The revision is read after the pairs, so that it counts any grid that's just been added to
   // them.
@@ -68,7 +68,7 @@ fn carry(planner: Planner, edit tx: Tx, version: Int, region: Code, new: NewCarr
     made = work.replay.made
     if made.is_empty() { continue }
 
-    change = stored.begin_edit(edit tx, planner.editing(edit tx, region), each.key, work.revision)
+    change = held.begin_edit(edit tx, planner.editing(edit tx, region), each.key, work.revision)
     _ = change.save(edit tx, work.replay.leaves, steps: made.size)
     for i, step in made {
       steps.record(edit tx, planner, scope.from, change.grid.id, work.revision + 1 + i, step)

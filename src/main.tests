@@ -1605,15 +1605,9 @@ test "a carry that's under way is saved before its planner is stopped, or its ve
     team = add_cycles(old_rows)
     team.override_totals()
     (stop, body) = (each(Stop.all), carry_body("number", team.previewed()))
-    replies = while_holding(["select from grid for update"], 2, i => {
+    replies = while_holding([stall_carries], 2, i => {
       if i == 0 { return team.ann.post(carry_path(), body) }
-      sent = if stop is :approval {
-        decide(team.meg, "approve", 3, 2)
-      } else {
-        stop.send(team.meg, 3)
-      }
-
-      expect sent.status() < 300
+      expect team.stop(stop, 3).status() < 300
       admin().get("/versions/2")
     })
 
@@ -1683,7 +1677,8 @@ test "whatever fails, an undo that's retried is made once, and whole" {
 
 // ## Around a long carry
 
-// This stops a carry or its preview as it reads the steps. Overrides, locks and loads go past it.
+// This stops a carry or its preview as it reads the steps. Locks and loads go past it, but an
+// override can't commit, since a rule that it's checked by reads this table.
 const stall_carries: Sql = "lock table undo"
 
 // That's longer than an ordinary request may take.
@@ -1840,10 +1835,10 @@ test "whatever waits for a carry, directly or behind an approval, is answered an
       1 => if is_approving { team.stop(:approval, 3) } else { vic.get("/versions") }
       2 => expect_crowd_refused(team, version, expected)
       3 => promptly(() => vic.get("/versions"))
-      else => promptly(() => override_at(sam, "cola/bath", 6, 1))
+      else => promptly(() => lock(sam, "cola/bath", 1))
     })
 
-    expect [0, 1, 3, 4].map(i => replies[i].0.status()) == [200, 200, 200, 201]
+    expect [0, 1, 3, 4].map(i => replies[i].0.status()) == [200, 200, 200, 200]
     expect [1, 2, 3].map(id => vic.get("/versions/{id}").int_at("revision")) == [5, 3, 1]
   })
 }

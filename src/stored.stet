@@ -8,6 +8,7 @@ import server/http
 import ./access { Editor }
 import ./grid { Cell, Leaf, Totals, Units, top }
 import ./inputs { Code }
+import ./turns { Delay, Span }
 import ./versions
 
 // Which grid is meant.
@@ -30,9 +31,13 @@ fn Key.condition(self) -> sql.Fragment<Head> {
   "version_id = {@version_id} and region = {@region} and family = {@family} and period = {@period}"
 }
 
+fn find_head(edit tx: Tx, key: Key) -> Head? {
+  tx.one<Head>("select id, revision from {access.grids()} where {key.condition()}")
+}
+
 pub fn read(edit tx: Tx, key: Key) -> Grid {
-  head = tx.one<Head>("select id, revision from {access.grids()} where {key.condition()}")
-  read_rest(edit tx, key, head else fail no_such_cell())
+  head = find_head(edit tx, key) else fail no_such_cell()
+  read_rest(edit tx, key, head)
 }
 
 fn read_rest(edit tx: Tx, key: Key, head: Head) -> Grid {
@@ -74,26 +79,44 @@ pub fn GridFilter.grids_of(self, version: Int) -> sql.Rows<access.Grids> {
   rows
 }
 
-// Adds an empty grid, unless it's there already.
+// Adds an empty grid, unless it's there already. It looks first, since a conflict would wait for a
+// carry that's saving the grid.
 pub fn create(edit tx: Tx, editor: Editor, key: Key) {
   versions.insist_exists(edit tx, key.version_id)
+  if find_head(edit tx, key) is not none { return }
   tx.execute("""
     insert into {access.grids_for(editor)} (version_id, family, region, period)
     values ({key.version_id}, {key.family}, {key.region}, {key.period}) on conflict do nothing
     """)
 }
 
+// A carry's hold on its grids, and on the draft that it's into.
+pub check Held {}
+
 // Waits for the edits that are under way in some of the editor's grids, in both versions, and keeps
 // others out until the commit. A grid can still be added.
-pub fn hold_grids(edit tx: Tx, editor: Editor, filter: GridFilter, from: Int, into: Int) {
+pub fn hold_grids(edit tx: Tx, editor: Editor, filter: GridFilter, from: Int, into: Int) -> Held {
   versions.hold_draft(edit tx, editor, into)
+
+  // Every carry takes them in one order, so that two can't each keep the other out.
+  for version in [min(from, into), max(from, into)] {
+    span = Span { version, region: editor.region, family: filter.family, period: filter.period }
+    turns.take_span(edit tx, span)
+  }
 
   var rows = access.grids_for(editor).where("version_id in ({from}, {into})")
   if filter.family is some(family) { rows = rows.where("family = {family}") }
   if filter.period is some(period) { rows = rows.where("period = {period}") }
 
-  // Every carry takes them in one order, so that two can't each wait for the other.
-  _ = tx.one<Int>("select count(*) from (select id from {rows} order by id for no key update) held")
+  // No edit has any of these now, so one that's locked is a carry's, whose span overlaps this
+  // one's.
+  has_all = tx.one<Bool>("""
+    select count(*) = (select count(*) from {rows})
+    from (select id from {rows} order by id for no key update skip locked) held
+    """)
+
+  if has_all != true { fail Delay.carry.failure() }
+  Held {}
 }
 
 pub check Edit { pub readonly editor: Editor, pub readonly grid: Grid }
@@ -102,10 +125,33 @@ pub check Edit { pub readonly editor: Editor, pub readonly grid: Grid }
 pub fn begin_edit(edit tx: Tx, take editor: Editor, key: Key, seen: Int) -> Edit {
   claim if succeeds { result.grid.revision == seen }
 
+  versions.hold_draft(edit tx, editor, key.version_id)
+  span = Span {
+    version: key.version_id,
+    region: key.region,
+    family: key.family,
+    period: key.period,
+  }
+
+  if not turns.share_grid(edit tx, span) {
+    // A grid that this transaction has just added is at revision 0, and no carry has it.
+    head = find_head(edit tx, key) else fail no_such_cell()
+    if head.revision > 0 { fail Delay.carry.failure() }
+  }
+
+  lock_and_read(edit tx, editor, key, seen)
+}
+
+// This is for one of the grids that are held.
+pub fn Held.begin_edit(self, edit tx: Tx, take editor: Editor, key: Key, seen: Int) -> Edit {
+  claim if succeeds { result.grid.revision == seen }
+
+  lock_and_read(edit tx, editor, key, seen)
+}
+
+fn lock_and_read(edit tx: Tx, take editor: Editor, key: Key, seen: Int) -> Edit {
   // Other edits wait while the cells are read, so one that's out of date doesn't read them.
   claim before read_rest(_, _, found) { found.revision == seen }
-
-  versions.hold_draft(edit tx, editor, key.version_id)
 
   // Another edit to this grid waits here, and then reads what this one saved.
   head = tx.one<Head>(

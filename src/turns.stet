@@ -1,31 +1,37 @@
 // Has transactions take turns in the order that they came. Row locks alone don't do that: Postgres
 // lets a new `for share` go past a writer who's waiting, so a stream of edits could keep one
 // waiting for ever. Its advisory locks do queue. A turn lasts until its transaction ends.
+//
+// Only a stop may wait for a carry here, since waiting keeps a connection. Any other write fails
+// with a `Delay`, and src/waiting tries it again.
 import error
 import sql
 import server/db { Tx }
 
+pub type Delay = stop | carry
+
+pub fn Delay.failure(self) -> error.Error {
+  error.with_code(error.unavailable(), "behind_a_{self}")
+}
+
+pub fn Delay.of(failure: error.Error) -> Delay? {
+  Delay.from_name(try failure.code.strip_prefix("behind_a_"))
+}
+
+// ## Accounts and versions
+
 // Take an account's turn before a version's, and either before the row locks that go with it.
 pub type Subject = account(Int) | version(Int)
 
-// For a write that relies on the subject, alongside any other that does. It doesn't wait for a
-// stop, which may be waiting for a carry, but fails so that src/waiting can try again. A
-// transaction that only reads takes no turn, so that nothing has to wait for a long preview.
+// For a write that relies on the subject, alongside any other that does. A transaction that only
+// reads takes no turn, so that nothing has to wait for a long preview.
 pub fn share(edit tx: Tx, subject: Subject) {
   is_shared = tx.one<Bool>("""
     select pg_try_advisory_xact_lock_shared({subject.key()})
     where not current_setting('transaction_read_only')::boolean
     """)
 
-  if is_shared == false { fail error.with_code(error.unavailable(), behind_a_stop) }
-}
-
-const behind_a_stop: Str = "behind_a_stop"
-
-pub fn is_behind_a_stop(failure: error.Error) -> Bool { failure.code == behind_a_stop }
-
-pub fn carry_under_way() -> error.Error {
-  error.conflict("A carry is under way. Try again when it has ended.", "carry_under_way")
+  if is_shared == false { fail Delay.stop.failure() }
 }
 
 // For a stop, which is a change to the subject that may rule out its writes. It waits for those who
@@ -34,12 +40,48 @@ pub fn take_alone(edit tx: Tx, subject: Subject) {
   _ = tx.one<Int>("select 1 from pg_advisory_xact_lock({subject.key()})")
 }
 
-// These locks belong to the whole database, which another installation may be using.
-fn Subject.key(self) -> sql.Fragment<Subject> {
-  name = match self {
-    :account(id) => " account {id}"
-    :version(id) => " version {id}"
-  }
+fn Subject.key(self) -> sql.Fragment<Key> {
+  key_of(match self {
+    :account(id) => "account {id}"
+    :version(id) => "version {id}"
+  })
+}
 
-  "hashtextextended(current_schema() || {name}, 0)"
+// ## Grids
+
+// Some of a version's grids in one region. With no family or no period, it has them all. A turn is
+// for a span, since Postgres has no room for a lock on each of thousands of grids.
+pub data Span { version: Int, region: Text, family: Text?, period: Text? }
+
+// For an edit, whose span is its one grid. It shares each span that has that grid, and returns
+// false if a carry has one of those, or is waiting for it.
+pub fn share_grid(edit tx: Tx, grid: Span) -> Bool {
+  tx.one<Bool>("""
+    select pg_try_advisory_xact_lock_shared({grid.key()})
+      and pg_try_advisory_xact_lock_shared({Span { ..grid, family: none }.key()})
+      and pg_try_advisory_xact_lock_shared({Span { ..grid, period: none }.key()})
+      and pg_try_advisory_xact_lock_shared({Span { ..grid, family: none, period: none }.key()})
+    """)
+    == true
+}
+
+// For a carry. It waits for the span's edits that are under way, and keeps later ones out.
+pub fn take_span(edit tx: Tx, span: Span) {
+  // Only one carry at a time gets past this, so it's only edits that it then waits for.
+  is_only = tx.one<Bool>("select pg_try_advisory_xact_lock({key_of("carry of {span.name()}")})")
+  if is_only != true { fail Delay.carry.failure() }
+  _ = tx.one<Int>("select 1 from pg_advisory_xact_lock({span.key()})")
+}
+
+fn Span.name(self) -> Text {
+  "grids {@version} {@region} {@family else "*"} {@period else "*"}"
+}
+
+fn Span.key(self) -> sql.Fragment<Key> { key_of(@name()) }
+
+type Key {}
+
+// These locks belong to the whole database, which another installation may be using.
+fn key_of(name: Str) -> sql.Fragment<Key> {
+  "hashtextextended(current_schema() || ' ' || {name}, 0)"
 }

@@ -12,7 +12,7 @@ import server/row_ids { Searchable }
 import server/slots
 import server/verbs { Caller, Outcome }
 import ./access { Bearer }
-import ./turns
+import ./turns { Delay }
 
 const carry_time_limit = 5m
 
@@ -39,8 +39,15 @@ pub fn Kind.run<R: Owned>(self, work: fn() -> R fails error.Error) -> R {
   if self != :carry { return tasks.limit_waits(@time_limit, work) }
   most = settings.Given<Room>.get().carries
   slots.run_when_free("carries", () => most, longest_wait_for_room, () => {
-    tasks.limit_waits(@time_limit, work)
-  }) else fail turns.carry_under_way()
+    tasks.limit_waits(@time_limit, work) catch failure {
+      // That's a repeat, which has given up waiting for the carry that has its idempotency key.
+      fail if failure.reason == repeats.still_running().reason {
+        carry_under_way()
+      } else {
+        failure
+      }
+    }
+  }) else fail carry_under_way()
 }
 
 // Use this in place of `router.change` for a planner or a manager.
@@ -72,15 +79,29 @@ pub fn change<W: Caller<Bearer>, A: record of Input, O: Searchable + Outcome of 
   )
 }
 
+const longest_wait_for_grids = 1s
+
+// A write waits for as long as a stop takes, but not for long for a carry's grids.
 fn in_turn(attempt: fn() -> http.Response fails error.Error) -> http.Response {
-  started = Clock.monotonic()
+  var last: Delay? = none, since = Clock.monotonic()
   loop {
     return attempt() catch failure {
-      if not turns.is_behind_a_stop(failure) { fail failure }
-      pause(Clock.monotonic() - started)
+      delay = Delay.of(failure) else fail failure
+      if last != delay {
+        last = delay
+        since = Clock.monotonic()
+      }
+
+      waited = Clock.monotonic() - since
+      if delay == :carry and waited > longest_wait_for_grids { fail carry_under_way() }
+      pause(waited)
       continue
     }
   }
+}
+
+fn carry_under_way() -> error.Error {
+  error.conflict("A carry is under way. Try again when it has ended.", "carry_under_way")
 }
 
 // Pauses grow with the time waited, up to a second. They vary, so that writes that came together
