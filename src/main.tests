@@ -1780,6 +1780,46 @@ test "overrides that wait for a carry don't stall a viewer" {
   })
 }
 
+test "nor do twenty stops that wait for one, and each gets its usual answer" {
+  set_time_limit(5m)
+  with_server(() => {
+    (team, body) = add_long_carry()
+    stop = each(Stop.all)
+    replies = while_holding([stall_carries], 5, lasts: long_carry, i => match i {
+      0 => team.ann.post(carry_path(), body)
+      1 => {
+        statuses = tasks.map_index(crowd, _ => team.stop(stop, 3).status())
+        expect statuses.count(status => status < 300)
+          == if stop is :revocation | :new_token { crowd } else { 1 }
+        expect statuses.all(status => status < 500)
+        admin().get("/versions")
+      }
+      2 => promptly(() => team.bob.get("/versions"))
+      3 => promptly(() => admin().delete("/accounts/4/token"))
+      else => team.ann.put("/versions/2/cells/tea/york/jan/lock", `{"revision":3}`)
+    })
+
+    expect [0, 2, 3].map(i => replies[i].0.status()) == [200, 200, 204]
+    expect team.locks() == ""
+  })
+}
+
+test "a stop's repeat waits for the first, however long that waits for a carry" {
+  with_server(() => {
+    (team, body) = add_long_carry()
+    retrying = admin().with_header("idempotency-key", "k")
+    replies = while_holding([stall_carries], 3, lasts: long_carry, i => {
+      if i == 0 {
+        team.ann.post(carry_path(), body)
+      } else {
+        retrying.delete("/accounts/3/regions/north")
+      }
+    })
+
+    expect replies.map(each => each.0.status()) == [200, 204, 204]
+  })
+}
+
 type Write = override | lock | release | undo | load | carry_from | carry_into | carry_of_family
 
 // Each is to January's drinks in the north. Version 3 is the carries' other end.
