@@ -11,8 +11,8 @@ limits src/main.stet
   // A route takes one of that file's callers, which check that their token still stands.
   only src/access may use http.SignedIn.admit, http.Anyone.admit
 
-  // Any other caller's write may have to be tried again, which `waiting.change` does.
-  only src/accounts may use verbs.Verbs.change
+  // A write may have to be tried again, which `waiting.change` does.
+  nobody may use verbs.Verbs.change
 
   // Grids change only by an edit, which checks their revision.
   only src/stored may use src/access.grids_for, src/access.forecasts_for

@@ -13,17 +13,14 @@ import ./turns
 import ./waiting
 
 pub fn add_routes(edit router: http.Router<Bearer>) {
-  router.change("POST /accounts", add_account)
+  waiting.change(edit router, "POST /accounts", add_account)
   router.read("GET /accounts", list_accounts)
-  router.change("PUT /accounts/:id/regions/:region", grant_region)
 
-  // These wait for the account's writes that are under way.
-  router.with(http.Options { time_limit: waiting.outlasts_a_carry }, group => {
-    // A token is never stored, so a retry can't be sent the same one. It gets a new one.
-    group.change("POST /accounts/:id/token", replace_token, key: :ignored)
-    group.change("DELETE /accounts/:id/token", revoke_token)
-    group.change("DELETE /accounts/:id/regions/:region", withdraw_region)
-  })
+  // A token is never stored, so a retry can't be sent the same one. It gets a new one.
+  waiting.change(edit router, "POST /accounts/:id/token", replace_token, :stop, key: :ignored)
+  waiting.change(edit router, "DELETE /accounts/:id/token", revoke_token, :stop)
+  waiting.change(edit router, "PUT /accounts/:id/regions/:region", grant_region)
+  waiting.change(edit router, "DELETE /accounts/:id/regions/:region", withdraw_region, :stop)
 }
 
 data NewAccount is Json { name: Name, role: Role }

@@ -11,7 +11,7 @@ import ./versions { State, Version }
 import ./waiting
 
 pub fn add_routes(edit router: http.Router<Bearer>) {
-  waiting.change(edit router, "POST /versions/:version/approvals", decide, :decision)
+  waiting.change(edit router, "POST /versions/:version/approvals", decide, :stop)
   router.query("GET /versions/:version/approvals", list_decisions)
   router.query("GET /published", show_published)
 }

@@ -28,7 +28,7 @@ pub fn add_routes(edit router: http.Router<Bearer>) {
 data Proposal is http.Query { from: Int, keep: Keep, family: Code? = none, period: Code? = none }
 
 fn preview(planner: Planner, version: Int, region: Code, asked: Proposal) -> Outcome {
-  waiting.Kind.carry.run(() => db.snapshot(tx => {
+  waiting.as_carry(() => db.snapshot(tx => {
     scope = Scope.of(edit tx, version, region, asked)
     planner.insist_has_region(edit tx, region)
     versions.state_of(edit tx, version).insist_on_draft()

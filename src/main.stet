@@ -8,6 +8,7 @@ import system
 import server/config
 import server/db { Db }
 import server/http
+import server/kept_replies
 import server/slots
 import ./access { Bearer }
 import ./accounts
@@ -33,6 +34,7 @@ fn add_routes(edit router: http.Router<Bearer>) {
   approvals.add_routes(edit router)
   movers.add_routes(edit router)
   router.health("/healthz", () => true)
+  kept_replies.delete_when_expired(edit router)
 
   // These work on a whole grid inside a transaction, where they can't share the core. The largest
   // takes a second or two, and up to 350 MB.

@@ -14,60 +14,34 @@ import server/verbs { Caller, Outcome }
 import ./access { Bearer }
 import ./turns { Delay }
 
+const ordinary_time_limit = 30s
 const carry_time_limit = 5m
 
 // This is for a request that may have to wait for a whole carry, and then do its own work.
 pub const outlasts_a_carry = carry_time_limit * 3
 
-// `time_limit` is for each try.
-pub table Kind | time_limit: Duration {
-  ordinary     | 30s
-  carry        | carry_time_limit
-  decision     | outlasts_a_carry
-}
+// A stop is a revocation, a new token, a withdrawal or a decision.
+pub type Kind = ordinary | carry | stop
 
-// How many carries and previews may run at once, on all cores.
-pub type Room { carries: Int }
-
-// They get half of the connections, apart from two that no transaction may use.
-pub fn Room.of(connections: Int) -> Room { Room { carries: max((connections - 2) / 2, 1) } }
-
-const longest_wait_for_room = 1m
-
-// Makes one try, within its time limit. A carry first waits for room.
-pub fn Kind.run<R: Owned>(self, work: fn() -> R fails error.Error) -> R {
-  if self != :carry { return tasks.limit_waits(@time_limit, work) }
-  most = settings.Given<Room>.get().carries
-  slots.run_when_free("carries", () => most, longest_wait_for_room, () => {
-    tasks.limit_waits(@time_limit, work) catch failure {
-      // That's a repeat, which has given up waiting for the carry that has its idempotency key.
-      fail if failure.reason == repeats.still_running().reason {
-        carry_under_way()
-      } else {
-        failure
-      }
-    }
-  }) else fail carry_under_way()
-}
-
-// Use this in place of `router.change` for a planner or a manager.
+// Use this in place of `router.change`.
 pub fn change<W: Caller<Bearer>, A: record of Input, O: Searchable + Outcome of db.Recorded>(
   edit router: http.Router<Bearer>,
   route: Route<W, A>,
   handler: pure fn(W, edit Tx, ..A) -> O fails error.Error allowing marks.InTx,
   kind: Kind = :ordinary,
+  key: repeats.Use = :optional,
 ) {
   from handler
 
-  use = router.use_of_keys<O>(:optional)
+  use = router.use_of_keys<O>(key)
   router.with(
     http.Options { time_limit: outlasts_a_carry },
     group => group.writes(
       route.planned,
       call => {
-        key = repeats.key_sent(call, use)
-        in_turn(() => kind.run(() => {
-          verbs.change_once<http.Router<Bearer>, W, A, O>(call, key, use, (caller, tx) => {
+        sent = repeats.key_sent(call, use)
+        in_turn(() => kind.try_once(call.request, () => {
+          verbs.change_once<http.Router<Bearer>, W, A, O>(call, sent, use, (caller, tx) => {
             handler(caller, edit tx, ..call.inputs<A>())
           })
         }))
@@ -78,6 +52,8 @@ pub fn change<W: Caller<Bearer>, A: record of Input, O: Searchable + Outcome of 
     ),
   )
 }
+
+// ## Trying again
 
 const longest_wait_for_grids = 1s
 
@@ -111,6 +87,59 @@ fn pause(waited: Duration) {
   _ = tasks.sleep(Duration.from_ms(1 + Random.below(longest.ms())))
   if tasks.is_canceled() { fail error.unavailable() }
 }
+
+// ## One try
+
+fn Kind.try_once(
+  self,
+  request: http.Request,
+  work: fn() -> http.Response fails error.Error,
+) -> http.Response {
+  match self {
+    :ordinary => tasks.limit_waits(ordinary_time_limit, work)
+    :carry => as_carry(work)
+    :stop => as_stop(request, work)
+  }
+}
+
+// How many carries and previews may run at once, on all cores.
+pub type Room { carries: Int }
+
+// They get half of the connections, apart from two that no transaction may use.
+pub fn Room.of(connections: Int) -> Room { Room { carries: max((connections - 2) / 2, 1) } }
+
+const longest_wait_for_room = 1m
+
+// Runs a carry or its preview, once there's room.
+pub fn as_carry<R: Owned>(work: fn() -> R fails error.Error) -> R {
+  most = settings.Given<Room>.get().carries
+  slots.run_when_free("carries", () => most, longest_wait_for_room, () => {
+    tasks.limit_waits(carry_time_limit, work) catch failure {
+      fail if is_early_repeat(failure) { carry_under_way() } else { failure }
+    }
+  }) else fail carry_under_way()
+}
+
+// A stop has to wait in the database, to keep later writes out on every copy of the server. With
+// more than one there, those are still kept out while the next takes the place of one that has
+// ended.
+const stops_at_once = 3
+
+fn as_stop(request: http.Request, work: fn() -> http.Response fails error.Error) -> http.Response {
+  subject = request.path.split('/').list()[1..3].join("/")  // as in accounts/3 or versions/2
+  slots.run_when_free(subject, () => stops_at_once, outlasts_a_carry, () => {
+    work() catch failure {
+      fail if is_early_repeat(failure) { Delay.stop.failure() } else { failure }
+    }
+  }) else fail error.unavailable()
+}
+
+// Whether a request has given up waiting for an earlier one that has its idempotency key.
+fn is_early_repeat(failure: error.Error) -> Bool {
+  failure.reason == repeats.still_running().reason
+}
+
+// ## Routes
 
 // A method and a path, which is checked against its handler as for `router.change`.
 pub type Route<W: Caller<Bearer>, A> { planned: read http.Planned<http.Writes, W.By> }
