@@ -810,6 +810,57 @@ test "a carry skips a lock whole if its override is refused" {
   })
 }
 
+fn skips(reply: Reply) -> Text { listed(reply, "grids.0.skipped", ["id", "code"]) }
+
+test "a skipped change is handed on, so a slip that was typed back changes nothing" {
+  with_server(() => {
+    team = add_cycles("90 90, 270 270")
+    cases: List<(List<Int>, Int, Text, Text)> = [
+      ([5, 800], 1, "90 90, 270 270", `drinks/north 720 720 "bob"`),
+      ([5, 880], 1, "100 100, 300 300", `drinks/north 720 800 "bob"`),
+      (
+        [5, 10, 440, 520],
+        2,
+        "55 55, 165 165",
+        `drinks/north 720 360 "ann", drinks/north 360 440 "bob"`,
+      ),
+    ]
+    (totals, skipped, rows, records) = each(cases)
+    for i, total in totals {
+      planner = if i % 2 == 0 { team.ann } else { team.bob }
+      expect override_at(planner, "drinks/north", total, i + 1).status() == 201
+    }
+
+    expect skips(team.carry("change"))
+      == List.filled_by(skipped, i => "drinks/north {i + 1} \"below_zero\"").join(", ")
+    expect team.rows() == rows and team.overrides() == records
+  })
+}
+
+test "so is one that a lock was in the way of" {
+  with_server(() => {
+    team = add_cycles("100 90, 270 270")
+    expect lock(team.ann, "cola/leeds", 1).status() == 200
+    for i, total in [150, 800] {
+      expect override_at(team.ann, "drinks/north", total, i + 2).status() == 201
+    }
+
+    expect skips(team.carry("change")) == `drinks/north 1 "locks_in_the_way"`
+    expect team.rows() == "100 90, 270 270" and team.locks() == `cola/leeds 100 "ann"`
+  })
+}
+
+test "but not one that was undone" {
+  with_server(() => {
+    team = add_cycles("90 90, 270 270")
+    expect override_at(team.ann, "drinks/north", 5, 1).status() == 201
+    expect undo(team.ann, "drinks/north", 2).status() == 200
+    expect override_at(team.ann, "drinks/north", 880, 3).status() == 201
+    expect skips(team.carry("change")) == `drinks/north 1 "undone"`
+    expect team.rows() == "100 100, 300 300"
+  })
+}
+
 test "a carry leaves alone a grid that's missing or edited, so nothing is carried twice" {
   with_server(() => {
     team = add_team()
