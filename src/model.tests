@@ -84,7 +84,7 @@ pub data Skip { step: Step, cell: Cell, code: Text, locks: List<Lock> }
 // Takes the old grid's steps as their planners would by hand, and returns those that it couldn't.
 // No number here is near the largest.
 pub fn Grid.carry(edit self, source: Grid, keep: Str, carrier: Carrier) -> List<Skip> {
-  var skipped = List<Skip>(), made_as = Map<Size, Size>()
+  var skipped = List<Skip>(), made_as = Map<Size, Size>(), handed_on = Map<Cell, Int>()
   for step in source.steps {
     match step {
       :override(at) => {
@@ -95,8 +95,10 @@ pub fn Grid.carry(edit self, source: Grid, keep: Str, carrier: Carrier) -> List<
         }
 
         (before, after) = (sum_at(made.before, made.cell), sum_at(made.after, made.cell))
-        units = if keep == "number" { after } else { sum_at(@leaves, made.cell) + (after - before) }
+        change = after - before + (handed_on.swap_remove(made.cell) else 0)
+        units = if keep == "number" { after } else { sum_at(@leaves, made.cell) + change }
         if @try_override(step, made.planner, made.cell, units, carrier) is some(skip) {
+          if skip.code != "no_such_cell" { handed_on[made.cell] = change }
           skipped.push(skip)
         }
       }

@@ -1,3 +1,4 @@
+import random { Rng }
 import ./grid { max_units }
 import ./samples { numbers_of, sparse_table_of, table_of }
 
@@ -88,4 +89,57 @@ test "an undone override is skipped as that, even if its cell is missing or lock
   ])
 
   expect replay.skips() == [(0, :undone), (2, :undone)] and replay.records() == [:lock(30)]
+}
+
+// ## Drawn steps
+
+// Some products are missing from some stores.
+fn drawn_grid(edit rng: Rng) -> List<Leaf> {
+  sparse_table_of(List.filled_by(2, _ => List.filled_by(2, _ => {
+    if rng.below(8) == 0 { none } else { some(rng.below(10)) }
+  })))
+}
+
+fn drawn_units(edit rng: Rng) -> Units {
+  if rng.below(12) == 0 { max_units - rng.below(20) } else { rng.below(20) }
+}
+
+// An override's reason is its position, so that its record can be found.
+fn drawn_steps(edit rng: Rng) -> List<(Cell, Action)> {
+  var cells = samples.cells_of(table_of([[0, 0], [0, 0]]))
+  rng.shuffle(edit cells)
+  var steps = List<(Cell, Action)>(), locked_at = Map<Cell, Size>()
+  for at in 0..rng.below(20) {
+    cell = cells[rng.below(5)]
+    kind = rng.below(8)
+    if kind == 0 {
+      steps.push((copy cell, :undone_override))
+    } else if kind < 4 {
+      steps.push((copy cell, :override(drawn_units(edit rng), drawn_units(edit rng), "{at}")))
+    } else if locked_at.swap_remove(cell) is some(lock) {
+      steps[lock].1 = :lock(0, false)
+      steps.push((copy cell, :release))
+    } else {
+      locked_at[cell] = at
+      steps.push((copy cell, :lock(drawn_units(edit rng), true)))
+    }
+  }
+
+  steps
+}
+
+test "a cell's carried changes always add up to its old ones, as far as they go" (seed: u64) {
+  var rng = random.new(seed)
+  for _ in 0..50 {
+    steps = drawn_steps(edit rng)
+    var carried = Map<Cell, Int>()
+    for made in replayed(drawn_grid(edit rng), :change, steps).made {
+      :override(before, after, _, reason) = made.record else continue
+      at = reason.to_int() else continue  // This one brought a cell to its locked number.
+      carried.get_or_insert(made.cell, 0) += after - before
+      expect carried[made.cell] == steps[..at + 1].sum(((cell, action)) => {
+        if cell == made.cell and action is :override(from, to, _) { to - from } else { 0 }
+      })
+    }
+  }
 }
