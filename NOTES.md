@@ -27,6 +27,7 @@ None.
     by a carry.
 14. No stream of carries can hold off a revocation, a withdrawal or a manager's decision, and edits
     that wait for a carry don't stall anyone else.
+15. With `change`, a cell's next override always includes its skipped changes, unless they were undone.
 
 ## Other rules
 
@@ -73,6 +74,8 @@ None.
   carried from. A release stays its releaser's.
 - The override that brings a cell to its locked number has no reason. It's an override like any other:
   it counts in the report, makes the grid's originals final, and is a step if it's carried on.
+- That override takes no change that's been handed on, which stays for the cell's next one. A change
+  that's left at the end isn't made. The one that takes a change counts whole towards its own author.
 - A grid whose steps are all skipped is listed as `carried`, but isn't edited, so it can be tried again.
 - Locks and releases that were saved before carrying was added have no revision. They're put in order
   by their times, as far as the other records allow.

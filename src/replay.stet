@@ -41,11 +41,14 @@ pub type Replay {
   pub readonly locks: List<Lock> = [],
   pub readonly made: List<Made> = [],
   pub readonly skipped: List<Skip> = [],
+  handed_on: Map<Cell, Int> = Map(),  // the skipped changes that a cell's next override includes
 }
   claim every lock in @locks { units_at(@leaves, lock.cell) == lock.units }
 
 // The grid has never had an override or a lock.
 pub fn Replay.new(take leaves: List<Leaf>) -> Replay { Replay { leaves } }
+
+fn Replay.handed_to(self, cell: Cell) -> Int { @handed_on.get(cell) else 0 }
 
 pub fn Replay.make(edit self, step: Step, keep: Keep) {
   // An override or a lock is either recorded, or listed as skipped and changes nothing.
@@ -56,6 +59,21 @@ pub fn Replay.make(edit self, step: Step, keep: Keep) {
   // An undone override is never made again, and that's given as the reason.
   claim if step.action is :undone_override {
     is_skipped(step, old self, self) and @skipped[(old @skipped).size].obstacle == :undone
+  }
+
+  // A skipped override hands on its change, and the one that's made uses it up. No other step does
+  // either.
+  claim every cell: Cell {
+    had = (old self).handed_to(cell)
+    if keep is :change and cell == step.cell and step.action is :override(from, to, _) {
+      match @skipped.get((old @skipped).size)?.obstacle {
+        none => @handed_to(cell) == 0
+        some(:no_such_cell) => @handed_to(cell) == had
+        else => @handed_to(cell) == had + to - from
+      }
+    } else {
+      @handed_to(cell) == had
+    }
   }
 
   // A lock only ends by its own release, which moves no number.
@@ -87,7 +105,10 @@ spec fn is_made(step: Step, keep: Keep, before: Replay, after: Replay) -> Bool {
     and after.made[after.made.size - 1].cell == step.cell
     and after.made[after.made.size - 1].author == step.author
     and match step.action {
-      :override(from, to, _) => if keep is :number { has == to } else { has - had == to - from }
+      :override(from, to, _) => match keep {
+        :number => has == to
+        :change => has - had == to - from + before.handed_to(step.cell)
+      }
       :lock(units, stands) => has == (if stands { Int(units) } else { had })
         and any lock in after.locks { lock.cell == step.cell }
       :undone_override | :release => false
@@ -99,8 +120,12 @@ fn Replay.attempt(edit self, step: Step, keep: Keep) {
   if not @leaves.any(leaf => step.cell.covers(leaf)) { fail Blocked { obstacle: :no_such_cell } }
   now = number_at(@leaves, step.cell)
   match step.action {
+    :override(_, after, reason) if keep is :number => @override(step, after, reason)
     :override(before, after, reason) => {
-      @override(step, if keep is :number { Int(after) } else { now + after - before }, reason)
+      change = @handed_to(step.cell) + after - before
+      @handed_on[step.cell] = change  // It stays there if the override is blocked.
+      @override(step, now + change, reason)
+      _ = @handed_on.swap_remove(step.cell)
     }
     :lock(units, stands) => {
       if stands and units != now { @override(step, units, "") }

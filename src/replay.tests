@@ -68,17 +68,37 @@ test "a skipped lock's release is left out" {
 }
 
 test "a change may reach zero or the largest number, but not pass either" {
-  replay = replayed(table_of([[10, 30]]), :change, [
-    (corner, :override(11, 0, "")),
-    (corner, :override(0, max_units, "")),       // The cell would be too large.
-    (corner, :override(0, max_units - 39, "")),  // Only the total would be.
-    (corner, :lock(max_units, true)),
+  leaves = table_of([[10, 30]])
+  refused: List<(Action, Obstacle)> = [
+    (:override(11, 0, ""), :below_zero),
+    (:override(0, max_units, ""), :too_large),       // The cell would be too large.
+    (:override(0, max_units - 39, ""), :too_large),  // Only the total would be.
+    (:lock(max_units, true), :too_large),
+  ]
+  for (action, obstacle) in refused {
+    replay = replayed(leaves, :change, [(corner, copy action)])
+    expect replay.skips() == [(0, obstacle)] and replay.leaves == leaves and replay.locks.is_empty()
+  }
+
+  replay = replayed(leaves, :change, [
     (corner, :override(10, 0, "")),
     (corner, :override(0, max_units - 30, "")),
   ])
 
-  expect replay.skips() == [(0, :below_zero), (1, :too_large), (2, :too_large), (3, :too_large)]
-  expect numbers_of(replay.leaves) == [max_units - 30, 30] and replay.locks.is_empty()
+  expect replay.skips() == [] and numbers_of(replay.leaves) == [max_units - 30, 30]
+}
+
+test "a skipped change goes past an undone override and other cells', and not with `number`" {
+  steps: List<(Cell, Action)> = [
+    (corner, :override(20, 5, "")),
+    (corner, :undone_override),
+    (first_product, :override(35, 39, "")),
+    (corner, :override(5, 22, "")),
+  ]
+  leaves = table_of([[10, 30]])
+  expect replayed(leaves, :change, steps).records()
+    == [:override(40, 44, 0, ""), :override(11, 13, 4, "")]
+  expect replayed(leaves, :number, steps).records()[2] == :override(6, 22, -1, "")
 }
 
 test "an undone override is skipped as that, even if its cell is missing or locked" {
