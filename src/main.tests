@@ -861,6 +861,40 @@ test "but not one that was undone" {
   })
 }
 
+// Ann locks the total, and then a cell beneath it. That leaves revision 3.
+fn add_nested_locks() -> Team {
+  team = add_cycles("130 100, 300 300")
+  for i, cell in ["drinks/north", "cola/leeds"] {
+    expect lock(team.ann, cell, i + 1).status() == 200
+  }
+
+  team
+}
+
+test "a standing lock is put off until the lock in its way has been released" {
+  with_server(() => {
+    team = add_nested_locks()
+    expect release(team.ann, "drinks/north", 3).status() == 200
+    is_overridden = each(false, true)
+    if is_overridden {
+      expect override_at(team.bob, "drinks/north", 940, 4).status() == 201
+    }
+
+    expect skips(team.carry(each("number", "change"))) == ""
+    expect team.rows() == if is_overridden { "100 120, 360 360" } else { "100 100, 300 300" }
+    expect team.locks() == `drinks/north 830 "ann", cola/leeds 100 "ann"`
+    expect team.cy.get("/versions/2/cells/cola/leeds/jan").json_at("cell.locked") == "true"
+  })
+}
+
+test "but it's skipped if that one still stands" {
+  with_server(() => {
+    team = add_nested_locks()
+    expect skips(team.carry(each("number", "change"))) == `cola/leeds 2 "locks_in_the_way"`
+    expect team.rows() == "125 97, 289 289"
+  })
+}
+
 test "a carry leaves alone a grid that's missing or edited, so nothing is carried twice" {
   with_server(() => {
     team = add_team()
