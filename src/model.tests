@@ -1,7 +1,7 @@
 // What the service should have saved, as plain lists, and what its routes should then show.
 import json { Json }
 import server/scenarios { TestClient }
-import ./grid { Cell, Leaf, top }
+import ./grid { Cell, Leaf, max_units, top }
 import ./reconcile
 import ./samples { sum_at }
 
@@ -82,9 +82,9 @@ fn original_at(leaves: [Leaf], cell: Cell) -> Int {
 pub data Skip { step: Step, cell: Cell, code: Text, locks: List<Lock> }
 
 // Takes the old grid's steps as their planners would by hand, and returns those that it couldn't.
-// No number here is near the largest.
 pub fn Grid.carry(edit self, source: Grid, keep: Str, carrier: Carrier) -> List<Skip> {
   var skipped = List<Skip>(), made_as = Map<Size, Size>(), handed_on = Map<Cell, Int>()
+  var put_off = List<(Size, List<Size>)>()  // each lock, and those whose releases it waits for
   for step in source.steps {
     match step {
       :override(at) => {
@@ -103,29 +103,56 @@ pub fn Grid.carry(edit self, source: Grid, keep: Str, carrier: Carrier) -> List<
         }
       }
       :lock(at) => {
-        Lock { cell, units, locked_by, released_by, .. } = source.locks[at]
-        if not @has(cell) or (released_by is none and sum_at(@leaves, cell) != units) {
-          if @try_override(step, locked_by, cell, units, carrier) is some(skip) {
-            skipped.push(skip)
-            continue
-          }
-        }
+        skip = @try_lock(source, at, carrier, edit made_as) else continue
+        waits_for = skip.locks.map(held => {
+          made_as.keys().first_where(each => @locks[made_as[each]] == held)
+            else panic("it's carried")
+        })
 
-        made_as[at] = @locks.size
-        @steps.push(:lock(@locks.size))
-        @locks.push(Lock { cell, units: sum_at(@leaves, cell), locked_by, carrier })
-        @revision += 1
+        is_passing = waits_for.all(each => source.locks[each].released_by is not none)
+        if source.locks[at].released_by is none and skip.code == "locks_in_the_way" and is_passing {
+          put_off.push((at, waits_for))
+        } else {
+          skipped.push(skip)
+        }
       }
       :release(at) => {
         lock = made_as.get(at) else continue
         @locks[lock].released_by = source.locks[at].released_by
         @steps.push(:release(lock))
         @revision += 1
+
+        for edit each in put_off { each.1.retain(other => other != at) }
+        for (due, _) in put_off.filter(each => each.1.is_empty()) {
+          if @try_lock(source, due, carrier, edit made_as) is some(skip) { skipped.push(skip) }
+        }
+
+        put_off.retain(each => not each.1.is_empty())
       }
     }
   }
 
   skipped
+}
+
+// `made_as` has the position of each of the old grid's locks that's been made in this one.
+fn Grid.try_lock(
+  edit self,
+  source: Grid,
+  at: Size,
+  carrier: Carrier,
+  edit made_as: Map<Size, Size>,
+) -> Skip? {
+  Lock { cell, units, locked_by, released_by, .. } = source.locks[at]
+  if not @has(cell) or (released_by is none and sum_at(@leaves, cell) != units) {
+    if @try_override(:lock(at), locked_by, cell, units, carrier) is some(skip) { return skip }
+  }
+
+  made_as[at] = @locks.size
+  @steps.push(:lock(@locks.size))
+  @locks.push(Lock { cell, units: sum_at(@leaves, cell), locked_by, carrier })
+  @revision += 1
+  none
 }
 
 fn Grid.try_override(
@@ -138,8 +165,10 @@ fn Grid.try_override(
 ) -> Skip? {
   if not @has(cell) { return Skip { step, cell, code: "no_such_cell", locks: [] } }
   if units < 0 { return Skip { step, cell, code: "below_zero", locks: [] } }
+  too_large = Skip { step, cell, code: "too_large", locks: [] }
+  if units > max_units { return too_large }
   after = reconcile.override(@leaves, @locked(), cell, units) catch refusal {
-    :locks_in_the_way(named) = refusal else panic("the numbers are small")
+    :locks_in_the_way(named) = refusal else return too_large
     locks = @locks.filter(lock => lock.released_by is none and named.has(lock.cell))
     return Skip { step, cell, code: "locks_in_the_way", locks }
   }

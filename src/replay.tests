@@ -1,5 +1,6 @@
 import random { Rng }
 import ./grid { max_units }
+import ./model
 import ./samples { numbers_of, sparse_table_of, table_of }
 
 const corner = Cell { product: "p0", store: "s0" }
@@ -161,5 +162,79 @@ test "a cell's carried changes always add up to its old ones, as far as they go"
         if cell == made.cell and action is :override(from, to, _) { to - from } else { 0 }
       })
     }
+  }
+}
+
+test "a standing lock always has its number, if the locks before it are all released" (seed: u64) {
+  var rng = random.new(seed)
+  for _ in 0..50 {
+    var steps = drawn_steps(edit rng), releases = List<(Cell, Action)>()
+    for edit step in steps {
+      if step.1 is not :lock(_, true) { continue }
+      step.1 = :lock(0, false)
+      releases.push((step.0, :release))
+    }
+
+    leaves = drawn_grid(edit rng)
+    free = samples.cells_of(leaves).filter(cell => not releases.any(release => release.0 == cell))
+    (cell, units) = (copy (rng.choice(free) else continue), rng.below(20))
+    rng.shuffle(edit releases)
+    steps.push((cell, :lock(units, true)))
+    replay = replayed(leaves, Keep.all[rng.below(2)], steps + releases)
+    expect replay.locks == [Lock { cell, units, locked_by: "ann" }]
+      or replay.skips().last() == (steps.size - 1, :too_large)
+  }
+}
+
+// The model reads an override's numbers from the grid that it was made on.
+fn model_of(steps: [(Cell, Action)]) -> model.Grid {
+  var source = model.Grid { key: model.Key { version: 1, family: "", region: "", period: "" } }
+  for (cell, action) in steps {
+    leaf = Leaf { product: cell.product else "", store: cell.store else "", original: 0, units: 0 }
+    var made = model.Override { planner: "ann", cell, revision: 0, before: [leaf], after: [leaf] }
+    match action {
+      :override(before, after, _) => {
+        made.before[0].units = before
+        made.after[0].units = after
+      }
+      :undone_override => made.undone_by = "ann"
+      :lock(units, _) => {
+        source.steps.push(:lock(source.locks.size))
+        source.locks.push(model.Lock { cell, units, locked_by: "ann" })
+        continue
+      }
+      :release => {
+        at = source.locks.find_last_where(lock => lock.cell == cell) else panic("it's locked")
+        source.steps.push(:release(at))
+        source.locks[at].released_by = "ann"
+        continue
+      }
+    }
+
+    source.steps.push(:override(source.overrides.size))
+    source.overrides.push(made)
+  }
+
+  source
+}
+
+test "the numbers, the records' order and the skips are the model's" (seed: u64) {
+  var rng = random.new(seed)
+  for _ in 0..50 {
+    (leaves, steps, keep) = (drawn_grid(edit rng), drawn_steps(edit rng), Keep.all[rng.below(2)])
+    source = model_of(steps)
+    var expected = model.Grid { key: source.key, leaves }
+    skips = expected.carry(source, keep.name, model.Carrier { name: "cy", from: 1 })
+
+    replay = replayed(leaves, keep, steps)
+    expect replay.leaves == expected.leaves
+    expect replay.made.map(made => copy made.cell) == expected.steps.map(step => match step {
+      :override(at) => copy expected.overrides[at].cell
+      :lock(at) | :release(at) => copy expected.locks[at].cell
+    })
+
+    expect replay.skipped.map(skip => {
+      (source.steps[skip.step.id], "{skip.obstacle}", skip.locks.map(lock => copy lock.cell))
+    }) == skips.map(skip => (skip.step, copy skip.code, skip.locks.map(lock => copy lock.cell)))
   }
 }
