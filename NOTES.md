@@ -28,6 +28,7 @@ None.
 14. No stream of carries can hold off a revocation, a withdrawal or a manager's decision, and edits
     that wait for a carry don't stall anyone else.
 15. With `change`, a cell's next override always includes its skipped changes, unless they were undone.
+16. A standing lock is never skipped at its first try just for locks that the same carry releases.
 
 ## Other rules
 
@@ -76,6 +77,8 @@ None.
   it counts in the report, makes the grid's originals final, and is a step if it's carried on.
 - That override takes no change that's been handed on, which stays for the cell's next one. A change
   that's left at the end isn't made. The one that takes a change counts whole towards its own author.
+- A lock that's put off is recorded or listed in its new place, and a skip names the locks that were in
+  its way at that second try. Until then its cell is free to move. It counts once towards the limits.
 - A grid whose steps are all skipped is listed as `carried`, but isn't edited, so it can be tried again.
 - Locks and releases that were saved before carrying was added have no revision. They're put in order
   by their times, as far as the other records allow.

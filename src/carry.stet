@@ -159,8 +159,8 @@ fn work_out(edit tx: Tx, pair: Pair, keep: Keep, edit left: Allowance) -> Work {
     left.spend(:effort, allowance.effort_of(current.leaves, step.cell))
   }
 
-  var remade = Replay.new(current.leaves)
-  for step in taken {
+  var remade = Replay.new(current.leaves, taken)
+  while remade.next_step() is some(step) {
     left.keep_going(edit tx)
     known = remade.skipped.size
     remade.make(step, keep)

@@ -9,7 +9,13 @@ pub type Keep = number | change
 pub Keep is Json
 
 // Something that a planner did to the old grid. `id` is its record's, and a release has its lock's.
-pub data Step { id: Int, cell: Cell, author: Person, action: Action }
+pub data Step {
+  id: Int,
+  cell: Cell,
+  author: Person,
+  action: Action,
+  is_put_off: Bool = false,  // It's a standing lock that has had its first try.
+}
 
 pub type Action =
   | override(before: Units, after: Units, reason: Text)
@@ -37,6 +43,7 @@ type Blocked { obstacle: Obstacle, locks: List<Lock> = [] }
 
 // The new grid, after the steps so far.
 pub type Replay {
+  to_do: List<Step>,
   pub readonly leaves: List<Leaf>,
   pub readonly locks: List<Lock> = [],
   pub readonly made: List<Made> = [],
@@ -46,14 +53,39 @@ pub type Replay {
   claim every lock in @locks { units_at(@leaves, lock.cell) == lock.units }
 
 // The grid has never had an override or a lock.
-pub fn Replay.new(take leaves: List<Leaf>) -> Replay { Replay { leaves } }
+pub fn Replay.new(take leaves: List<Leaf>, take steps: List<Step>) -> Replay {
+  Replay { to_do: steps, leaves }
+}
+
+// Pass each of these to `make`, until there are no more.
+pub fn Replay.next_step(edit self) -> Step? {
+  claim match result {
+    some(step) => old @to_do == [step] + @to_do
+    none => (old @to_do).is_empty()
+  }
+
+  if @to_do.is_empty() { none } else { @to_do.remove(0) }
+}
 
 fn Replay.handed_to(self, cell: Cell) -> Int { @handed_on.get(cell) else 0 }
 
 pub fn Replay.make(edit self, step: Step, keep: Keep) {
-  // An override or a lock is either recorded, or listed as skipped and changes nothing.
+  // An override or a lock is either recorded, or listed as skipped and changes nothing. But at its
+  // first try, a standing lock may be put off instead. No step that's still to do is dropped.
   claim if step.action is not :release {
-    is_skipped(step, old self, self) or is_made(step, keep, old self, self)
+    is_skipped(step, old self, self)
+      or is_made(step, keep, old self, self)
+      or is_put_off(step, old self, self)
+  }
+
+  claim @to_do == old @to_do or is_put_off(step, old self, self)
+
+  // At that try, it's only skipped for its locks if it names one that's never released.
+  claim if step.action is :lock(_, true)
+      and not step.is_put_off
+      and @skipped.get((old @skipped).size) is some(skip)
+      and skip.obstacle == :locks_in_the_way {
+    any lock in skip.locks { is_never_released(lock.cell, @to_do) }
   }
 
   // An undone override is never made again, and that's given as the reason.
@@ -85,8 +117,48 @@ pub fn Replay.make(edit self, step: Step, keep: Keep) {
 
   if step.action is :release { return @release(step) }
   @attempt(step, keep) catch blocked {
+    if step.action is :lock(_, true)
+        and not step.is_put_off
+        and blocked.obstacle == :locks_in_the_way
+        and place_after_releases(blocked.locks, @to_do) is some(at) {
+      return @to_do.insert(at, Step { ..step, is_put_off: true })
+    }
+
     @skipped.push(Skip { step, obstacle: blocked.obstacle, locks: blocked.locks })
   }
+}
+
+// Straight after the last of these locks' releases, but behind any that were put off until then
+// already. It's none if one of them is never released.
+fn place_after_releases(locks: [Lock], to_do: [Step]) -> Size? {
+  claim (result is none) == any lock in locks { is_never_released(lock.cell, to_do) }
+  claim if result is some(at) { at <= to_do.size }
+
+  var held = Set.of(locks.map(lock => copy lock.cell))
+  for at, step in to_do {
+    invariant every cell: Cell {
+      held.has(cell)
+        == (locks.any(lock => lock.cell == cell) and is_never_released(cell, to_do[..at]))
+    }
+
+    if held.is_empty() and not step.is_put_off { return at }
+    if step.action is :release { _ = held.swap_remove(step.cell) }
+  }
+
+  if held.is_empty() { to_do.size } else { none }
+}
+
+spec fn is_never_released(cell: Cell, steps: [Step]) -> Bool {
+  every step in steps { step.cell != cell or step.action is not :release }
+}
+
+spec fn is_put_off(step: Step, before: Replay, after: Replay) -> Bool {
+  step.action is :lock(_, true)
+    and not step.is_put_off
+    and identical(after, Replay { ..before, to_do: after.to_do })
+    and any at in 0..=before.to_do.size {
+      after.to_do == before.to_do[..at] + [Step { ..step, is_put_off: true }] + before.to_do[at..]
+    }
 }
 
 spec fn is_skipped(step: Step, before: Replay, after: Replay) -> Bool {

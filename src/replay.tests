@@ -8,11 +8,11 @@ const first_product = Cell { product: "p0" }
 
 // Ann takes the steps, whose ids are their positions.
 fn replayed(leaves: [Leaf], keep: Keep, steps: [(Cell, Action)]) -> Replay {
-  var replay = Replay.new(copy leaves)
-  for id, (cell, action) in steps {
-    replay.make(Step { id, cell, author: Person { id: 3, name: "ann" }, action }, keep)
-  }
+  var replay = Replay.new(copy leaves, List.filled_by(steps.size, id => {
+    Step { id, cell: steps[id].0, author: Person { id: 3, name: "ann" }, action: steps[id].1 }
+  }))
 
+  while replay.next_step() is some(step) { replay.make(step, keep) }
   replay
 }
 
@@ -110,6 +110,26 @@ test "an undone override is skipped as that, even if its cell is missing or lock
   ])
 
   expect replay.skips() == [(0, :undone), (2, :undone)] and replay.records() == [:lock(30)]
+}
+
+test "locks that are put off keep their order, and are only put off once" {
+  second = Cell { product: "p0", store: "s1" }
+  steps: List<(Cell, Action)> = [
+    (top, :lock(0, false)),
+    (first_product, :lock(0, false)),
+    (second, :lock(1, true)),
+    (corner, :lock(2, true)),
+    (first_product, :release),
+    (Cell { store: "s0" }, :lock(0, false)),
+    (top, :release),
+    (Cell { store: "s0" }, :release),
+  ]
+
+  replay = replayed(table_of([[10, 30]]), each(Keep.all), steps)
+  expect replay.records()[3..] == [:lock(10), :release, :override(30, 1, 0, ""), :lock(1), :release]
+  expect replay.skips() == [(3, :locks_in_the_way)]
+  expect replay.skipped[0].locks
+    == [Lock { cell: Cell { store: "s0" }, units: 10, locked_by: "ann" }]
 }
 
 // ## Drawn steps
