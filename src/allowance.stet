@@ -1,7 +1,8 @@
 // Keeps one carry to what a request has the time and the memory for. README.md gives these limits.
 import error
 import server/db { Tx }
-import ./grid { Cell, Leaf, top }
+import ./grid { Leaf, top }
+import ./replay { Step }
 
 pub table Measure | most: Int  | noun: Literal {
   grids           | 2_000      | "grids"
@@ -12,8 +13,12 @@ pub table Measure | most: Int  | noun: Literal {
 }
 
 // A step goes through the whole grid, and does far more if it's on the total.
-pub fn effort_of(leaves: [Leaf], cell: Cell) -> Int {
-  if cell == top { 5 * leaves.size } else { leaves.size }
+pub fn effort_of(leaves: [Leaf], step: Step) -> Int {
+  // An undone override costs nothing, since it's skipped before any cell is looked at. Every other
+  // step costs something.
+  claim (result == 0) == (step.action is :undone_override or leaves.is_empty())
+
+  if step.cell == top { 5 * leaves.size } else { leaves.size }
 }
 
 // Only a slow or a busy server needs this long for a carry that's within the other limits.

@@ -1,4 +1,5 @@
-import ./grid { top }
+import ./access { Person }
+import ./grid { Cell, top }
 import ./samples { table_of }
 
 test "a carry may reach every limit, but not pass one" {
@@ -10,5 +11,7 @@ test "a carry may reach every limit, but not pass one" {
 test "a step's effort is its grid's cells, or five times that if it's on the total" {
   leaves = table_of([[1, 2, 3], [4, 5, 6]])
   cells = [Cell { product: "p9" }, Cell { product: "p0", store: "s0" }, Cell { product: "p0" }, top]
-  expect cells.map(cell => effort_of(leaves, cell)) == [6, 6, 6, 30]
+  author = Person { id: 3, name: "ann" }
+  steps = cells.map(cell => Step { id: 1, cell, author, action: :override(1, 2, "") })
+  expect steps.map(step => effort_of(leaves, step)) == [6, 6, 6, 30]
 }

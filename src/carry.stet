@@ -156,7 +156,7 @@ fn work_out(edit tx: Tx, pair: Pair, keep: Keep, edit left: Allowance) -> Work {
   left.spend(:cells, current.leaves.size)
   taken = steps.read(edit tx, pair.old_id, pair.old_revision)
   for step in taken {
-    left.spend(:effort, allowance.effort_of(current.leaves, step.cell))
+    left.spend(:effort, allowance.effort_of(current.leaves, step))
   }
 
   var remade = Replay.new(current.leaves, taken)
