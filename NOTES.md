@@ -87,5 +87,5 @@ None.
   It changes nothing, and can be tried again once the locks are released.
 - An undo at a cell that has no forecast gets 404, as any edit there does.
 - An override that changed no number can be undone like any other, and it's still the grid's latest.
-- An undone override is skipped as `undone` whatever else would have stopped it, and counts towards a
-  carry's limits like any other skipped step. The undo itself isn't a step.
+- An undone override is skipped as `undone` whatever else would have stopped it. It counts as a step
+  towards a carry's limits, but for no effort. The undo itself isn't a step.

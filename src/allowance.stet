@@ -18,6 +18,7 @@ pub fn effort_of(leaves: [Leaf], step: Step) -> Int {
   // step costs something.
   claim (result == 0) == (step.action is :undone_override or leaves.is_empty())
 
+  if step.action is :undone_override { return 0 }
   if step.cell == top { 5 * leaves.size } else { leaves.size }
 }
 
