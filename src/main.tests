@@ -2168,6 +2168,14 @@ test "the database refuses to truncate the forecasts or the records" {
   })
 }
 
+test "no two accounts have one token" {
+  with_server(() => {
+    _ = add_team()
+    expect forced(["update account set token_hash = 'x' where id = 3"]) == "saved"
+    expect forced(["update account set token_hash = 'x' where id = 4"]) != "saved"
+  })
+}
+
 const check_now: Sql = "set constraints all immediate"
 
 test "the database keeps a lock from a program that has its rules checked early" {

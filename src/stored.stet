@@ -125,6 +125,9 @@ pub check Edit { pub readonly editor: Editor, pub readonly grid: Grid }
 pub fn begin_edit(edit tx: Tx, take editor: Editor, key: Key, seen: Int) -> Edit {
   claim if succeeds { result.grid.revision == seen }
 
+  // Other edits wait while the cells are read, so one that's out of date doesn't read them.
+  claim before read_rest(_, _, found) { found.revision == seen }
+
   versions.hold_draft(edit tx, editor, key.version_id)
   span = Span {
     version: key.version_id,
@@ -150,9 +153,6 @@ pub fn Held.begin_edit(self, edit tx: Tx, take editor: Editor, key: Key, seen: I
 }
 
 fn lock_and_read(edit tx: Tx, take editor: Editor, key: Key, seen: Int) -> Edit {
-  // Other edits wait while the cells are read, so one that's out of date doesn't read them.
-  claim before read_rest(_, _, found) { found.revision == seen }
-
   // Another edit to this grid waits here, and then reads what this one saved.
   head = tx.one<Head>(
     "select id, revision from {access.grids_for(editor)} where {key.condition()} for no key update"
