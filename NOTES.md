@@ -16,8 +16,8 @@ None.
 7. When my override has to shift units beneath locked totals, each locked product and store takes its
    share, to within a unit, wherever the grid allows it.
 8. An override that can fit is never refused for the sake of sharing.
-9. A carry gives just the numbers that making the same steps by hand would give, and just what its
-   preview said.
+9. A carry gives just the numbers that making the same steps by hand would give, with the changes
+   handed on and the locks put off as README.md says, and just what its preview said.
 10. Nothing is dropped silently or carried twice: each covered override and lock is made once, or the
     reply says why not.
 11. A standing lock that's carried has the number that it had.
