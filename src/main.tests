@@ -150,12 +150,16 @@ test "a hierarchy has two levels, and a code names one thing in it" {
 
 // ## Versions
 
+fn add_version(client: TestClient, name: Str) -> Reply {
+  client.post("/versions", json.object().put("name", name).finish())
+}
+
 test "a manager starts a version, as a draft" {
   with_server(() => {
     (meg, ann) = (add_account("meg", "manager"), add_account("ann", "planner"))
-    expect meg.post("/versions", `{"name":"Spring"}`).int_at("id") == 1
-    expect refusal(meg.post("/versions", `{"name":"Spring"}`)) == "409 name_taken"
-    expect refusal(ann.post("/versions", `{"name":"Summer"}`)) == "403 wrong_role"
+    expect add_version(meg, "Spring").int_at("id") == 1
+    expect refusal(add_version(meg, "Spring")) == "409 name_taken"
+    expect refusal(add_version(ann, "Summer")) == "403 wrong_role"
     expect ann.get("/versions/1").text_at("state") == "draft"
     expect ann.get("/versions").int_at("items.size") == 1
     expect ann.get("/versions/2").status() == 404
@@ -185,6 +189,16 @@ fn load_of(cells: Str, revision: Int = 0, grid: Str = "drinks/north/jan") -> Tex
 
 const spring_forecasts: Str = "/versions/1/forecasts"
 
+fn load(
+  client: TestClient,
+  cells: Str,
+  revision: Int = 0,
+  grid: Str = "drinks/north/jan",
+  version: Int = 1,
+) -> Reply {
+  client.post("/versions/{version}/forecasts", load_of(cells, revision, grid))
+}
+
 // Starts version 1, with drinks in the north in January at revision 1. Returns its manager.
 //
 //             leeds  york
@@ -192,19 +206,17 @@ const spring_forecasts: Str = "/versions/1/forecasts"
 //     tea        20    40
 fn add_draft() -> TestClient {
   meg = add_hierarchies()
-  expect meg.post("/versions", `{"name":"Spring"}`).status() == 201
+  expect add_version(meg, "Spring").status() == 201
   cells = "cola leeds 10, cola york 30, tea leeds 20, tea york 40"
-  expect meg.post(spring_forecasts, load_of(cells)).int_at("revision") == 1
+  expect load(meg, cells).int_at("revision") == 1
   meg
 }
 
 test "a manager loads forecasts, and adds to them or corrects them" {
   with_server(() => {
     meg = add_draft()
-    expect meg.post(spring_forecasts, load_of("cola bath 5", 0, "drinks/south/jan")).status() == 200
-    expect meg.post(spring_forecasts, load_of("cola bath 7, tea bath 1", 1, "drinks/south/jan"))
-        .status()
-      == 200
+    expect load(meg, "cola bath 5", 0, "drinks/south/jan").status() == 200
+    expect load(meg, "cola bath 7, tea bath 1", 1, "drinks/south/jan").status() == 200
     expect meg.get(spring_forecasts).int_at("items.0.units") == 100
     expect meg.get("{spring_forecasts}?region=south&family=drinks&period=jan").json_at("items")
       == `[{"family":"drinks","region":"south","period":"jan","revision":2,"original":8,"units":8}]`
@@ -227,10 +239,9 @@ test "a load that's wrong or out of date saves nothing" {
       expect refusal(meg.post(spring_forecasts, body)) == expected
     }
 
-    expect meg.post(spring_forecasts, load_of("cola leeds -1", 1)).status() == 400
-    expect meg.post("/versions/2/forecasts", load_of("cola leeds 1")).status() == 404
-    expect add_account("ann", "planner").post(spring_forecasts, load_of("cola leeds 1", 1)).status()
-      == 403
+    expect load(meg, "cola leeds -1", 1).status() == 400
+    expect load(meg, "cola leeds 1", version: 2).status() == 404
+    expect load(add_account("ann", "planner"), "cola leeds 1", 1).status() == 403
     expect meg.get(spring_forecasts).body == before
   })
 }
@@ -238,7 +249,9 @@ test "a load that's wrong or out of date saves nothing" {
 // ## Cells
 
 // `cell` is like "cola/north".
-fn path_to(cell: Str, period: Str = "jan") -> Text { "/versions/1/cells/{cell}/{period}" }
+fn path_to(cell: Str, period: Str = "jan", version: Int = 1) -> Text {
+  "/versions/{version}/cells/{cell}/{period}"
+}
 
 // A list of cells, as in "cola/north 40, cola/leeds 10", with the fields that are asked for.
 fn listed(reply: Reply, list: Str, fields: [Str]) -> Text {
@@ -272,13 +285,13 @@ test "a cell at any level is shown with the cells beneath it" {
 test "a cell with no forecast isn't found" {
   with_server(() => {
     meg = add_draft()
-    expect meg.post(spring_forecasts, load_of("cola york 5", 0, "drinks/north/feb")).status() == 200
+    expect load(meg, "cola york 5", 0, "drinks/north/feb").status() == 200
     expect meg.get(path_to("cola/north", "feb")).status() == 200
     for cell in ["tea/north", "drinks/leeds", "nuts/york", "cola/south", "gum/york", "cola/hull"] {
       expect meg.get(path_to(cell, "feb")).status() == 404
     }
 
-    expect meg.get("/versions/2/cells/cola/york/jan").status() == 404
+    expect meg.get(path_to("cola/york", version: 2)).status() == 404
   })
 }
 
@@ -290,30 +303,44 @@ fn add_planner(name: Str, region: Str = "north") -> TestClient {
   with_token(name, added.text_at("token"))
 }
 
+fn preview_at(
+  client: TestClient,
+  cell: Str,
+  units: Int,
+  period: Str = "jan",
+  version: Int = 1,
+) -> Reply {
+  client.get("{path_to(cell, period, version)}/preview?units={units}")
+}
+
 fn override_at(
   client: TestClient,
   cell: Str,
   units: Int,
   revision: Int,
   period: Str = "jan",
+  version: Int = 1,
+  reason: Str? = none,
 ) -> Reply {
-  body = json.object().put("units", units).put("revision", revision).finish()
-  client.post("{path_to(cell, period)}/overrides", body)
+  var body = json.object().put("units", units).put("revision", revision)
+  if reason is some(text) { body = body.put("reason", text) }
+  client.post("{path_to(cell, period, version)}/overrides", body.finish())
 }
 
-fn units_of(client: TestClient, cell: Str) -> Int { client.get(path_to(cell)).int_at("cell.units") }
+fn units_of(client: TestClient, cell: Str, period: Str = "jan", version: Int = 1) -> Int {
+  client.get(path_to(cell, period, version)).int_at("cell.units")
+}
 
 test "an override does what its preview showed, and is recorded" {
   with_server(() => {
     (_, ann) = (add_draft(), add_planner("ann"))
-    preview = ann.get("{path_to("cola/north")}/preview?units=60")
+    preview = preview_at(ann, "cola/north", 60)
     expect listed(preview, "changes", ["before", "after"])
       == "drinks/north 100 120, cola/north 40 60, "
         + "drinks/leeds 30 35, cola/leeds 10 15, drinks/york 70 85, cola/york 30 45"
     expect preview.int_at("revision") == 1 and units_of(ann, "cola/north") == 40
 
-    made =
-      ann.post("{path_to("cola/north")}/overrides", `{"units":60,"revision":1,"reason":"Heat"}`)
+    made = override_at(ann, "cola/north", 60, 1, reason: "Heat")
     expect made.status() == 201 and made.int_at("revision") == 2
     expect made.json_at("changes") == preview.json_at("changes")
     expect listed(ann.get(path_to("drinks/york")), "beneath", ["original", "units"])
@@ -338,7 +365,7 @@ test "only a region's planners preview or override its cells" {
       (admin(), "403 wrong_role"),
       (add_account("vic", "viewer"), "403 wrong_role"),
     ] {
-      expect refusal(client.get("{path_to("cola/york")}/preview?units=1")) == expected
+      expect refusal(preview_at(client, "cola/york", 1)) == expected
       expect refusal(override_at(client, "drinks/north", 1, 1)) == expected
     }
   })
@@ -364,9 +391,8 @@ test "a load adds cells to an overridden grid, but can't undo the override" {
     (meg, ann) = (add_draft(), add_planner("ann"))
     expect meg.post("/products", entry_in("milk", "family", "drinks")).status() == 201
     expect override_at(ann, "cola/york", 50, 1).status() == 201
-    expect refusal(meg.post(spring_forecasts, load_of("cola york 31", 2)))
-      == "409 originals_are_final"
-    expect meg.post(spring_forecasts, load_of("cola york 30, milk york 5", 2)).status() == 200
+    expect refusal(load(meg, "cola york 31", 2)) == "409 originals_are_final"
+    expect load(meg, "cola york 30, milk york 5", 2).status() == 200
     expect listed(ann.get(path_to("drinks/york")), "beneath", ["original", "units"])
       == "cola/york 30 50, milk/york 5 5, tea/york 40 40"
   })
@@ -374,12 +400,26 @@ test "a load adds cells to an overridden grid, but can't undo the override" {
 
 // ## Locks
 
-fn lock(client: TestClient, cell: Str, revision: Int) -> Reply {
-  client.put("{path_to(cell)}/lock", json.object().put("revision", revision).finish())
+fn naming(revision: Int) -> Text { json.object().put("revision", revision).finish() }
+
+fn lock(
+  client: TestClient,
+  cell: Str,
+  revision: Int,
+  period: Str = "jan",
+  version: Int = 1,
+) -> Reply {
+  client.put("{path_to(cell, period, version)}/lock", naming(revision))
 }
 
-fn release(client: TestClient, cell: Str, revision: Int) -> Reply {
-  client.delete("{path_to(cell)}/lock?revision={revision}")
+fn release(
+  client: TestClient,
+  cell: Str,
+  revision: Int,
+  period: Str = "jan",
+  version: Int = 1,
+) -> Reply {
+  client.delete("{path_to(cell, period, version)}/lock?revision={revision}")
 }
 
 test "an override goes around the locks, or is refused and names those in the way" {
@@ -395,7 +435,7 @@ test "an override goes around the locks, or is refused and names those in the wa
     expect refusal(refused) == "409 locks_in_the_way"
     expect listed(refused, "locks", ["units", "locked_by"])
       == `cola/north 40 "ann", tea/york 40 "bo"`
-    expect ann.get("{path_to("drinks/north")}/preview?units=79").body == refused.body
+    expect preview_at(ann, "drinks/north", 79).body == refused.body
     expect listed(override_at(ann, "cola/york", 1, 4), "locks", []) == "cola/north"
     expect units_of(ann, "drinks/north") == 130
 
@@ -443,10 +483,10 @@ test "a load can't move a locked number either" {
     expect meg.post("/products", entry_in("milk", "family", "drinks")).status() == 201
     expect lock(ann, "drinks/york", 1).status() == 200
     for change in ["cola york 31", "milk york 1"] {
-      expect listed(meg.post(spring_forecasts, load_of(change, 2)), "locks", []) == "drinks/york"
+      expect listed(load(meg, change, 2), "locks", []) == "drinks/york"
     }
 
-    expect meg.post(spring_forecasts, load_of("milk leeds 1", 2)).status() == 200
+    expect load(meg, "milk leeds 1", 2).status() == 200
   })
 }
 
@@ -493,8 +533,8 @@ test "nothing in an approved or published version changes" {
         override_at(ann, "cola/york", 50, 2),
         lock(ann, "cola/york", 2),
         release(ann, "tea/york", 2),
-        meg.post(spring_forecasts, load_of("cola york 1", 2)),
-        meg.post(spring_forecasts, load_of("cola york 1", 0, "drinks/north/feb")),
+        load(meg, "cola york 1", 2),
+        load(meg, "cola york 1", 0, "drinks/north/feb"),
       ] {
         expect refusal(reply) == "409 not_a_draft"
       }
@@ -507,9 +547,9 @@ test "nothing in an approved or published version changes" {
 test "a new version has numbers of its own, and takes over once it's published" {
   with_server(() => {
     meg = add_draft()
-    expect meg.post("/versions", `{"name":"Summer"}`).status() == 201
+    expect add_version(meg, "Summer").status() == 201
     expect refusal(decide(meg, "approve", 0, version: 2)) == "409 empty_version"
-    expect meg.post("/versions/2/forecasts", load_of("cola york 7")).status() == 200
+    expect load(meg, "cola york 7", version: 2).status() == 200
     for version in [2, 1] {
       for action in ["approve", "publish"] {
         expect decide(meg, action, 1, version).status() == 200
@@ -518,7 +558,7 @@ test "a new version has numbers of its own, and takes over once it's published" 
       expect meg.get("/published").int_at("id") == version
     }
 
-    expect meg.get("/versions/2/cells/drinks/north/jan").int_at("cell.units") == 7
+    expect units_of(meg, "drinks/north", version: 2) == 7
     expect units_of(meg, "drinks/north") == 100
   })
 }
@@ -530,7 +570,7 @@ const north_movers: Str = "/versions/1/regions/north/movers"
 test "whoever took a family away from its original comes before whoever brought it back" {
   with_server(() => {
     (meg, ann, bo) = (add_draft(), add_planner("ann"), add_planner("bo"))
-    expect meg.post(spring_forecasts, load_of("nuts york 9", 0, "snacks/north/jan")).status() == 200
+    expect load(meg, "nuts york 9", 0, "snacks/north/jan").status() == 200
     expect override_at(ann, "cola/york", 70, 1).status() == 201
     expect override_at(bo, "drinks/north", 90, 2).status() == 201
     expect meg.get(north_movers).json_at("items")
@@ -549,9 +589,8 @@ test "whoever took a family away from its original comes before whoever brought 
 test "periods don't cancel out, other regions don't count, and a tie names both" {
   with_server(() => {
     (meg, ann, bo) = (add_draft(), add_planner("ann"), add_planner("bo"))
-    expect meg.post(spring_forecasts, load_of("cola york 50", 0, "drinks/north/feb")).status()
-      == 200
-    expect meg.post(spring_forecasts, load_of("cola bath 5", 0, "drinks/south/jan")).status() == 200
+    expect load(meg, "cola york 50", 0, "drinks/north/feb").status() == 200
+    expect load(meg, "cola bath 5", 0, "drinks/south/jan").status() == 200
     expect override_at(add_planner("sam", "south"), "cola/bath", 900, 1).status() == 201
     expect override_at(ann, "drinks/north", 110, 1).status() == 201
     expect override_at(ann, "drinks/north", 40, 1, "feb").status() == 201
@@ -579,17 +618,14 @@ fn load_rows(meg: TestClient, version: Int, rows: Str, period: Str = "jan", revi
     if numbers[i] != "-" { cells.push("{cell} {numbers[i]}") }
   }
 
-  body = load_of(cells.join(", "), revision, "drinks/north/{period}")
-  expect meg.post("/versions/{version}/forecasts", body).status() == 200
+  expect load(meg, cells.join(", "), revision, "drinks/north/{period}", version).status() == 200
 }
 
 const old_rows: Str = "100 100, 300 300"
 
 fn add_team() -> Team {
   meg = add_hierarchies()
-  for name in ["Spring", "Summer", "Autumn"] {
-    expect meg.post("/versions", json.object().put("name", name).finish()).status() == 201
-  }
+  for name in ["Spring", "Summer", "Autumn"] { expect add_version(meg, name).status() == 201 }
 
   Team { meg, ann: add_planner("ann"), bob: add_planner("bob"), cy: add_planner("cy") }
 }
@@ -603,8 +639,7 @@ fn add_cycles(new_rows: Str) -> Team {
 
 // The ticket's case 1.
 fn Team.override_totals(self, period: Str = "jan") {
-  body = `{"units":300,"revision":1,"reason":"Heat"}`
-  expect @ann.post("{path_to("cola/north", period)}/overrides", body).status() == 201
+  expect override_at(@ann, "cola/north", 300, 1, period, reason: "Heat").status() == 201
   expect override_at(@bob, "drinks/north", 1050, 2, period).status() == 201
 }
 
@@ -634,7 +669,7 @@ test "it lists the covered grids that have steps, by family and then period" {
       ("cola york 1", "drinks/north/mar"),
       ("cola bath 1", "drinks/south/jan"),
     ] {
-      expect meg.post(spring_forecasts, load_of(cells, 0, grid)).status() == 200
+      expect load(meg, cells, 0, grid).status() == 200
     }
 
     expect lock(ann, "cola/york", 1).status() == 200
@@ -682,7 +717,7 @@ fn Team.rows(self, version: Int = 2, period: Str = "jan") -> Text {
     .map(
       product => ["leeds", "york"]
         .map(store => {
-          reply = @cy.get("/versions/{version}/cells/{product}/{store}/{period}")
+          reply = @cy.get(path_to("{product}/{store}", period, version))
           if reply.status() == 404 { "-" } else { reply.json_at("cell.units") }
         })
         .join(" ")
@@ -747,7 +782,7 @@ test "a standing lock is carried with its number" {
     expect team.rows() == rows and team.locks() == `cola/leeds 100 "ann"`
     expect team.overrides() == "cola/leeds 130 100 \"ann\", drinks/north 600 {total} \"bob\""
 
-    refused = team.cy.get("/versions/2/cells/cola/leeds/jan/preview?units=1")
+    refused = preview_at(team.cy, "cola/leeds", 1, version: 2)
     expect listed(refused, "locks", ["units", "locked_by"]) == `cola/leeds 100 "ann"`
   })
 }
@@ -883,7 +918,7 @@ test "a standing lock is put off until the lock in its way has been released" {
     expect skips(team.carry(each("number", "change"))) == ""
     expect team.rows() == if is_overridden { "100 120, 360 360" } else { "100 100, 300 300" }
     expect team.locks() == `drinks/north 830 "ann", cola/leeds 100 "ann"`
-    expect team.cy.get("/versions/2/cells/cola/leeds/jan").json_at("cell.locked") == "true"
+    expect team.cy.get(path_to("cola/leeds", version: 2)).json_at("cell.locked") == "true"
   })
 }
 
@@ -907,10 +942,9 @@ test "a carry leaves alone a grid that's missing or edited, so nothing is carrie
       load_rows(team.meg, 2, "100 150, 150 250", period)
     }
 
-    locked = "/versions/2/cells/tea/york/2027-05/lock"
-    expect team.bob.put(locked, `{"revision":1}`).status() == 200
+    expect lock(team.bob, "tea/york", 1, "2027-05", version: 2).status() == 200
     if each(false, true) {
-      expect team.bob.delete("{locked}?revision=2").status() == 200
+      expect release(team.bob, "tea/york", 2, "2027-05", version: 2).status() == 200
     }
 
     expect statuses(team.carry("number"))
@@ -962,8 +996,7 @@ test "other grids don't stop a carry, and aren't carried" {
         ("nuts york 1", "snacks/north/jan"),
         ("cola york 1", "drinks/north/feb"),
       ] {
-        expect team.meg.post("/versions/{version}/forecasts", load_of(cells, 0, grid)).status()
-          == 200
+        expect load(team.meg, cells, 0, grid, version: version).status() == 200
       }
     }
 
@@ -1099,9 +1132,14 @@ test "a version that was saved before locks had revisions can be carried from" {
 
 // ## Undoing
 
-fn undo(client: TestClient, cell: Str, revision: Int, version: Int = 1) -> Reply {
-  body = json.object().put("revision", revision).finish()
-  client.post("/versions/{version}/cells/{cell}/jan/undo", body)
+fn undo(
+  client: TestClient,
+  cell: Str,
+  revision: Int,
+  period: Str = "jan",
+  version: Int = 1,
+) -> Reply {
+  client.post("{path_to(cell, period, version)}/undo", naming(revision))
 }
 
 fn Team.undoers(self) -> Text {
@@ -1114,7 +1152,7 @@ fn Team.mistype(self) -> Text {
   expect @meg.post("/stores", entry_in("yorkgate", "region", "north")).status() == 201
   cells = "cola leeds 5, cola york 20, cola yorkgate 300, tea leeds 11, tea york 7, "
     + "tea yorkgate 90, water leeds 40, water york 3, water yorkgate 24"
-  expect @meg.post(spring_forecasts, load_of(cells)).status() == 200
+  expect load(@meg, cells).status() == 200
   loaded = @cy.get(path_to("drinks/north")).json_at("beneath")
   expect override_at(@ann, "drinks/north", 5, 1).status() == 201
   loaded
@@ -1199,8 +1237,7 @@ test "an undo leaves a cell that was loaded since, and the originals stay final"
     load_rows(team.meg, 1, each("- 50, - -", "100 50, 300 300"), revision: 2)
     expect undo(team.ann, "drinks/north", 3).status() == 200
     expect team.rows(1) == "100 50, 300 300" and units_of(team.ann, "drinks/north") == 750
-    expect refusal(team.meg.post(spring_forecasts, load_of("cola leeds 101", 4)))
-      == "409 originals_are_final"
+    expect refusal(load(team.meg, "cola leeds 101", 4)) == "409 originals_are_final"
   })
 }
 
@@ -1225,7 +1262,7 @@ test "an undo makes a carry's preview stale, and its grid can't be carried into"
     expect undo(team.ann, "cola/north", 2).status() == 200
     expect refusal(team.cy.post(carry_path(), carry_body("number", seen))) == "409 stale_revision"
 
-    expect team.bob.put("/versions/2/cells/tea/york/jan/lock", `{"revision":1}`).status() == 200
+    expect lock(team.bob, "tea/york", 1, version: 2).status() == 200
     expect statuses(team.carry("number", from: 2, into: 1)) == "drinks jan already_edited"
   })
 }
@@ -1353,12 +1390,12 @@ test "of two first loads at once, one is saved and the other is told" {
   with_server(() => {
     meg = add_draft()
     replies = simulate(only: [], () => tasks.map_index(2, i => {
-      meg.post(spring_forecasts, load_of("cola york {i}", 0, "drinks/north/feb"))
+      load(meg, "cola york {i}", 0, "drinks/north/feb")
     }))
 
     winner = replies.find_where(reply => reply.status() == 200) else panic("one is saved")
     expect refusal(replies[1 - winner]) == "409 stale_revision"
-    expect meg.get(path_to("cola/york", "feb")).int_at("cell.units") == winner
+    expect units_of(meg, "cola/york", "feb") == winner
   })
 }
 
@@ -1368,9 +1405,7 @@ test "an edit that races an approval is either seen by it or refused" {
     is_load = each(false, true)
     replies = simulate(only: [], () => tasks.map_index(2, i => {
       if i == 0 { return decide(meg, "approve", 1) }
-      if is_load {
-        return meg.post(spring_forecasts, load_of("cola york 1", 0, "drinks/north/feb"))
-      }
+      if is_load { return load(meg, "cola york 1", 0, "drinks/north/feb") }
 
       override_at(ann, "cola/york", 31, 1)
     }))
@@ -1516,7 +1551,7 @@ test "no edit overtakes what's waiting to put an end to it" {
   with_server(() => {
     (meg, ann) = (add_draft(), add_planner("ann"))
     expect lock(ann, "tea/york", 1).status() == 200
-    expect meg.post(spring_forecasts, load_of("cola york 5", 0, "drinks/north/feb")).status() == 200
+    expect load(meg, "cola york 5", 0, "drinks/north/feb").status() == 200
     (stop, kind) = (each(Stop.all), each(EditKind.all))
     replies = while_holding(["select from grid where period = 'feb' for update"], 3, i => match i {
       0 => override_at(ann, "cola/york", 6, 0, "feb")
@@ -1534,9 +1569,9 @@ test "nor does a load overtake an approval" {
   with_server(() => {
     meg = add_draft()
     replies = while_holding(["select from grid for update"], 3, i => match i {
-      0 => meg.post(spring_forecasts, load_of("cola york 5"))
+      0 => load(meg, "cola york 5")
       1 => decide(meg, "approve", 1)
-      else => meg.post(spring_forecasts, load_of("cola york 5", 0, "drinks/north/feb"))
+      else => load(meg, "cola york 5", 0, "drinks/north/feb")
     })
 
     expect replies.map(each => each.0.status()) == [409, 200, 409]
@@ -1606,9 +1641,7 @@ test "an edit that's under way is saved before its token ends, and not after" {
     (meg, ann) = (add_draft(), add_planner("ann"))
     (is_load, ending) = (each(false, true), each("DELETE", "POST"))
     replies = while_holding(["select from grid for update"], 2, i => {
-      if i == 0 and is_load {
-        return meg.post(spring_forecasts, load_of("cola york 31", 1))
-      }
+      if i == 0 and is_load { return load(meg, "cola york 31", 1) }
 
       if i == 0 { return override_at(ann, "cola/york", 31, 1) }
       expect admin().call(ending, "/accounts/{if is_load { 2 } else { 3 }}/token", "").status()
@@ -1653,7 +1686,7 @@ test "so it is if they go opposite ways" {
     team = add_cycles(old_rows)
     team.override_totals()
     for version in [1, 2] { load_rows(team.meg, version, old_rows, "feb") }
-    expect team.bob.put("/versions/2/cells/tea/york/feb/lock", `{"revision":1}`).status() == 200
+    expect lock(team.bob, "tea/york", 1, "feb", version: 2).status() == 200
     seen = team.previewed()
     replies = while_holding(["lock table forecast"], 2, i => {
       team.cy.post(carry_path(2 - i), carry_body("number", seen, from: 1 + i))
@@ -1836,7 +1869,7 @@ test "whatever carries are under way, a stop waits only for its own writes, and 
         return team.stop(stop, if busy.is_waited_for { 4 } else { 2 })
       }
 
-      team.ann.put("/versions/2/cells/tea/york/feb/lock", `{"revision":1}`)
+      lock(team.ann, "tea/york", 1, "feb", version: 2)
     })
 
     (stopped, answered) = replies[count]
@@ -1881,7 +1914,7 @@ test "nor do twenty stops that wait for one, and each gets its usual answer" {
       }
       2 => promptly(() => team.bob.get("/versions"))
       3 => promptly(() => admin().delete("/accounts/4/token"))
-      else => team.ann.put("/versions/2/cells/tea/york/jan/lock", `{"revision":3}`)
+      else => lock(team.ann, "tea/york", 3, version: 2)
     })
 
     expect [0, 2, 3].map(i => replies[i].0.status()) == [200, 200, 204]
@@ -1915,7 +1948,7 @@ fn Write.send(self, team: Team, version: Int) -> Reply {
     :lock => team.ann.put("{cell}/lock", body)
     :release => team.ann.delete("{cell}/lock?revision=1")
     :undo => team.ann.post("{cell}/undo", body)
-    :load => team.meg.post("/versions/{version}/forecasts", load_of("cola york 1", 1))
+    :load => load(team.meg, "cola york 1", 1, version: version)
     :carry_from => team.ann.post(carry_path(3), carry_body("number", 1, from: version))
     :carry_into => team.ann.post(carry_path(version), carry_body("number", 1, from: 3))
     :carry_of_family => {
@@ -1950,8 +1983,7 @@ test "whatever waits for a carry, directly or behind an approval, is answered an
   with_server(() => {
     (team, body) = add_long_carry()
     (vic, sam) = (add_account("vic", "viewer"), add_planner("sam", "south"))
-    expect team.meg.post(spring_forecasts, load_of("cola bath 5", 0, "drinks/south/jan")).status()
-      == 200
+    expect load(team.meg, "cola bath 5", 0, "drinks/south/jan").status() == 200
     stall = each(stall_carries, stall_saving)
     (version, is_approving) = each((1, false), (2, false), (2, true))
     expected = if is_approving { "409 not_a_draft" } else { "409 carry_under_way" }
@@ -1992,8 +2024,7 @@ test "a carry holds up just the grids that it covers, and a new one can still be
   with_server(() => {
     (team, _) = add_long_carry()
     load_rows(team.meg, 2, old_rows, "feb")
-    nuts = load_of("nuts york 1", 0, "snacks/north/jan")
-    expect team.meg.post("/versions/2/forecasts", nuts).status() == 200
+    expect load(team.meg, "nuts york 1", 0, "snacks/north/jan", version: 2).status() == 200
     (has_snacks, has_february) = (each(false, true), each(false, true))
     body = covering(
       if has_snacks { none } else { "drinks" },
@@ -2002,11 +2033,11 @@ test "a carry holds up just the grids that it covers, and a new one can still be
     )
     replies = while_holding([stall_carries], 10, lasts: 10s, i => match i {
       0 => team.cy.post(carry_path(), body)
-      1 => team.meg.post("/versions/2/forecasts", load_of("cola york 1", 0, "drinks/north/mar"))
-      2 => team.ann.put("/versions/2/cells/drinks/north/jan/lock", `{"revision":9}`)
-      3 => team.ann.put("/versions/2/cells/snacks/north/jan/lock", `{"revision":9}`)
-      4 => team.ann.put("/versions/2/cells/drinks/north/feb/lock", `{"revision":9}`)
-      5 => team.ann.put("/versions/3/cells/drinks/north/jan/lock", `{"revision":9}`)
+      1 => load(team.meg, "cola york 1", 0, "drinks/north/mar", version: 2)
+      2 => lock(team.ann, "drinks/north", 9, version: 2)
+      3 => lock(team.ann, "snacks/north", 9, version: 2)
+      4 => lock(team.ann, "drinks/north", 9, "feb", version: 2)
+      5 => lock(team.ann, "drinks/north", 9, version: 3)
       6 => team.ann.post(carry_path(3), covering("snacks", none, 9, from: 2))
       7 => team.ann.post(carry_path(3), covering(none, "feb", 9, from: 2))
       8 => team.ann.post(carry_path(3), covering("drinks", none, 9, from: 2))
@@ -2115,7 +2146,7 @@ test "the database refuses an edit that rewrites a lock or a record, or moves a 
     (meg, ann) = (add_draft(), add_planner("ann"))
     expect lock(ann, "cola/leeds", 1).status() == 200
     expect override_at(ann, "tea/york", 50, 2).status() == 201
-    expect meg.post("/versions", `{"name":"Summer"}`).status() == 201
+    expect add_version(meg, "Summer").status() == 201
     cases: List<(Sql, Text)> = [
       ("update forecast set units = 30 - units where store = 'leeds'", "locked_numbers_stay"),
       ("update cell_lock set product = 'tea', units = 20", "lock_is_only_released"),
@@ -2216,11 +2247,8 @@ test "the database lets nothing into a published version, or out of it" {
   with_server(() => {
     meg = add_draft()
     for action in ["approve", "publish"] { expect decide(meg, action, 1).status() == 200 }
-    expect meg.post("/versions", `{"name":"Summer"}`).status() == 201
-    expect meg.post(
-      "/versions/2/forecasts",
-      load_of("nuts york 0, nuts leeds 0", 0, "snacks/north/jan"),
-    ).status() == 200
+    expect add_version(meg, "Summer").status() == 201
+    expect load(meg, "nuts york 0, nuts leeds 0", 0, "snacks/north/jan", version: 2).status() == 200
     edit_draft: Sql = "update grid set revision = revision + 1 where version_id = 2"
     cases: List<(Sql, Text)> = [
       ("insert into grid values (9, 1, 'drinks', 'north', 'feb', 0)", "grid_is_edited"),
@@ -2284,27 +2312,24 @@ fn set_up_team(name: Str) -> Customer {
   _ = meg.post("/products", entry_in("{name}-p", "family", name))
   _ = meg.post("/stores", entry_in("{name}-s", "region", name))
   ann = add_planner("{name} planner", name)
-  version = meg.post("/versions", json.object().put("name", name).finish()).int_at("id")
-  _ = meg.post(
-    "/versions/{version}/forecasts",
-    load_of("{name}-p {name}-s 5", 0, "{name}/{name}/jan"),
-  )
+  version = add_version(meg, name).int_at("id")
+  _ = load(meg, "{name}-p {name}-s 5", 0, "{name}/{name}/jan", version: version)
 
-  cell = "/versions/{version}/cells/{name}/{name}/jan"
-  _ = vic.get(cell)
-  _ = ann.get("{cell}/preview?units=6")
-  _ = ann.post("{cell}/overrides", `{"units":6,"revision":1}`)
-  _ = ann.put("{cell}/lock", `{"revision":2}`)
-  _ = ann.delete("{cell}/lock?revision=3")
-  _ = ann.post("{cell}/undo", `{"revision":4}`)
-  _ = ann.post("{cell}/overrides", `{"units":6,"revision":5}`)
+  cell = "{name}/{name}"
+  _ = vic.get(path_to(cell, version: version))
+  _ = preview_at(ann, cell, 6, version: version)
+  _ = override_at(ann, cell, 6, 1, version: version)
+  _ = lock(ann, cell, 2, version: version)
+  _ = release(ann, cell, 3, version: version)
+  _ = undo(ann, cell, 4, version: version)
+  _ = override_at(ann, cell, 6, 5, version: version)
   _ = meg.get("/versions/{version}/regions/{name}/movers")
   expect decide(meg, "approve", 6, version).status() == 200
   expect decide(meg, "reopen", 6, version).status() == 200
 
-  next = meg.post("/versions", json.object().put("name", "{name} next").finish()).int_at("id")
+  next = add_version(meg, "{name} next").int_at("id")
   carry = "/versions/{next}/regions/{name}/carry"
-  _ = meg.post("/versions/{next}/forecasts", load_of("{name}-p {name}-s 7", 0, "{name}/{name}/jan"))
+  _ = load(meg, "{name}-p {name}-s 7", 0, "{name}/{name}/jan", version: next)
   seen = ann.get("{carry}?from={version}&keep=number").int_at("revision")
   expect ann.post(carry, carry_body("number", seen, from: version)).status() == 200
 
