@@ -643,14 +643,38 @@ fn Team.override_totals(self, period: Str = "jan") {
   expect override_at(@bob, "drinks/north", 1050, 2, period).status() == 201
 }
 
-fn carry_path(version: Int = 2) -> Text { "/versions/{version}/regions/north/carry" }
+// What a carry or its preview asks for.
+data Carry {
+  keep: Text = "number",
+  from: Int = 1,
+  into: Int = 2,
+  region: Text = "north",
+  family: Text? = none,
+  period: Text? = none,
+}
+
+fn Carry.path(self) -> Text { "/versions/{@into}/regions/{@region}/carry" }
+
+fn preview_carry(client: TestClient, asked: Carry = Carry {}) -> Reply {
+  var path = "{asked.path()}?from={asked.from}&keep={asked.keep}"
+  if asked.family is some(code) { path.add("&family={code}") }
+  if asked.period is some(code) { path.add("&period={code}") }
+  client.get(path)
+}
+
+fn send_carry(client: TestClient, revision: Int, asked: Carry = Carry {}) -> Reply {
+  var body = json.object().put("from", asked.from).put("keep", asked.keep).put("revision", revision)
+  if asked.family is some(code) { body = body.put("family", code) }
+  if asked.period is some(code) { body = body.put("period", code) }
+  client.post(asked.path(), body.finish())
+}
 
 test "a carry's preview gives each grid's totals, and saves nothing" {
   with_server(() => {
     team = add_cycles("100 150, 150 250")
     team.override_totals()
     for (keep, after) in [("number", 1050), ("change", 900)] {
-      expect team.cy.get("{carry_path()}?from=1&keep={keep}").json_at("grids")
+      expect preview_carry(team.cy, Carry { keep }).json_at("grids")
         == `[{"family":"drinks","period":"jan","status":"carried","before":650,"after":`
           + "{after},\"skipped\":[]\}]"
     }
@@ -678,13 +702,13 @@ test "it lists the covered grids that have steps, by family and then period" {
       expect override_at(ann, cell, 2, 1, "feb").status() == 201
     }
 
-    for (filter, expected) in [
-      ("", "drinks feb no_forecast, drinks jan carried, snacks feb no_forecast"),
-      ("&family=drinks", "drinks feb no_forecast, drinks jan carried"),
-      ("&period=feb", "drinks feb no_forecast, snacks feb no_forecast"),
-      ("&family=snacks&period=jan", ""),
+    for (asked, expected) in [
+      (Carry {}, "drinks feb no_forecast, drinks jan carried, snacks feb no_forecast"),
+      (Carry { family: "drinks" }, "drinks feb no_forecast, drinks jan carried"),
+      (Carry { period: "feb" }, "drinks feb no_forecast, snacks feb no_forecast"),
+      (Carry { family: "snacks", period: "jan" }, ""),
     ] {
-      expect statuses(cy.get("{carry_path()}?from=1&keep=number{filter}")) == expected
+      expect statuses(preview_carry(cy, asked)) == expected
     }
   })
 }
@@ -697,15 +721,12 @@ fn statuses(reply: Reply) -> Text {
     .join(", ")
 }
 
-fn carry_body(keep: Str, revision: Int, from: Int = 1) -> Text {
-  json.object().put("from", from).put("keep", keep).put("revision", revision).finish()
-}
-
 // Previews a carry and then makes it, which has to do what the preview said.
 fn Team.carry(self, keep: Str, from: Int = 1, into: Int = 2) -> Reply {
   source = @cy.get("/versions/{from}").body
-  preview = @cy.get("{carry_path(into)}?from={from}&keep={keep}")
-  reply = @cy.post(carry_path(into), carry_body(keep, preview.int_at("revision"), from))
+  asked = Carry { keep, from, into }
+  preview = preview_carry(@cy, asked)
+  reply = send_carry(@cy, preview.int_at("revision"), asked)
   expect reply.status() == 200 and reply.json_at("grids") == preview.json_at("grids")
   expect @cy.get("/versions/{from}").body == source
   reply
@@ -961,8 +982,9 @@ test "a carry leaves alone a grid that's missing or edited, so nothing is carrie
   })
 }
 
-fn Team.previewed(self, filter: Str = "") -> Int {
-  @cy.get("{carry_path()}?from=1&keep=number{filter}").int_at("revision")
+// The revision that a carry would have to name now.
+fn Team.previewed(self, asked: Carry = Carry {}) -> Int {
+  preview_carry(@cy, asked).int_at("revision")
 }
 
 test "a carry is refused if a covered grid has been added or edited since its preview" {
@@ -979,7 +1001,7 @@ test "a carry is refused if a covered grid has been added or edited since its pr
       }
 
       before = team.cy.get("/versions/2/forecasts").body
-      expect refusal(team.cy.post(carry_path(), carry_body("number", seen))) == "409 stale_revision"
+      expect refusal(send_carry(team.cy, seen)) == "409 stale_revision"
       expect team.cy.get("/versions/2/forecasts").body == before
     }
   })
@@ -989,7 +1011,8 @@ test "other grids don't stop a carry, and aren't carried" {
   with_server(() => {
     team = add_cycles("100 150, 150 250")
     team.override_totals()
-    seen = team.previewed("&family=drinks&period=jan")
+    asked = Carry { family: "drinks", period: "jan" }
+    seen = team.previewed(asked)
     for version in 1..=3 {
       for (cells, grid) in [
         ("cola bath 1", "drinks/south/jan"),
@@ -1004,11 +1027,10 @@ test "other grids don't stop a carry, and aren't carried" {
     expect override_at(add_planner("sam", "south"), "cola/bath", 2, 1).status() == 201
     expect override_at(team.ann, "nuts/york", 2, 1).status() == 201
     expect override_at(team.ann, "cola/york", 2, 1, "feb").status() == 201
-    body = json.object().put("from", 1).put("keep", "number").put("revision", seen)
-    reply = team.cy.post(carry_path(), body.put("family", "drinks").put("period", "jan").finish())
+    reply = send_carry(team.cy, seen, asked)
     expect statuses(reply) == "drinks jan carried"
     expect team.overrides() == `cola/north 250 300 "ann", drinks/north 700 1050 "bob"`
-    expect reply.int_at("revision") == team.previewed("&family=drinks&period=jan")
+    expect reply.int_at("revision") == team.previewed(asked)
   })
 }
 
@@ -1019,22 +1041,22 @@ test "only a region's planners carry, into a draft, from another version that ex
     load_rows(team.meg, 3, old_rows)
     expect decide(team.meg, "approve", 1, version: 3).status() == 200
     seen = team.previewed()
-    for (client, path, from, keep, status) in [
-      (team.meg, carry_path(), 1, "number", 403),
-      (add_planner("sam", "south"), carry_path(), 1, "number", 403),
-      (team.cy, carry_path(), 2, "number", 400),
-      (team.cy, carry_path(), 1, "both", 400),
-      (team.cy, carry_path(), 9, "number", 404),
-      (team.cy, carry_path(9), 1, "number", 404),
-      (team.cy, "/versions/2/regions/york/carry", 1, "number", 404),
+    for (client, asked, status) in [
+      (team.meg, Carry {}, 403),
+      (add_planner("sam", "south"), Carry {}, 403),
+      (team.cy, Carry { from: 2 }, 400),
+      (team.cy, Carry { keep: "both" }, 400),
+      (team.cy, Carry { from: 9 }, 404),
+      (team.cy, Carry { into: 9 }, 404),
+      (team.cy, Carry { region: "york" }, 404),
     ] {
-      expect client.get("{path}?from={from}&keep={keep}").status() == status
-      expect client.post(path, carry_body(keep, seen, from)).status() == status
+      expect preview_carry(client, asked).status() == status
+      expect send_carry(client, seen, asked).status() == status
     }
 
-    expect refusal(team.cy.get("{carry_path(3)}?from=1&keep=number")) == "409 not_a_draft"
-    expect refusal(team.cy.post(carry_path(3), carry_body("number", seen))) == "409 not_a_draft"
-    expect team.cy.post(carry_path(), `{"from":1,"keep":"number"}`).status() == 400
+    expect refusal(preview_carry(team.cy, Carry { into: 3 })) == "409 not_a_draft"
+    expect refusal(send_carry(team.cy, seen, Carry { into: 3 })) == "409 not_a_draft"
+    expect team.cy.post(Carry {}.path(), `{"from":1,"keep":"number"}`).status() == 400
     expect team.overrides(2) == "" and team.overrides(3) == ""
   })
 }
@@ -1084,13 +1106,12 @@ test "a carry that's too large changes nothing, and a part of it can still be ca
     add_too_many(each(TooMany.all))
 
     seen = [1, 2].sum(version => team.cy.get("/versions/{version}").int_at("revision"))
-    expect refusal(team.cy.get("{carry_path()}?from=1&keep=number")) == "409 too_much_to_carry"
-    expect refusal(team.cy.post(carry_path(), carry_body("number", seen)))
-      == "409 too_much_to_carry"
+    expect refusal(preview_carry(team.cy)) == "409 too_much_to_carry"
+    expect refusal(send_carry(team.cy, seen)) == "409 too_much_to_carry"
     expect team.overrides() == ""
 
-    body = json.object().put("from", 1).put("keep", "number").put("period", "feb")
-    reply = team.cy.post(carry_path(), body.put("revision", team.previewed("&period=feb")).finish())
+    february = Carry { period: "feb" }
+    reply = send_carry(team.cy, team.previewed(february), february)
     expect statuses(reply) == "drinks feb carried"
   })
 }
@@ -1260,7 +1281,7 @@ test "an undo makes a carry's preview stale, and its grid can't be carried into"
     expect override_at(team.ann, "cola/north", 2, 1).status() == 201
     seen = team.previewed()
     expect undo(team.ann, "cola/north", 2).status() == 200
-    expect refusal(team.cy.post(carry_path(), carry_body("number", seen))) == "409 stale_revision"
+    expect refusal(send_carry(team.cy, seen)) == "409 stale_revision"
 
     expect lock(team.bob, "tea/york", 1, version: 2).status() == 200
     expect statuses(team.carry("number", from: 2, into: 1)) == "drinks jan already_edited"
@@ -1670,9 +1691,9 @@ test "of two carries at once from one preview, one is saved and the other is tol
   with_server(() => {
     team = add_cycles("100 150, 150 250")
     team.override_totals()
-    body = carry_body("change", team.previewed())
+    (seen, asked) = (team.previewed(), Carry { keep: "change" })
     replies = simulate(only: [], () => tasks.map_index(2, i => {
-      (if i == 0 { team.cy } else { team.bob }).post(carry_path(), body)
+      send_carry(if i == 0 { team.cy } else { team.bob }, seen, asked)
     }))
 
     winner = replies.find_where(reply => reply.status() == 200) else panic("one is saved")
@@ -1689,7 +1710,7 @@ test "so it is if they go opposite ways" {
     expect lock(team.bob, "tea/york", 1, "feb", version: 2).status() == 200
     seen = team.previewed()
     replies = while_holding(["lock table forecast"], 2, i => {
-      team.cy.post(carry_path(2 - i), carry_body("number", seen, from: 1 + i))
+      send_carry(team.cy, seen, Carry { from: 1 + i, into: 2 - i })
     })
 
     expect replies[0].0.status() == 200 and refusal(replies[1].0) == "409 stale_revision"
@@ -1701,7 +1722,7 @@ test "a carry sees an edit or a new grid that's saved after it has begun" {
     team = add_cycles(old_rows)
     load_rows(team.meg, 1, old_rows, "feb")
     for period in ["jan", "feb"] { team.override_totals(period) }
-    body = carry_body("number", team.previewed())
+    seen = team.previewed()
     statements: List<Sql> = match each("old", "new", "added") {
       "old" => ["update grid set revision = revision + 1 where id = 1"]
       "new" => ["update grid set revision = revision + 1 where id = 2"]
@@ -1713,7 +1734,7 @@ test "a carry sees an edit or a new grid that's saved after it has begun" {
       ]
     }
 
-    replies = while_holding(statements, 1, _ => team.cy.post(carry_path(), body))
+    replies = while_holding(statements, 1, _ => send_carry(team.cy, seen))
     expect refusal(replies[0].0) == "409 stale_revision" and team.overrides() == ""
   })
 }
@@ -1722,9 +1743,9 @@ test "a carry that's under way is saved before its planner is stopped, or its ve
   with_server(() => {
     team = add_cycles(old_rows)
     team.override_totals()
-    (stop, body) = (each(Stop.all), carry_body("number", team.previewed()))
+    (stop, seen) = (each(Stop.all), team.previewed())
     replies = while_holding([stall_carries], 2, i => {
-      if i == 0 { return team.ann.post(carry_path(), body) }
+      if i == 0 { return send_carry(team.ann, seen) }
       expect team.stop(stop, 3).status() < 300
       admin().get("/versions/2")
     })
@@ -1739,11 +1760,11 @@ test "whatever fails, a carry is saved whole or not at all, and once if it's ret
     team = add_locked_cycles()
     for version in [1, 2] { load_rows(team.meg, version, old_rows, "feb") }
     team.override_totals("feb")
-    body = carry_body("change", team.previewed())
+    (seen, asked) = (team.previewed(), Carry { keep: "change" })
     retrying = team.cy.with_header("idempotency-key", "k")
-    _ = simulate(() => retrying.post(carry_path(), body))
+    _ = simulate(() => send_carry(retrying, seen, asked))
     expect team.cy.get("/versions/2").int_at("revision") is 2 | 7
-    expect statuses(retrying.post(carry_path(), body)) == "drinks feb carried, drinks jan carried"
+    expect statuses(send_carry(retrying, seen, asked)) == "drinks feb carried, drinks jan carried"
     expect team.cy.get("/versions/2").int_at("revision") == 7
     expect team.rows() == "100 128, 256 256"
   })
@@ -1802,12 +1823,13 @@ const stall_carries: Sql = "lock table undo"
 // That's longer than an ordinary request may take.
 const long_carry = 45s
 
-// Ann is about to carry January from version 1 into version 2. Version 3 has it too.
-fn add_long_carry() -> (Team, Text) {
+// Ann is about to carry January from version 1 into version 2. Version 3 has it too. Also returns
+// the revision that her carry has to name.
+fn add_long_carry() -> (Team, Int) {
   team = add_cycles(old_rows)
   load_rows(team.meg, 3, old_rows)
   team.override_totals()
-  (team, carry_body("number", team.previewed()))
+  (team, team.previewed())
 }
 
 // Puts an end to Ann's edits of version 2.
@@ -1817,10 +1839,10 @@ fn Team.stop(self, stop: Stop, revision: Int) -> Reply {
 
 test "a long carry is saved, and then its planner is stopped or its version approved" {
   with_server(() => {
-    (team, body) = add_long_carry()
+    (team, seen) = add_long_carry()
     stop = each(Stop.all)
     replies = while_holding([stall_carries], 2, lasts: long_carry, i => {
-      if i == 0 { team.ann.post(carry_path(), body) } else { team.stop(stop, 3) }
+      if i == 0 { send_carry(team.ann, seen) } else { team.stop(stop, 3) }
     })
 
     expect replies[0].0.status() == 200 and replies[1].0.status() < 300
@@ -1843,12 +1865,12 @@ fn Busy.stall(self) -> Sql {
   if self is :other_saving { stall_saving } else { stall_carries }
 }
 
-fn Busy.send(self, team: Team, body: Str) -> Reply {
+fn Busy.send(self, team: Team, seen: Int) -> Reply {
   match self {
-    :her_carry => team.ann.post(carry_path(), body)
-    :her_preview => team.ann.get("{carry_path()}?from=1&keep=number")
-    :other_carry | :other_saving => team.cy.post(carry_path(3), body)
-    :other_preview => team.cy.get("{carry_path()}?from=1&keep=number")
+    :her_carry => send_carry(team.ann, seen)
+    :her_preview => preview_carry(team.ann)
+    :other_carry | :other_saving => send_carry(team.cy, seen, Carry { into: 3 })
+    :other_preview => preview_carry(team.cy)
   }
 }
 
@@ -1861,10 +1883,10 @@ test "whatever carries are under way, a stop waits only for its own writes, and 
     (team, _) = add_long_carry()
     load_rows(team.meg, 2, old_rows, "feb")
     (stop, busy, count) = (each(Stop.all), each(Busy.all), each(1, crowd))
-    body = carry_body("number", if busy is :her_carry { 5 } else { 4 })
+    seen = if busy is :her_carry { 5 } else { 4 }
     started = Clock.now()
     replies = while_holding([busy.stall()], count + 2, lasts: long_carry, i => {
-      if i < count { return busy.send(team, body) }
+      if i < count { return busy.send(team, seen) }
       if i == count {
         return team.stop(stop, if busy.is_waited_for { 4 } else { 2 })
       }
@@ -1883,11 +1905,11 @@ test "whatever carries are under way, a stop waits only for its own writes, and 
 
 test "overrides that wait for a carry don't stall a viewer" {
   with_server(() => {
-    (team, body) = add_long_carry()
+    (team, seen) = add_long_carry()
     vic = add_account("vic", "viewer")
     started = Clock.now()
     replies = while_holding([stall_carries], 16, lasts: long_carry, i => match i {
-      0 => team.cy.post(carry_path(), body)
+      0 => send_carry(team.cy, seen)
       15 => vic.get("/versions")
       else => override_at(team.ann, "cola/york", 1, 3)
     })
@@ -1901,10 +1923,10 @@ test "overrides that wait for a carry don't stall a viewer" {
 test "nor do twenty stops that wait for one, and each gets its usual answer" {
   set_time_limit(5m)
   with_server(() => {
-    (team, body) = add_long_carry()
+    (team, seen) = add_long_carry()
     stop = each(Stop.all)
     replies = while_holding([stall_carries], 5, lasts: long_carry, i => match i {
-      0 => team.ann.post(carry_path(), body)
+      0 => send_carry(team.ann, seen)
       1 => {
         statuses = tasks.map_index(crowd, _ => team.stop(stop, 3).status())
         expect statuses.count(status => status < 300)
@@ -1924,14 +1946,10 @@ test "nor do twenty stops that wait for one, and each gets its usual answer" {
 
 test "a stop's repeat waits for the first, however long that waits for a carry" {
   with_server(() => {
-    (team, body) = add_long_carry()
+    (team, seen) = add_long_carry()
     retrying = admin().with_header("idempotency-key", "k")
     replies = while_holding([stall_carries], 3, lasts: long_carry, i => {
-      if i == 0 {
-        team.ann.post(carry_path(), body)
-      } else {
-        retrying.delete("/accounts/3/regions/north")
-      }
+      if i == 0 { send_carry(team.ann, seen) } else { retrying.delete("/accounts/3/regions/north") }
     })
 
     expect replies.map(each => each.0.status()) == [200, 204, 204]
@@ -1949,12 +1967,9 @@ fn Write.send(self, team: Team, version: Int) -> Reply {
     :release => team.ann.delete("{cell}/lock?revision=1")
     :undo => team.ann.post("{cell}/undo", body)
     :load => load(team.meg, "cola york 1", 1, version: version)
-    :carry_from => team.ann.post(carry_path(3), carry_body("number", 1, from: version))
-    :carry_into => team.ann.post(carry_path(version), carry_body("number", 1, from: 3))
-    :carry_of_family => {
-      asked = json.object().put("from", 3).put("keep", "number").put("revision", 1)
-      team.ann.post(carry_path(version), asked.put("family", "drinks").finish())
-    }
+    :carry_from => send_carry(team.ann, 1, Carry { from: version, into: 3 })
+    :carry_into => send_carry(team.ann, 1, Carry { from: 3, into: version })
+    :carry_of_family => send_carry(team.ann, 1, Carry { from: 3, into: version, family: "drinks" })
   }
 }
 
@@ -1981,14 +1996,14 @@ fn promptly(call: fn() -> Reply) -> Reply {
 test "whatever waits for a carry, directly or behind an approval, is answered and stalls nobody" {
   set_time_limit(5m)
   with_server(() => {
-    (team, body) = add_long_carry()
+    (team, seen) = add_long_carry()
     (vic, sam) = (add_account("vic", "viewer"), add_planner("sam", "south"))
     expect load(team.meg, "cola bath 5", 0, "drinks/south/jan").status() == 200
     stall = each(stall_carries, stall_saving)
     (version, is_approving) = each((1, false), (2, false), (2, true))
     expected = if is_approving { "409 not_a_draft" } else { "409 carry_under_way" }
     replies = while_holding([stall], 5, lasts: long_carry, i => match i {
-      0 => team.cy.post(carry_path(), body)
+      0 => send_carry(team.cy, seen)
       1 => if is_approving { team.stop(:approval, 3) } else { vic.get("/versions") }
       2 => expect_crowd_refused(team, version, expected)
       3 => promptly(() => vic.get("/versions"))
@@ -2002,21 +2017,14 @@ test "whatever waits for a carry, directly or behind an approval, is answered an
 
 test "a write that a carry holds up for less than a second gets its usual answer" {
   with_server(() => {
-    (team, body) = add_long_carry()
+    (team, seen) = add_long_carry()
     write = each(Write.all)
     replies = while_holding([stall_carries], 2, lasts: 1.8s, i => {
-      if i == 0 { team.cy.post(carry_path(), body) } else { write.send(team, 2) }
+      if i == 0 { send_carry(team.cy, seen) } else { write.send(team, 2) }
     })
 
     expect replies[0].0.status() == 200 and refusal(replies[1].0) == "409 stale_revision"
   })
-}
-
-fn covering(family: Str?, period: Str?, revision: Int, from: Int = 1) -> Text {
-  var body = json.object().put("from", from).put("keep", "number").put("revision", revision)
-  if family is some(code) { body = body.put("family", code) }
-  if period is some(code) { body = body.put("period", code) }
-  body.finish()
 }
 
 test "a carry holds up just the grids that it covers, and a new one can still be loaded" {
@@ -2026,22 +2034,24 @@ test "a carry holds up just the grids that it covers, and a new one can still be
     load_rows(team.meg, 2, old_rows, "feb")
     expect load(team.meg, "nuts york 1", 0, "snacks/north/jan", version: 2).status() == 200
     (has_snacks, has_february) = (each(false, true), each(false, true))
-    body = covering(
-      if has_snacks { none } else { "drinks" },
-      if has_february { none } else { "jan" },
-      4 + [has_snacks, has_february].count(is_covered => is_covered),
-    )
+    asked = Carry {
+      family: if has_snacks { none } else { "drinks" },
+      period: if has_february { none } else { "jan" },
+    }
+
+    seen = 4 + [has_snacks, has_february].count(is_covered => is_covered)
+    onward = Carry { from: 2, into: 3 }
     replies = while_holding([stall_carries], 10, lasts: 10s, i => match i {
-      0 => team.cy.post(carry_path(), body)
+      0 => send_carry(team.cy, seen, asked)
       1 => load(team.meg, "cola york 1", 0, "drinks/north/mar", version: 2)
       2 => lock(team.ann, "drinks/north", 9, version: 2)
       3 => lock(team.ann, "snacks/north", 9, version: 2)
       4 => lock(team.ann, "drinks/north", 9, "feb", version: 2)
       5 => lock(team.ann, "drinks/north", 9, version: 3)
-      6 => team.ann.post(carry_path(3), covering("snacks", none, 9, from: 2))
-      7 => team.ann.post(carry_path(3), covering(none, "feb", 9, from: 2))
-      8 => team.ann.post(carry_path(3), covering("drinks", none, 9, from: 2))
-      else => team.ann.post(carry_path(3), covering(none, "jan", 9, from: 2))
+      6 => send_carry(team.ann, 9, Carry { ..onward, family: "snacks" })
+      7 => send_carry(team.ann, 9, Carry { ..onward, period: "feb" })
+      8 => send_carry(team.ann, 9, Carry { ..onward, family: "drinks" })
+      else => send_carry(team.ann, 9, Carry { ..onward, period: "jan" })
     })
 
     expect replies[0].0.status() == 200 and replies[1].0.status() == 200
@@ -2055,12 +2065,11 @@ test "a carry holds up just the grids that it covers, and a new one can still be
 
 test "a carry's repeat that can't wait for the first is told so, and later gets its reply" {
   with_server(() => {
-    (team, body) = add_long_carry()
+    (team, seen) = add_long_carry()
     retrying = team.cy.with_header("idempotency-key", "k")
-    replies =
-      while_holding([stall_carries], 2, lasts: long_carry, _ => retrying.post(carry_path(), body))
+    replies = while_holding([stall_carries], 2, lasts: long_carry, _ => send_carry(retrying, seen))
     expect refusal(replies[1].0) == "409 carry_under_way"
-    expect retrying.post(carry_path(), body).body == replies[0].0.body
+    expect send_carry(retrying, seen).body == replies[0].0.body
   })
 }
 
@@ -2328,10 +2337,9 @@ fn set_up_team(name: Str) -> Customer {
   expect decide(meg, "reopen", 6, version).status() == 200
 
   next = add_version(meg, "{name} next").int_at("id")
-  carry = "/versions/{next}/regions/{name}/carry"
   _ = load(meg, "{name}-p {name}-s 7", 0, "{name}/{name}/jan", version: next)
-  seen = ann.get("{carry}?from={version}&keep=number").int_at("revision")
-  expect ann.post(carry, carry_body("number", seen, from: version)).status() == 200
+  asked = Carry { from: version, into: next, region: name }
+  expect send_carry(ann, preview_carry(ann, asked).int_at("revision"), asked).status() == 200
 
   Customer {
     people: [meg, ann, vic],
