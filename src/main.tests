@@ -1,5 +1,4 @@
 // These tests run the real server beside an empty database, on a simulated network and clock.
-import error
 import json
 import keys { FakeKeys }
 import sim
@@ -1498,14 +1497,30 @@ test "a read that an edit overtakes shows the grid as it was, with its old revis
   })
 }
 
-type EditKind = override | lock | release
+// Each kind of write to January's drinks in the north.
+type Write = override | lock | release | undo | load | carry_from | carry_into | carry_of_family
 
-fn edit_of(kind: EditKind, client: TestClient, revision: Int) -> Reply {
-  match kind {
-    :override => override_at(client, "cola/york", 31, revision)
-    :lock => lock(client, "cola/york", revision)
-    :release => release(client, "tea/york", revision)
+// These all succeed on a grid whose only edit was to lock tea in york.
+const cell_edits: List<Write> = [:override, :lock, :release]
+
+// Version 3 is the carries' other end.
+fn Write.send(self, client: TestClient, revision: Int, version: Int = 1) -> Reply {
+  inward = Carry { from: 3, into: version }
+  match self {
+    :override => override_at(client, "cola/york", 31, revision, version: version)
+    :lock => lock(client, "cola/york", revision, version: version)
+    :release => release(client, "tea/york", revision, version: version)
+    :undo => undo(client, "cola/york", revision, version: version)
+    :load => load(client, "cola york 1", revision, version: version)
+    :carry_from => send_carry(client, revision, Carry { from: version, into: 3 })
+    :carry_into => send_carry(client, revision, inward)
+    :carry_of_family => send_carry(client, revision, Carry { ..inward, family: "drinks" })
   }
+}
+
+// Someone whose role allows that write.
+fn Team.sender_of(self, write: Write) -> TestClient {
+  copy (if write is :load { @meg } else { @ann })
 }
 
 // Other edits to a grid wait while one reads it, which is slow for a large one. Here it can't be
@@ -1525,9 +1540,9 @@ test "an edit that's under way is saved before its region is withdrawn, and none
   with_server(() => {
     (_, ann) = (add_draft(), add_planner("ann"))
     expect lock(ann, "tea/york", 1).status() == 200
-    kind = each(EditKind.all)
+    write = each(cell_edits)
     replies = while_holding(["select from grid for update"], 2, i => {
-      if i == 0 { return edit_of(kind, ann, 2) }
+      if i == 0 { return write.send(ann, 2) }
       expect admin().delete("/accounts/3/regions/north").status() == 204
       admin().get("/versions/1")
     })
@@ -1535,7 +1550,7 @@ test "an edit that's under way is saved before its region is withdrawn, and none
     // Nothing of hers lands once the admin has been told that she's out.
     expect replies[1].0.body == admin().get("/versions/1").body
     expect replies[0].0.int_at("revision") == 3
-    expect refusal(edit_of(kind, ann, 3)) == "403 not_your_region"
+    expect refusal(write.send(ann, 3)) == "403 not_your_region"
   })
 }
 
@@ -1543,8 +1558,8 @@ test "an edit that comes while its region is being withdrawn is refused" {
   with_server(() => {
     (_, ann) = (add_draft(), add_planner("ann"))
     expect lock(ann, "tea/york", 1).status() == 200
-    kind = each(EditKind.all)
-    replies = while_holding(["delete from planner_region"], 1, _ => edit_of(kind, ann, 2))
+    write = each(cell_edits)
+    replies = while_holding(["delete from planner_region"], 1, _ => write.send(ann, 2))
     expect refusal(replies[0].0) == "403 not_your_region"
     expect ann.get("/versions/1").int_at("revision") == 2
   })
@@ -1558,10 +1573,11 @@ table Stop   | refusal: Str {
   new_token  | "401 token_revoked"
 }
 
-fn Stop.send(self, manager: TestClient, revision: Int) -> Reply {
+// The planner is Ann, whose account is the third. Only an approval uses the parameters.
+fn Stop.send(self, manager: TestClient, revision: Int, version: Int = 1) -> Reply {
   match self {
     :withdrawal => admin().delete("/accounts/3/regions/north")
-    :approval => decide(manager, "approve", revision)
+    :approval => decide(manager, "approve", revision, version)
     :revocation => admin().delete("/accounts/3/token")
     :new_token => admin().post("/accounts/3/token", "")
   }
@@ -1573,11 +1589,11 @@ test "no edit overtakes what's waiting to put an end to it" {
     (meg, ann) = (add_draft(), add_planner("ann"))
     expect lock(ann, "tea/york", 1).status() == 200
     expect load(meg, "cola york 5", 0, "drinks/north/feb").status() == 200
-    (stop, kind) = (each(Stop.all), each(EditKind.all))
+    (stop, write) = (each(Stop.all), each(cell_edits))
     replies = while_holding(["select from grid where period = 'feb' for update"], 3, i => match i {
       0 => override_at(ann, "cola/york", 6, 0, "feb")
       1 => stop.send(meg, 3)
-      else => edit_of(kind, ann, 2)
+      else => write.send(ann, 2)
     })
 
     expect refusal(replies[2].0) == stop.refusal
@@ -1746,7 +1762,7 @@ test "a carry that's under way is saved before its planner is stopped, or its ve
     (stop, seen) = (each(Stop.all), team.previewed())
     replies = while_holding([stall_carries], 2, i => {
       if i == 0 { return send_carry(team.ann, seen) }
-      expect team.stop(stop, 3).status() < 300
+      expect stop.send(team.meg, 3, version: 2).status() < 300
       admin().get("/versions/2")
     })
 
@@ -1774,9 +1790,9 @@ test "an undo that races a lock or an override is either seen by it or refused" 
   with_server(() => {
     (_, ann, bo) = (add_draft(), add_planner("ann"), add_planner("bo"))
     expect override_at(ann, "drinks/north", 1, 1).status() == 201
-    (kind, total) = each((EditKind.lock, 1), (EditKind.override, 32))
+    (write, total) = each((Write.lock, 1), (Write.override, 32))
     replies = simulate(only: [], () => tasks.map_index(2, i => {
-      if i == 0 { undo(ann, "drinks/north", 2) } else { edit_of(kind, bo, 2) }
+      if i == 0 { undo(ann, "drinks/north", 2) } else { write.send(bo, 2) }
     }))
 
     winner = replies.find_where(reply => reply.status() < 300) else panic("one is saved")
@@ -1832,17 +1848,12 @@ fn add_long_carry() -> (Team, Int) {
   (team, team.previewed())
 }
 
-// Puts an end to Ann's edits of version 2.
-fn Team.stop(self, stop: Stop, revision: Int) -> Reply {
-  if stop is :approval { decide(@meg, "approve", revision, 2) } else { stop.send(@meg, revision) }
-}
-
 test "a long carry is saved, and then its planner is stopped or its version approved" {
   with_server(() => {
     (team, seen) = add_long_carry()
     stop = each(Stop.all)
     replies = while_holding([stall_carries], 2, lasts: long_carry, i => {
-      if i == 0 { send_carry(team.ann, seen) } else { team.stop(stop, 3) }
+      if i == 0 { send_carry(team.ann, seen) } else { stop.send(team.meg, 3, version: 2) }
     })
 
     expect replies[0].0.status() == 200 and replies[1].0.status() < 300
@@ -1888,7 +1899,7 @@ test "whatever carries are under way, a stop waits only for its own writes, and 
     replies = while_holding([busy.stall()], count + 2, lasts: long_carry, i => {
       if i < count { return busy.send(team, seen) }
       if i == count {
-        return team.stop(stop, if busy.is_waited_for { 4 } else { 2 })
+        return stop.send(team.meg, if busy.is_waited_for { 4 } else { 2 }, version: 2)
       }
 
       lock(team.ann, "tea/york", 1, "feb", version: 2)
@@ -1928,7 +1939,7 @@ test "nor do twenty stops that wait for one, and each gets its usual answer" {
     replies = while_holding([stall_carries], 5, lasts: long_carry, i => match i {
       0 => send_carry(team.ann, seen)
       1 => {
-        statuses = tasks.map_index(crowd, _ => team.stop(stop, 3).status())
+        statuses = tasks.map_index(crowd, _ => stop.send(team.meg, 3, version: 2).status())
         expect statuses.count(status => status < 300)
           == if stop is :revocation | :new_token { crowd } else { 1 }
         expect statuses.all(status => status < 500)
@@ -1956,28 +1967,11 @@ test "a stop's repeat waits for the first, however long that waits for a carry" 
   })
 }
 
-type Write = override | lock | release | undo | load | carry_from | carry_into | carry_of_family
-
-// Each is to January's drinks in the north. Version 3 is the carries' other end.
-fn Write.send(self, team: Team, version: Int) -> Reply {
-  (cell, body) = ("/versions/{version}/cells/drinks/north/jan", `{"revision":1}`)
-  match self {
-    :override => team.ann.post("{cell}/overrides", `{"units":1,"revision":1}`)
-    :lock => team.ann.put("{cell}/lock", body)
-    :release => team.ann.delete("{cell}/lock?revision=1")
-    :undo => team.ann.post("{cell}/undo", body)
-    :load => load(team.meg, "cola york 1", 1, version: version)
-    :carry_from => send_carry(team.ann, 1, Carry { from: version, into: 3 })
-    :carry_into => send_carry(team.ann, 1, Carry { from: 3, into: version })
-    :carry_of_family => send_carry(team.ann, 1, Carry { from: 3, into: version, family: "drinks" })
-  }
-}
-
 // Sends each kind of write five times, all at once. None may be answered within a second.
 fn expect_crowd_refused(team: Team, version: Int, expected: Str) -> Reply {
   replies = tasks.map_index(5 * Write.all.size, i => {
     (write, sent) = (Write.all[i % Write.all.size], Clock.now())
-    reply = write.send(team, version)
+    reply = write.send(team.sender_of(write), 1, version)
     expect Clock.now() - sent >= 1s
     expect refusal(reply) == if write is :carry_from { "409 carry_under_way" } else { expected }
     reply
@@ -2004,7 +1998,11 @@ test "whatever waits for a carry, directly or behind an approval, is answered an
     expected = if is_approving { "409 not_a_draft" } else { "409 carry_under_way" }
     replies = while_holding([stall], 5, lasts: long_carry, i => match i {
       0 => send_carry(team.cy, seen)
-      1 => if is_approving { team.stop(:approval, 3) } else { vic.get("/versions") }
+      1 => if is_approving {
+        decide(team.meg, "approve", 3, version: 2)
+      } else {
+        vic.get("/versions")
+      }
       2 => expect_crowd_refused(team, version, expected)
       3 => promptly(() => vic.get("/versions"))
       else => promptly(() => lock(sam, "cola/bath", 1))
@@ -2020,7 +2018,11 @@ test "a write that a carry holds up for less than a second gets its usual answer
     (team, seen) = add_long_carry()
     write = each(Write.all)
     replies = while_holding([stall_carries], 2, lasts: 1.8s, i => {
-      if i == 0 { send_carry(team.cy, seen) } else { write.send(team, 2) }
+      if i == 0 {
+        send_carry(team.cy, seen)
+      } else {
+        write.send(team.sender_of(write), 1, version: 2)
+      }
     })
 
     expect replies[0].0.status() == 200 and refusal(replies[1].0) == "409 stale_revision"
@@ -2075,41 +2077,31 @@ test "a carry's repeat that can't wait for the first is told so, and later gets 
 
 // ## What the database refuses, even from a route with a bug
 
-// Edits the grid as a route does, but with no checks. Returns whether the database took it.
-fn is_forced(cola_in_york: Int, total: Int, revision: Int) -> Bool {
-  with db.Pool = db.new_pool(), Db = test_db.of_scene() {
-    db.transaction(tx => {
-      tx.execute(db.unchecked("update grid set revision = {revision}, units = {total}"))
-      tx.execute(
-        db.unchecked(
-          "update forecast set units = {cola_in_york} where product = 'cola' and store = 'york'"
-        )
-      )
-    }) catch error.Error { status: 500, .. } {
-      return false
-    }
-  }
-
-  true
+// Edits the grid as a route does, but with no checks.
+fn raw_edit(cola_in_york: Int, total: Int, revision: Int) -> List<Sql> {
+  [
+    "update grid set revision = {revision}, units = {total}",
+    "update forecast set units = {cola_in_york} where product = 'cola' and store = 'york'",
+  ]
 }
 
 test "the database refuses a wrong total, a lost update, a moved lock and a late edit" {
   with_server(() => {
     (meg, ann) = (add_draft(), add_planner("ann"))
-    expect not is_forced(31, 100, revision: 2)
-    expect not is_forced(31, 101, revision: 1)
-    expect is_forced(31, 101, revision: 2)
+    expect forced(raw_edit(31, 100, revision: 2)) == "totals_are_right"
+    expect forced(raw_edit(31, 101, revision: 1)) == "edits_take_turns"
+    expect forced(raw_edit(31, 101, revision: 2)) == "saved"
 
     var revision = 2
     for cell in ["cola/york", "cola/north", "drinks/york", "drinks/north"] {
       expect lock(ann, cell, revision).status() == 200
-      expect not is_forced(32, 102, revision + 2)
+      expect forced(raw_edit(32, 102, revision + 2)) == "locked_numbers_stay"
       expect release(ann, cell, revision + 1).status() == 200
       revision += 2
     }
 
     expect decide(meg, "approve", revision).status() == 200
-    expect not is_forced(32, 102, revision + 1)
+    expect forced(raw_edit(32, 102, revision + 1)) == "only_drafts_change"
   })
 }
 
@@ -2119,7 +2111,10 @@ fn forced(statements: [Sql]) -> Text {
     db.transaction(tx => {
       for statement in statements { tx.execute(db.unchecked(statement)) }
     }) catch e {
-      return "{e.detail()}".trim_prefix("it broke the rule ")
+      why = "{e.detail()}"
+      rule = why.strip_prefix("it broke the rule ") else return why
+      expect e.status == 500  // Only a route with a bug could break one.
+      return rule
     }
   }
 
