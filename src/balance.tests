@@ -41,7 +41,7 @@ fn cells_of(a1: Int, a2: Int, b1: Int, b2: Int) -> List<(Cell, Int)> {
   ]
 }
 
-test "it balances whenever some numbers within the limits add up" (
+test "a grid balances whenever some numbers within the limits add up" (
   leaves: [Small; 4],
   limits: [(Small, Small, Bool); 9],
 ) {
@@ -68,7 +68,7 @@ test "stretching spreads what the leaves' limits can't hold over all of them" {
   expect slots.map((cell, each) => (cell, each.units)) == cells_of(50, 50, 50, 50)
 }
 
-test "it reaches any totals that some leaves add up to, and takes none below zero" (
+test "stretching reaches any totals that some leaves add up to, and takes none below zero" (
   wanted: [u32; 4],
   starts: [u32; 4],
 ) {

@@ -476,7 +476,7 @@ test "a lock and its release are recorded with their revisions" {
   })
 }
 
-test "a load can't move a locked number either" {
+test "a load can't move a locked number" {
   with_server(() => {
     (meg, ann) = (add_draft(), add_planner("ann"))
     expect meg.post("/products", entry_in("milk", "family", "drinks")).status() == 201
@@ -566,7 +566,7 @@ test "a new version has numbers of its own, and takes over once it's published" 
 
 const north_movers: Str = "/versions/1/regions/north/movers"
 
-test "whoever took a family away from its original comes before whoever brought it back" {
+test "the report puts whoever took a family away from its original before whoever brought it back" {
   with_server(() => {
     (meg, ann, bo) = (add_draft(), add_planner("ann"), add_planner("bo"))
     expect load(meg, "nuts york 9", 0, "snacks/north/jan").status() == 200
@@ -585,7 +585,7 @@ test "whoever took a family away from its original comes before whoever brought 
   })
 }
 
-test "periods don't cancel out, other regions don't count, and a tie names both" {
+test "in the report, periods don't cancel out, other regions don't count, and a tie names both" {
   with_server(() => {
     (meg, ann, bo) = (add_draft(), add_planner("ann"), add_planner("bo"))
     expect load(meg, "cola york 50", 0, "drinks/north/feb").status() == 200
@@ -636,7 +636,8 @@ fn add_cycles(new_rows: Str) -> Team {
   team
 }
 
-// The ticket's case 1.
+// In version 1, Ann raises cola from 200 to 300, and then Bob the total from 900 to 1,050. That
+// leaves revision 3.
 fn Team.override_totals(self, period: Str = "jan") {
   expect override_at(@ann, "cola/north", 300, 1, period, reason: "Heat").status() == 201
   expect override_at(@bob, "drinks/north", 1050, 2, period).status() == 201
@@ -683,7 +684,7 @@ test "a carry's preview gives each grid's totals, and saves nothing" {
   })
 }
 
-test "it lists the covered grids that have steps, by family and then period" {
+test "a carry's preview lists the covered grids that have steps, by family and then period" {
   with_server(() => {
     Team { meg, ann, cy, .. } = add_cycles(old_rows)
     for (cells, grid) in [
@@ -770,7 +771,7 @@ test "a carry asks for the same numbers, and the report has their authors" {
   })
 }
 
-test "or it carries the same changes, even from a published version and a planner who has left" {
+test "a carry makes the same changes, even from a published version and a planner who has left" {
   with_server(() => {
     team = add_cycles("100 150, 150 250")
     team.override_totals()
@@ -785,7 +786,8 @@ test "or it carries the same changes, even from a published version and a planne
   })
 }
 
-// The ticket's case 3.
+// In version 1, Ann locks cola in leeds at 100, and then Bob raises the total from 800 to 940. That
+// leaves revision 3.
 fn add_locked_cycles() -> Team {
   team = add_cycles("130 100, 200 200")
   expect lock(team.ann, "cola/leeds", 1).status() == 200
@@ -892,7 +894,7 @@ test "a skipped change is handed on, so a slip that was typed back changes nothi
   })
 }
 
-test "so is one that a lock was in the way of" {
+test "a change that a lock was in the way of is handed on" {
   with_server(() => {
     team = add_cycles("100 90, 270 270")
     expect lock(team.ann, "cola/leeds", 1).status() == 200
@@ -905,7 +907,7 @@ test "so is one that a lock was in the way of" {
   })
 }
 
-test "but not one that was undone" {
+test "an undone override's change isn't handed on" {
   with_server(() => {
     team = add_cycles("90 90, 270 270")
     expect override_at(team.ann, "drinks/north", 5, 1).status() == 201
@@ -942,7 +944,7 @@ test "a standing lock is put off until the lock in its way has been released" {
   })
 }
 
-test "but it's skipped if that one still stands" {
+test "a standing lock is skipped if the lock in its way stands too" {
   with_server(() => {
     team = add_nested_locks()
     expect skips(team.carry(each("number", "change"))) == `cola/leeds 2 "locks_in_the_way"`
@@ -1006,7 +1008,7 @@ test "a carry is refused if a covered grid has been added or edited since its pr
   })
 }
 
-test "other grids don't stop a carry, and aren't carried" {
+test "grids that a carry doesn't cover don't stop it, and aren't carried" {
   with_server(() => {
     team = add_cycles("100 150, 150 250")
     team.override_totals()
@@ -1115,7 +1117,9 @@ test "a carry that's too large changes nothing, and a part of it can still be ca
   })
 }
 
-// Case 4 and then a second lock, as they used to be recorded. That lock's time is out of order.
+// A grid as it was saved before locks had revisions. Cola in leeds was locked, the total was raised
+// from 800 to 940, and that lock was released. Then tea in york was locked, though its time is out
+// of order.
 const undated_records: List<Sql> = [
   "insert into account (name, role) values ('old', 'planner')",
   "insert into family values ('drinks', 'Drinks')",
@@ -1137,9 +1141,17 @@ const undated_records: List<Sql> = [
     """,
 ]
 
+// The migrations that came before the one that adds this column.
+fn migrations_before(column: Str) -> List<db.Step> {
+  steps = database.Migrations.steps
+  at = steps.find_where(
+    step => step.statement().with_placeholders().contains("add column {column} ")
+  )
+  copy steps[..at else panic("a migration adds that column")]
+}
+
 test "a version that was saved before locks had revisions can be carried from" {
-  before_lock_revisions = database.Migrations.steps[..40]
-  test_db.run(main, before_lock_revisions, inserts: undated_records, () => {
+  test_db.run(main, migrations_before("locked_revision"), inserts: undated_records, () => {
     (meg, cy) = (add_account("meg", "manager"), add_planner("cy"))
     team = Team { meg, ann: cy, bob: cy, cy }
     load_rows(meg, 2, "130 100, 200 200")
@@ -1335,7 +1347,7 @@ test "an undo can't move a number that's been locked since, until that's release
   })
 }
 
-test "nor can it take a total past the largest number, after a load" {
+test "an undo can't take a total past the largest number, after a load" {
   with_server(() => {
     team = add_team()
     load_rows(team.meg, 1, "1 -, - -")
@@ -1347,8 +1359,7 @@ test "nor can it take a total past the largest number, after a load" {
 }
 
 test "an override that was saved before undoing was added can't be undone, but the next can" {
-  before_undoing = database.Migrations.steps[..45]
-  test_db.run(main, before_undoing, inserts: undated_records, () => {
+  test_db.run(main, migrations_before("changed_revision"), inserts: undated_records, () => {
     cy = add_planner("cy")
     team = Team { meg: cy, ann: cy, bob: cy, cy }
     expect refusal(undo(cy, "drinks/north", 5)) == "409 cannot_undo"
@@ -1376,7 +1387,7 @@ test "after any history, the cells, the records and the report are the model's" 
   with_server(() => { _ = play(seed, 65) })
 }
 
-test "so they are after a long one, whose steps end in every way that they can" {
+test "a long history, whose steps end in every way that they can, matches the model" {
   set_time_limit(5m)
   with_server(() => {
     expect play(4, 520).keys().sorted().join(", ")
@@ -1584,7 +1595,7 @@ fn Stop.send(self, manager: TestClient, revision: Int, version: Int = 1) -> Repl
 }
 
 // Otherwise a stream of edits could keep it waiting for ever.
-test "no edit overtakes what's waiting to put an end to it" {
+test "no edit overtakes a stop that's waiting to rule it out" {
   with_server(() => {
     (meg, ann) = (add_draft(), add_planner("ann"))
     expect lock(ann, "tea/york", 1).status() == 200
@@ -1602,7 +1613,7 @@ test "no edit overtakes what's waiting to put an end to it" {
   })
 }
 
-test "nor does a load overtake an approval" {
+test "no load overtakes an approval that's waiting" {
   with_server(() => {
     meg = add_draft()
     replies = while_holding(["select from grid for update"], 3, i => match i {
@@ -1647,7 +1658,7 @@ test "a manager can't publish once their token is revoked, even if they'd begun 
   })
 }
 
-test "nor can any role read or write anything with a token that ended while they were asking" {
+test "no role reads or writes anything with a token that ended while they were asking" {
   with_server(() => {
     (meg, ann, vic) = (add_draft(), add_planner("ann"), add_account("vic", "viewer"))
     (client, id, method, path, body) = each(
@@ -1718,7 +1729,7 @@ test "of two carries at once from one preview, one is saved and the other is tol
   })
 }
 
-test "so it is if they go opposite ways" {
+test "of two carries at once in opposite directions, one is saved and the other is told" {
   with_server(() => {
     team = add_cycles(old_rows)
     team.override_totals()
@@ -1931,7 +1942,7 @@ test "overrides that wait for a carry don't stall a viewer" {
   })
 }
 
-test "nor do twenty stops that wait for one, and each gets its usual answer" {
+test "twenty stops that wait for a carry stall nobody, and each gets its usual answer" {
   set_time_limit(5m)
   with_server(() => {
     (team, seen) = add_long_carry()
@@ -2223,7 +2234,7 @@ test "the database keeps a lock from a program that has its rules checked early"
   })
 }
 
-test "whenever they're checked, an edit is only saved if its locks hold and its totals are right" {
+test "whenever the database checks its rules, an edit is only saved if its locks and totals hold" {
   with_server(() => {
     (meg, ann) = (add_draft(), add_planner("ann"))
     expect meg.post("/products", entry_in("milk", "family", "drinks")).status() == 201

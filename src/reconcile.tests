@@ -45,7 +45,7 @@ test "where locks cross, units shift beneath them if nothing else makes room" {
   expect stopped_by([product(0), store(0)], top, 39) == [product(0)]
 }
 
-test "the leaves that give those units up do so in proportion" {
+test "the leaves that give up units beneath crossing locks do so in proportion" {
   leaves = table_of([[30, 20, 40], [30, 30, 30], [30, 30, 30]])
   expect numbers_of(override(leaves, [product(0), store(0)], top, 120))
     == [60, 10, 20, 15, 0, 0, 15, 0, 0]
@@ -136,7 +136,7 @@ test "the free leaves take the whole change in proportion, and the others stay" 
   }
 }
 
-test "so they do beneath every total of a grid, around every pair of locks" {
+test "the free leaves take the change beneath every total of a grid, around every pair of locks" {
   leaves = table_of([[7, 1, 12], [3, 0, 5], [9, 4, 2]])
   cells = samples.cells_of(leaves)
   for i, first in cells {
@@ -151,7 +151,7 @@ test "so they do beneath every total of a grid, around every pair of locks" {
   }
 }
 
-test "the shortcut for that gives just the numbers that the search would" (
+test "the shortcut for free leaves gives just the numbers that the search would" (
   rows: [[(Digit, Digit)?; 4]; 4],
   locked: FewPicks,
   amount: u8,
@@ -220,7 +220,7 @@ test "the locked products and stores share a cut" {
     == [[40, 25, 25], [40, 25, 25], [10, 0, 0]]
 }
 
-test "they share it around gaps, without heaping it on any crossing" {
+test "a cut is shared around gaps, without heaping it on any crossing" {
   var leaves = table_of(List.filled(20, List.filled(30, 100)))
   for p in 0..15 { leaves.retain(each => each.cell() != leaf(p, p)) }
   rows = rows_after(leaves, first_locked(15, 20), 50_500)
@@ -232,7 +232,7 @@ test "they share it around gaps, without heaping it on any crossing" {
   for row in rows[15..] { expect row == List.filled(20, 70) + List.filled(10, 0) }
 }
 
-test "each gives in proportion to what it has outside the crossings" {
+test "each locked total gives in proportion to what it has outside the crossings" {
   leaves = table_of([[100, 100, 120], [100, 100, 40], [60, 180, 50]])
   locks = first_locked(2, 2)
   expect rows_after(leaves, locks, 720) == [[115, 145, 60], [105, 115, 20], [40, 120, 0]]
@@ -324,7 +324,9 @@ test "each locked product and store takes its share, wherever the grid allows it
 }
 
 // Up to eight parts may each be rounded the other way, and so may the leaf itself.
-test "where it does, the order of the codes only decides the rounding" (seed: u64) {
+test "where a grid allows the shares, the order of the codes only decides the rounding" (
+  seed: u64,
+) {
   with_drawn_shifts(seed, 1000, (leaves, locks, units) => {
     if not judge.allows_shares(leaves, locks, units) { return }
     backwards = override(leaves.reversed(), locks.reversed(), top, units).reversed()
@@ -366,7 +368,7 @@ test "an override is refused only if no numbers fit, and names only locks in the
   expect_as_the_model(leaves, locks, cells[(aim else 0) % cells.size], units)
 }
 
-test "that holds for every set of locks on a small grid" {
+test "refusals are right for every set of locks on a small grid" {
   leaves = table_of([[1, 2], [1, 0]])
   cells = samples.cells_of(leaves)
   for chosen in 0..1 << cells.size {
@@ -377,7 +379,7 @@ test "that holds for every set of locks on a small grid" {
 
 // The model tries every way to share out a total, so this grid's is kept small. Each cell has its
 // own chance of a lock, so that many of them cross.
-test "that holds for a grid of four products" (seed: u64, units: Amount) {
+test "refusals are right for a grid of four products" (seed: u64, units: Amount) {
   var rng = random.new(seed), leaves = table_of(List.filled(4, [0, 0, 0]))
   for _ in 0..rng.below(5) { _ = leaves.remove(rng.below(leaves.size)) }
   for _ in 0..3 + rng.below(4) { leaves[rng.below(leaves.size)].units += 1 }

@@ -44,6 +44,9 @@ test "every cell is within one unit of its exact share" (rows: [[Small?; 5]; 4],
   )
 }
 
-test "so is every cell of a grid with large numbers" (rows: [[Units; 3]; 3], total: Units) {
+test "every cell is within one unit of its share, even with large numbers" (
+  rows: [[Units; 3]; 3],
+  total: Units,
+) {
   expect_fair(table_of(rows.map(row => copy row[..])), total)
 }

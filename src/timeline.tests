@@ -83,7 +83,7 @@ test "with one load, the overrides have their places whatever the times" (
   for i, step in past.steps { expect step.action is not :override(..) or steps[i] == step }
 }
 
-test "they keep those places when later overrides are undone" (
+test "with one load, the overrides keep their places when later ones are undone" (
   seed: u64,
   times: [u8; 22],
   dated_from: u8,
