@@ -1,43 +1,41 @@
 // These tests run the real server beside an empty database, on a simulated network and clock.
-import json
 import keys { FakeKeys }
 import sim
 import sql
 import tasks
 import server/access_test { Customer }
-import server/db { Schema }
-import server/scenarios { Reply, TestClient, anonymous, as_user }
+import server/db
+import server/scenarios { Reply, TestClient, anonymous }
 import server/test_db
 import ./history
+import ./scenes/fixtures {
+  Team, add_account, add_cycles, add_draft, add_hierarchies, add_locked_cycles, add_planner,
+  add_team, load_rows, old_rows,
+}
+import ./scenes/requests {
+  Carry, add_version, admin, admin_token, decide, entry, entry_in, listed, load, load_of, lock,
+  new_account, north_movers, override_at, path_to, preview_at, preview_carry, refusal, release,
+  send_carry, skips, spring_forecasts, statuses, undo, units_of, with_token,
+}
 
 with scenarios
-
-const admin_token: Str = "the admin's token for tests"
 
 // The test database accepts any client, so its password is empty.
 with Keys, KeyChecks =
   FakeKeys.with_keys([("DATABASE_URL", "".bytes), ("ADMIN_TOKEN", admin_token.bytes)])
 
-fn with_server(scene: fn()) { test_db.run(main, database.Migrations.steps, scene) }
+pub fn with_server(scene: fn()) { test_db.run(main, database.Migrations.steps, scene) }
 
-// The status of a refusal, and the code that tells a client why.
-fn refusal(reply: Reply) -> Text { "{reply.status()} {reply.text_at("code")}" }
+// The server starts on a database that an older build left, from before this column was added.
+pub fn with_upgraded_server(column: Str, rows: [Sql], scene: fn()) {
+  steps = database.Migrations.steps
+  at = steps.find_where(
+    step => step.statement().with_placeholders().contains("add column {column} ")
+  )
+  test_db.run(main, steps[..at else panic("a migration adds that column")], inserts: rows, scene)
+}
 
 // ## Accounts
-
-fn with_token(name: Str, token: Str) -> TestClient {
-  as_user(name).with_header("authorization", "Bearer {token}")
-}
-
-fn admin() -> TestClient { with_token("admin", admin_token) }
-
-fn new_account(name: Str, role: Str) -> Text {
-  json.object().put("name", name).put("role", role).finish()
-}
-
-fn add_account(name: Str, role: Str) -> TestClient {
-  with_token(name, admin().post("/accounts", new_account(name, role)).text_at("token"))
-}
 
 test "only the admin adds accounts" {
   with_server(() => {
@@ -84,34 +82,6 @@ test "the admin gives regions to planners, and to nobody else" {
 
 // ## Hierarchies
 
-fn entry(code: Str) -> Text {
-  json.object().put("code", code).put("name", "The {code}").finish()
-}
-
-fn entry_in(code: Str, level: Str, group: Str) -> Text {
-  json.object().put("code", code).put("name", "The {code}").put(level, group).finish()
-}
-
-// Returns the manager who added them.
-fn add_hierarchies() -> TestClient {
-  meg = add_account("meg", "manager")
-  for (family, products) in [("drinks", "cola tea"), ("snacks", "nuts")] {
-    expect meg.post("/families", entry(family)).status() == 201
-    for product in products.words() {
-      expect meg.post("/products", entry_in(product, "family", family)).status() == 201
-    }
-  }
-
-  for (region, stores) in [("north", "leeds york"), ("south", "bath")] {
-    expect meg.post("/regions", entry(region)).status() == 201
-    for store in stores.words() {
-      expect meg.post("/stores", entry_in(store, "region", region)).status() == 201
-    }
-  }
-
-  meg
-}
-
 test "managers build the hierarchies, and viewers read them" {
   with_server(() => {
     (_, vic) = (add_hierarchies(), add_account("vic", "viewer"))
@@ -149,10 +119,6 @@ test "a hierarchy has two levels, and a code names one thing in it" {
 
 // ## Versions
 
-fn add_version(client: TestClient, name: Str) -> Reply {
-  client.post("/versions", json.object().put("name", name).finish())
-}
-
 test "a manager starts a version, as a draft" {
   with_server(() => {
     (meg, ann) = (add_account("meg", "manager"), add_account("ann", "planner"))
@@ -166,50 +132,6 @@ test "a manager starts a version, as a draft" {
 }
 
 // ## Forecasts
-
-data TestLeaf is json.Json { product: Text, store: Text, units: Int }
-
-// `cells` is like "cola leeds 10, tea york 40".
-fn load_of(cells: Str, revision: Int = 0, grid: Str = "drinks/north/jan") -> Text {
-  [family, region, period] = grid.split('/').list() else panic("a grid has three names")
-  leaves = cells.split(',').map(cell => {
-    [product, store, units] = cell.words().list() else panic("a cell has three words")
-    TestLeaf { product, store, units: units.to_int() else panic("units are a number") }
-  })
-
-  json.object()
-    .put("family", family)
-    .put("region", region)
-    .put("period", period)
-    .put("revision", revision)
-    .put("cells", leaves)
-    .finish()
-}
-
-const spring_forecasts: Str = "/versions/1/forecasts"
-
-fn load(
-  client: TestClient,
-  cells: Str,
-  revision: Int = 0,
-  grid: Str = "drinks/north/jan",
-  version: Int = 1,
-) -> Reply {
-  client.post("/versions/{version}/forecasts", load_of(cells, revision, grid))
-}
-
-// Starts version 1, with drinks in the north in January at revision 1. Returns its manager.
-//
-//             leeds  york
-//     cola       10    30
-//     tea        20    40
-fn add_draft() -> TestClient {
-  meg = add_hierarchies()
-  expect add_version(meg, "Spring").status() == 201
-  cells = "cola leeds 10, cola york 30, tea leeds 20, tea york 40"
-  expect load(meg, cells).int_at("revision") == 1
-  meg
-}
 
 test "a manager loads forecasts, and adds to them or corrects them" {
   with_server(() => {
@@ -247,22 +169,6 @@ test "a load that's wrong or out of date saves nothing" {
 
 // ## Cells
 
-// `cell` is like "cola/north".
-fn path_to(cell: Str, period: Str = "jan", version: Int = 1) -> Text {
-  "/versions/{version}/cells/{cell}/{period}"
-}
-
-// A list of cells, as in "cola/north 40, cola/leeds 10", with the fields that are asked for.
-fn listed(reply: Reply, list: Str, fields: [Str]) -> Text {
-  List
-    .filled_by(reply.int_at("{list}.size"), i => {
-      (item, place) = (reply.text_at("{list}.{i}.item"), reply.text_at("{list}.{i}.place"))
-      values = fields.map(field => " " + reply.json_at("{list}.{i}.{field}")).join("")
-      "{item}/{place}{values}"
-    })
-    .join(", ")
-}
-
 test "a cell at any level is shown with the cells beneath it" {
   with_server(() => {
     (_, vic) = (add_draft(), add_account("vic", "viewer"))
@@ -295,40 +201,6 @@ test "a cell with no forecast isn't found" {
 }
 
 // ## Overrides
-
-fn add_planner(name: Str, region: Str = "north") -> TestClient {
-  added = admin().post("/accounts", new_account(name, "planner"))
-  expect admin().put("/accounts/{added.int_at("id")}/regions/{region}", "").status() == 204
-  with_token(name, added.text_at("token"))
-}
-
-fn preview_at(
-  client: TestClient,
-  cell: Str,
-  units: Int,
-  period: Str = "jan",
-  version: Int = 1,
-) -> Reply {
-  client.get("{path_to(cell, period, version)}/preview?units={units}")
-}
-
-fn override_at(
-  client: TestClient,
-  cell: Str,
-  units: Int,
-  revision: Int,
-  period: Str = "jan",
-  version: Int = 1,
-  reason: Str? = none,
-) -> Reply {
-  var body = json.object().put("units", units).put("revision", revision)
-  if reason is some(text) { body = body.put("reason", text) }
-  client.post("{path_to(cell, period, version)}/overrides", body.finish())
-}
-
-fn units_of(client: TestClient, cell: Str, period: Str = "jan", version: Int = 1) -> Int {
-  client.get(path_to(cell, period, version)).int_at("cell.units")
-}
 
 test "an override does what its preview showed, and is recorded" {
   with_server(() => {
@@ -398,28 +270,6 @@ test "a load adds cells to an overridden grid, but can't undo the override" {
 }
 
 // ## Locks
-
-fn naming(revision: Int) -> Text { json.object().put("revision", revision).finish() }
-
-fn lock(
-  client: TestClient,
-  cell: Str,
-  revision: Int,
-  period: Str = "jan",
-  version: Int = 1,
-) -> Reply {
-  client.put("{path_to(cell, period, version)}/lock", naming(revision))
-}
-
-fn release(
-  client: TestClient,
-  cell: Str,
-  revision: Int,
-  period: Str = "jan",
-  version: Int = 1,
-) -> Reply {
-  client.delete("{path_to(cell, period, version)}/lock?revision={revision}")
-}
 
 test "an override goes around the locks, or is refused and names those in the way" {
   with_server(() => {
@@ -491,11 +341,6 @@ test "a load can't move a locked number" {
 
 // ## Approvals
 
-fn decide(client: TestClient, action: Str, revision: Int, version: Int = 1) -> Reply {
-  body = json.object().put("action", action).put("revision", revision).finish()
-  client.post("/versions/{version}/approvals", body)
-}
-
 test "a manager approves what they've seen, and then publishes it" {
   with_server(() => {
     (meg, ann) = (add_draft(), add_planner("ann"))
@@ -564,8 +409,6 @@ test "a new version has numbers of its own, and takes over once it's published" 
 
 // ## Who moved a family furthest
 
-const north_movers: Str = "/versions/1/regions/north/movers"
-
 test "the report puts whoever took a family away from its original before whoever brought it back" {
   with_server(() => {
     (meg, ann, bo) = (add_draft(), add_planner("ann"), add_planner("bo"))
@@ -605,69 +448,6 @@ test "in the report, periods don't cancel out, other regions don't count, and a 
 }
 
 // ## Carrying
-
-// Cy carries from version 1 into version 2, unless a test says otherwise.
-type Team { meg: TestClient, ann: TestClient, bob: TestClient, cy: TestClient }
-
-// `rows` has cola's numbers and then tea's, in leeds and then york. A dash has no forecast.
-fn load_rows(meg: TestClient, version: Int, rows: Str, period: Str = "jan", revision: Int = 0) {
-  numbers = rows.replace(",", "").words().list()
-  var cells = List<Text>()
-  for i, cell in ["cola leeds", "cola york", "tea leeds", "tea york"] {
-    if numbers[i] != "-" { cells.push("{cell} {numbers[i]}") }
-  }
-
-  expect load(meg, cells.join(", "), revision, "drinks/north/{period}", version).status() == 200
-}
-
-const old_rows: Str = "100 100, 300 300"
-
-fn add_team() -> Team {
-  meg = add_hierarchies()
-  for name in ["Spring", "Summer", "Autumn"] { expect add_version(meg, name).status() == 201 }
-
-  Team { meg, ann: add_planner("ann"), bob: add_planner("bob"), cy: add_planner("cy") }
-}
-
-fn add_cycles(new_rows: Str) -> Team {
-  team = add_team()
-  load_rows(team.meg, 1, old_rows)
-  load_rows(team.meg, 2, new_rows)
-  team
-}
-
-// In version 1, Ann raises cola from 200 to 300, and then Bob the total from 900 to 1,050. That
-// leaves revision 3.
-fn Team.override_totals(self, period: Str = "jan") {
-  expect override_at(@ann, "cola/north", 300, 1, period, reason: "Heat").status() == 201
-  expect override_at(@bob, "drinks/north", 1050, 2, period).status() == 201
-}
-
-// What a carry or its preview asks for.
-data Carry {
-  keep: Text = "number",
-  from: Int = 1,
-  into: Int = 2,
-  region: Text = "north",
-  family: Text? = none,
-  period: Text? = none,
-}
-
-fn Carry.path(self) -> Text { "/versions/{@into}/regions/{@region}/carry" }
-
-fn preview_carry(client: TestClient, asked: Carry = Carry {}) -> Reply {
-  var path = "{asked.path()}?from={asked.from}&keep={asked.keep}"
-  if asked.family is some(code) { path.add("&family={code}") }
-  if asked.period is some(code) { path.add("&period={code}") }
-  client.get(path)
-}
-
-fn send_carry(client: TestClient, revision: Int, asked: Carry = Carry {}) -> Reply {
-  var body = json.object().put("from", asked.from).put("keep", asked.keep).put("revision", revision)
-  if asked.family is some(code) { body = body.put("family", code) }
-  if asked.period is some(code) { body = body.put("period", code) }
-  client.post(asked.path(), body.finish())
-}
 
 test "a carry's preview gives each grid's totals, and saves nothing" {
   with_server(() => {
@@ -713,47 +493,6 @@ test "a carry's preview lists the covered grids that have steps, by family and t
   })
 }
 
-fn statuses(reply: Reply) -> Text {
-  List
-    .filled_by(reply.int_at("grids.size"), i => {
-      ["family", "period", "status"].map(field => reply.text_at("grids.{i}.{field}")).join(" ")
-    })
-    .join(", ")
-}
-
-// Previews a carry and then makes it, which has to do what the preview said.
-fn Team.carry(self, keep: Str, from: Int = 1, into: Int = 2) -> Reply {
-  source = @cy.get("/versions/{from}").body
-  asked = Carry { keep, from, into }
-  preview = preview_carry(@cy, asked)
-  reply = send_carry(@cy, preview.int_at("revision"), asked)
-  expect reply.status() == 200 and reply.json_at("grids") == preview.json_at("grids")
-  expect @cy.get("/versions/{from}").body == source
-  reply
-}
-
-// A grid's numbers, as `load_rows` takes them.
-fn Team.rows(self, version: Int = 2, period: Str = "jan") -> Text {
-  ["cola", "tea"]
-    .map(
-      product => ["leeds", "york"]
-        .map(store => {
-          reply = @cy.get(path_to("{product}/{store}", period, version))
-          if reply.status() == 404 { "-" } else { reply.json_at("cell.units") }
-        })
-        .join(" ")
-    )
-    .join(", ")
-}
-
-fn Team.overrides(self, version: Int = 2) -> Text {
-  listed(@cy.get("/versions/{version}/overrides"), "items", ["before", "after", "planner"])
-}
-
-fn Team.locks(self, version: Int = 2) -> Text {
-  listed(@cy.get("/versions/{version}/locks"), "items", ["units", "locked_by"])
-}
-
 test "a carry asks for the same numbers, and the report has their authors" {
   with_server(() => {
     team = add_cycles("100 150, 150 250")
@@ -784,15 +523,6 @@ test "a carry makes the same changes, even from a published version and a planne
     expect team.rows() == "168 252, 180 300"
     expect team.overrides() == `cola/north 250 350 "ann", drinks/north 750 900 "bob"`
   })
-}
-
-// In version 1, Ann locks cola in leeds at 100, and then Bob raises the total from 800 to 940. That
-// leaves revision 3.
-fn add_locked_cycles() -> Team {
-  team = add_cycles("130 100, 200 200")
-  expect lock(team.ann, "cola/leeds", 1).status() == 200
-  expect override_at(team.bob, "drinks/north", 940, 2).status() == 201
-  team
 }
 
 test "a standing lock is carried with its number" {
@@ -866,8 +596,6 @@ test "a carry skips a lock whole if its override is refused" {
     expect team.locks() == `cola/leeds 100 "ann"`
   })
 }
-
-fn skips(reply: Reply) -> Text { listed(reply, "grids.0.skipped", ["id", "code"]) }
 
 test "a skipped change is handed on, so a slip that was typed back changes nothing" {
   with_server(() => {
@@ -981,11 +709,6 @@ test "a carry leaves alone a grid that's missing or edited, so nothing is carrie
         + `{"family":"drinks","period":"2027-05","status":"already_edited"}]`
     expect team.cy.get("/versions/2/forecasts").body == before
   })
-}
-
-// The revision that a carry would have to name now.
-fn Team.previewed(self, asked: Carry = Carry {}) -> Int {
-  preview_carry(@cy, asked).int_at("revision")
 }
 
 test "a carry is refused if a covered grid has been added or edited since its preview" {
@@ -1141,17 +864,8 @@ const undated_records: List<Sql> = [
     """,
 ]
 
-// The migrations that came before the one that adds this column.
-fn migrations_before(column: Str) -> List<db.Step> {
-  steps = database.Migrations.steps
-  at = steps.find_where(
-    step => step.statement().with_placeholders().contains("add column {column} ")
-  )
-  copy steps[..at else panic("a migration adds that column")]
-}
-
 test "a version that was saved before locks had revisions can be carried from" {
-  test_db.run(main, migrations_before("locked_revision"), inserts: undated_records, () => {
+  with_upgraded_server("locked_revision", undated_records, () => {
     (meg, cy) = (add_account("meg", "manager"), add_planner("cy"))
     team = Team { meg, ann: cy, bob: cy, cy }
     load_rows(meg, 2, "130 100, 200 200")
@@ -1163,20 +877,6 @@ test "a version that was saved before locks had revisions can be carried from" {
 }
 
 // ## Undoing
-
-fn undo(
-  client: TestClient,
-  cell: Str,
-  revision: Int,
-  period: Str = "jan",
-  version: Int = 1,
-) -> Reply {
-  client.post("{path_to(cell, period, version)}/undo", naming(revision))
-}
-
-fn Team.undoers(self) -> Text {
-  listed(@cy.get("/versions/1/overrides"), "items", ["before", "after", "planner", "undone_by"])
-}
 
 // Ann types 5 for 500. Returns the grid's cells as they were loaded.
 fn Team.mistype(self) -> Text {
@@ -1359,7 +1059,7 @@ test "an undo can't take a total past the largest number, after a load" {
 }
 
 test "an override that was saved before undoing was added can't be undone, but the next can" {
-  test_db.run(main, migrations_before("changed_revision"), inserts: undated_records, () => {
+  with_upgraded_server("changed_revision", undated_records, () => {
     cy = add_planner("cy")
     team = Team { meg: cy, ann: cy, bob: cy, cy }
     expect refusal(undo(cy, "drinks/north", 5)) == "409 cannot_undo"
