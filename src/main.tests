@@ -1,11 +1,10 @@
 // These tests run the real server beside an empty database, on a simulated network and clock.
-import keys { FakeKeys }
 import sim
 import sql
 import tasks
 import server/access_test { Customer }
 import server/db
-import server/scenarios { Reply, TestClient, anonymous }
+import server/scenarios { Reply, TestClient }
 import server/test_db
 import ./history
 import ./scenes/fixtures {
@@ -13,439 +12,12 @@ import ./scenes/fixtures {
   add_team, load_rows, old_rows,
 }
 import ./scenes/requests {
-  Carry, add_version, admin, admin_token, decide, entry, entry_in, listed, load, load_of, lock,
-  new_account, north_movers, override_at, path_to, preview_at, preview_carry, refusal, release,
-  send_carry, skips, spring_forecasts, statuses, undo, units_of, with_token,
+  Carry, add_version, admin, decide, entry, entry_in, listed, load, load_of, lock, north_movers,
+  override_at, path_to, preview_at, preview_carry, refusal, release, send_carry, skips,
+  spring_forecasts, statuses, undo, units_of,
 }
 
-with scenarios
-
-// The test database accepts any client, so its password is empty.
-with Keys, KeyChecks =
-  FakeKeys.with_keys([("DATABASE_URL", "".bytes), ("ADMIN_TOKEN", admin_token.bytes)])
-
-pub fn with_server(scene: fn()) { test_db.run(main, database.Migrations.steps, scene) }
-
-// The server starts on a database that an older build left, from before this column was added.
-pub fn with_upgraded_server(column: Str, rows: [Sql], scene: fn()) {
-  steps = database.Migrations.steps
-  at = steps.find_where(
-    step => step.statement().with_placeholders().contains("add column {column} ")
-  )
-  test_db.run(main, steps[..at else panic("a migration adds that column")], inserts: rows, scene)
-}
-
-// ## Accounts
-
-test "only the admin adds accounts" {
-  with_server(() => {
-    body = new_account("bo", "planner")
-    expect anonymous().post("/accounts", body).status() == 401
-    expect with_token("guess", "a token that nobody was given").post("/accounts", body).status()
-      == 401
-    expect refusal(add_account("meg", "manager").post("/accounts", body)) == "403 wrong_role"
-    expect admin().post("/accounts", body).status() == 201
-    expect refusal(admin().post("/accounts", body)) == "409 name_taken"
-    expect admin().post("/accounts", new_account("root", "admin")).status() == 400
-  })
-}
-
-test "a token stops working once it's replaced or revoked" {
-  with_server(() => {
-    first = add_account("vic", "viewer")
-    expect first.post("/accounts/2/token", "").status() == 403
-    second = with_token("vic", admin().post("/accounts/2/token", "").text_at("token"))
-    expect first.get("/regions").status() == 401 and second.get("/regions").status() == 200
-    expect admin().delete("/accounts/2/token").status() == 204
-    expect second.get("/regions").status() == 401
-    expect admin().post("/accounts/1/token", "").status() == 404
-  })
-}
-
-test "the admin gives regions to planners, and to nobody else" {
-  with_server(() => {
-    (meg, ann) = (add_hierarchies(), add_account("ann", "planner"))
-    for region in ["south", "north", "north"] {
-      expect admin().put("/accounts/3/regions/{region}", "").status() == 204
-    }
-
-    expect admin().get("/accounts").json_at("items.1.regions") == `["north","south"]`
-    expect admin().delete("/accounts/3/regions/south").status() == 204
-    expect admin().get("/accounts").json_at("items.1.regions") == `["north"]`
-
-    expect refusal(admin().put("/accounts/2/regions/north", "")) == "409 not_a_planner"
-    expect admin().put("/accounts/3/regions/york", "").status() == 404
-    expect ann.put("/accounts/3/regions/south", "").status() == 403
-    expect meg.put("/accounts/3/regions/south", "").status() == 403
-  })
-}
-
-// ## Hierarchies
-
-test "managers build the hierarchies, and viewers read them" {
-  with_server(() => {
-    (_, vic) = (add_hierarchies(), add_account("vic", "viewer"))
-    expect vic.get("/families").int_at("items.size") == 2
-    expect vic.get("/regions").text_at("items.1.name") == "The south"
-    expect vic.get("/products").int_at("items.size") == 3
-    expect vic.get("/products?family=snacks").json_at("items")
-      == `[{"code":"nuts","name":"The nuts","family":"snacks"}]`
-    expect vic.get("/stores?region=north").text_at("items.1.code") == "york"
-    expect refusal(vic.post("/families", entry("toys"))) == "403 wrong_role"
-  })
-}
-
-test "a hierarchy has two levels, and a code names one thing in it" {
-  with_server(() => {
-    meg = add_hierarchies()
-    expect refusal(meg.post("/products", entry_in("diet", "family", "cola")))
-      == "400 unknown_family"
-    expect refusal(meg.post("/stores", entry_in("hull", "region", "east"))) == "400 unknown_region"
-    expect refusal(meg.post("/families", entry("cola"))) == "409 code_taken"
-    expect refusal(meg.post("/products", entry_in("snacks", "family", "drinks")))
-      == "409 code_taken"
-    expect refusal(meg.post("/regions", entry("york"))) == "409 code_taken"
-    expect refusal(meg.post("/stores", entry_in("south", "region", "north"))) == "409 code_taken"
-    expect meg.post("/stores", entry_in("cola", "region", "north")).status() == 201
-
-    statuses = simulate(only: [], () => tasks.map_index(2, i => {
-      if i == 0 { return meg.post("/families", entry("gum")).status() }
-      meg.post("/products", entry_in("gum", "family", "snacks")).status()
-    }))
-
-    expect statuses.sorted() == [201, 409]
-  })
-}
-
-// ## Versions
-
-test "a manager starts a version, as a draft" {
-  with_server(() => {
-    (meg, ann) = (add_account("meg", "manager"), add_account("ann", "planner"))
-    expect add_version(meg, "Spring").int_at("id") == 1
-    expect refusal(add_version(meg, "Spring")) == "409 name_taken"
-    expect refusal(add_version(ann, "Summer")) == "403 wrong_role"
-    expect ann.get("/versions/1").text_at("state") == "draft"
-    expect ann.get("/versions").int_at("items.size") == 1
-    expect ann.get("/versions/2").status() == 404
-  })
-}
-
-// ## Forecasts
-
-test "a manager loads forecasts, and adds to them or corrects them" {
-  with_server(() => {
-    meg = add_draft()
-    expect load(meg, "cola bath 5", 0, "drinks/south/jan").status() == 200
-    expect load(meg, "cola bath 7, tea bath 1", 1, "drinks/south/jan").status() == 200
-    expect meg.get(spring_forecasts).int_at("items.0.units") == 100
-    expect meg.get("{spring_forecasts}?region=south&family=drinks&period=jan").json_at("items")
-      == `[{"family":"drinks","region":"south","period":"jan","revision":2,"original":8,"units":8}]`
-  })
-}
-
-test "a load that's wrong or out of date saves nothing" {
-  with_server(() => {
-    meg = add_draft()
-    before = meg.get(spring_forecasts).body
-    for (body, expected) in [
-      (load_of("cola leeds 1"), "409 stale_revision"),
-      (load_of("cola leeds 1", 1, "drinks/north/feb"), "409 stale_revision"),
-      (load_of("nuts leeds 1", 1), "400 unknown_product"),
-      (load_of("cola bath 1", 1), "400 unknown_store"),
-      (load_of("cola leeds 1", 0, "toys/north/jan"), "400 unknown_product"),
-      (load_of("cola leeds 1, cola leeds 2", 1), "400 repeated_cell"),
-      (load_of("cola leeds 1000000000000", 1), "409 too_large"),
-    ] {
-      expect refusal(meg.post(spring_forecasts, body)) == expected
-    }
-
-    expect load(meg, "cola leeds -1", 1).status() == 400
-    expect load(meg, "cola leeds 1", version: 2).status() == 404
-    expect load(add_account("ann", "planner"), "cola leeds 1", 1).status() == 403
-    expect meg.get(spring_forecasts).body == before
-  })
-}
-
-// ## Cells
-
-test "a cell at any level is shown with the cells beneath it" {
-  with_server(() => {
-    (_, vic) = (add_draft(), add_account("vic", "viewer"))
-    whole = vic.get(path_to("drinks/north"))
-    expect whole.int_at("cell.units") == 100 and whole.int_at("revision") == 1
-    expect listed(whole, "beneath", ["units"])
-      == "cola/north 40, drinks/leeds 30, cola/leeds 10, drinks/york 70, cola/york 30, "
-        + "tea/north 60, tea/leeds 20, tea/york 40"
-
-    expect listed(vic.get(path_to("tea/north")), "beneath", ["units"])
-      == "tea/leeds 20, tea/york 40"
-    expect listed(vic.get(path_to("drinks/york")), "beneath", ["units"])
-      == "cola/york 30, tea/york 40"
-    expect vic.get(path_to("tea/york")).json_at("beneath") == "[]"
-    expect anonymous().get(path_to("tea/york")).status() == 401
-  })
-}
-
-test "a cell with no forecast isn't found" {
-  with_server(() => {
-    meg = add_draft()
-    expect load(meg, "cola york 5", 0, "drinks/north/feb").status() == 200
-    expect meg.get(path_to("cola/north", "feb")).status() == 200
-    for cell in ["tea/north", "drinks/leeds", "nuts/york", "cola/south", "gum/york", "cola/hull"] {
-      expect meg.get(path_to(cell, "feb")).status() == 404
-    }
-
-    expect meg.get(path_to("cola/york", version: 2)).status() == 404
-  })
-}
-
-// ## Overrides
-
-test "an override does what its preview showed, and is recorded" {
-  with_server(() => {
-    (_, ann) = (add_draft(), add_planner("ann"))
-    preview = preview_at(ann, "cola/north", 60)
-    expect listed(preview, "changes", ["before", "after"])
-      == "drinks/north 100 120, cola/north 40 60, "
-        + "drinks/leeds 30 35, cola/leeds 10 15, drinks/york 70 85, cola/york 30 45"
-    expect preview.int_at("revision") == 1 and units_of(ann, "cola/north") == 40
-
-    made = override_at(ann, "cola/north", 60, 1, reason: "Heat")
-    expect made.status() == 201 and made.int_at("revision") == 2
-    expect made.json_at("changes") == preview.json_at("changes")
-    expect listed(ann.get(path_to("drinks/york")), "beneath", ["original", "units"])
-      == "cola/york 30 45, tea/york 40 40"
-    expect ann.get(spring_forecasts).int_at("items.0.units") == 120
-
-    records = ann.get("/versions/1/overrides?region=north")
-    expect listed(records, "items", ["before", "after", "planner", "reason"])
-      == `cola/north 40 60 "ann" "Heat"`
-    expect ann.get("/versions/1/overrides?region=south").int_at("items.size") == 0
-  })
-}
-
-test "only a region's planners preview or override its cells" {
-  with_server(() => {
-    (meg, ann, sam) = (add_draft(), add_planner("ann"), add_planner("sam", "south"))
-    expect admin().delete("/accounts/3/regions/north").status() == 204
-    for (client, expected) in [
-      (ann, "403 not_your_region"),
-      (sam, "403 not_your_region"),
-      (meg, "403 wrong_role"),
-      (admin(), "403 wrong_role"),
-      (add_account("vic", "viewer"), "403 wrong_role"),
-    ] {
-      expect refusal(preview_at(client, "cola/york", 1)) == expected
-      expect refusal(override_at(client, "drinks/north", 1, 1)) == expected
-    }
-  })
-}
-
-test "an override from an old revision, or of a bad number, changes nothing" {
-  with_server(() => {
-    (_, ann, bo) = (add_draft(), add_planner("ann"), add_planner("bo"))
-    expect override_at(ann, "cola/york", 50, 1).status() == 201
-    expect refusal(override_at(bo, "drinks/north", 10, 1)) == "409 stale_revision"
-    expect refusal(override_at(bo, "tea/york", 1_000_000_000_000, 2)) == "409 too_large"
-    for body in [`{"units":-1,"revision":2}`, `{"units":1.5,"revision":2}`, `{"units":1}`] {
-      expect bo.post("{path_to("tea/york")}/overrides", body).status() == 400
-    }
-
-    expect override_at(bo, "nuts/york", 5, 2).status() == 404
-    expect units_of(bo, "drinks/north") == 120
-  })
-}
-
-test "a load adds cells to an overridden grid, but can't undo the override" {
-  with_server(() => {
-    (meg, ann) = (add_draft(), add_planner("ann"))
-    expect meg.post("/products", entry_in("milk", "family", "drinks")).status() == 201
-    expect override_at(ann, "cola/york", 50, 1).status() == 201
-    expect refusal(load(meg, "cola york 31", 2)) == "409 originals_are_final"
-    expect load(meg, "cola york 30, milk york 5", 2).status() == 200
-    expect listed(ann.get(path_to("drinks/york")), "beneath", ["original", "units"])
-      == "cola/york 30 50, milk/york 5 5, tea/york 40 40"
-  })
-}
-
-// ## Locks
-
-test "an override goes around the locks, or is refused and names those in the way" {
-  with_server(() => {
-    (_, ann, bo) = (add_draft(), add_planner("ann"), add_planner("bo"))
-    expect lock(ann, "cola/north", 1).int_at("revision") == 2
-    expect lock(bo, "tea/york", 2).int_at("revision") == 3
-    expect override_at(ann, "drinks/north", 130, 3).status() == 201
-    expect listed(ann.get(path_to("tea/north")), "beneath", ["units", "locked"])
-      == "tea/leeds 50 false, tea/york 40 true"
-
-    refused = override_at(ann, "drinks/north", 79, 4)
-    expect refusal(refused) == "409 locks_in_the_way"
-    expect listed(refused, "locks", ["units", "locked_by"])
-      == `cola/north 40 "ann", tea/york 40 "bo"`
-    expect preview_at(ann, "drinks/north", 79).body == refused.body
-    expect listed(override_at(ann, "cola/york", 1, 4), "locks", []) == "cola/north"
-    expect units_of(ann, "drinks/north") == 130
-
-    expect release(ann, "tea/york", 4).int_at("revision") == 5
-    expect override_at(ann, "drinks/north", 79, 5).status() == 201
-    expect units_of(ann, "cola/north") == 40
-    records = bo.get("/versions/1/locks")
-    expect listed(records, "items", ["units", "locked_by"])
-      == `cola/north 40 "ann", tea/york 40 "bo"`
-    expect records.text_at("items.1.released_by") == "ann"
-  })
-}
-
-test "a lock is only set or released by a region's planner who has seen the latest numbers" {
-  with_server(() => {
-    (meg, ann, sam) = (add_draft(), add_planner("ann"), add_planner("sam", "south"))
-    expect lock(ann, "drinks/north", 1).status() == 200
-    expect refusal(lock(ann, "drinks/north", 2)) == "409 already_locked"
-    expect refusal(lock(ann, "cola/york", 1)) == "409 stale_revision"
-    expect refusal(release(ann, "drinks/north", 1)) == "409 stale_revision"
-    expect release(ann, "cola/york", 2).status() == 404
-    for client in [meg, sam] {
-      expect lock(client, "cola/york", 2).status() == 403
-      expect release(client, "drinks/north", 2).status() == 403
-    }
-
-    expect release(ann, "drinks/north", 2).status() == 200
-    expect lock(ann, "drinks/north", 3).status() == 200
-  })
-}
-
-test "a lock and its release are recorded with their revisions" {
-  with_server(() => {
-    (_, ann) = (add_draft(), add_planner("ann"))
-    expect lock(ann, "cola/york", 1).status() == 200
-    expect override_at(ann, "tea/york", 50, 2).status() == 201
-    expect release(ann, "cola/york", 3).status() == 200
-    expect test_db.rows("select locked_revision, released_revision from cell_lock") == [["2", "4"]]
-  })
-}
-
-test "a load can't move a locked number" {
-  with_server(() => {
-    (meg, ann) = (add_draft(), add_planner("ann"))
-    expect meg.post("/products", entry_in("milk", "family", "drinks")).status() == 201
-    expect lock(ann, "drinks/york", 1).status() == 200
-    for change in ["cola york 31", "milk york 1"] {
-      expect listed(load(meg, change, 2), "locks", []) == "drinks/york"
-    }
-
-    expect load(meg, "milk leeds 1", 2).status() == 200
-  })
-}
-
-// ## Approvals
-
-test "a manager approves what they've seen, and then publishes it" {
-  with_server(() => {
-    (meg, ann) = (add_draft(), add_planner("ann"))
-    seen = meg.get("/versions/1").int_at("revision")
-    expect override_at(ann, "cola/york", 50, 1).status() == 201
-    expect refusal(decide(meg, "approve", seen)) == "409 stale_revision"
-    expect refusal(decide(meg, "publish", 2)) == "409 wrong_state"
-    expect refusal(decide(ann, "approve", 2)) == "403 wrong_role"
-    expect decide(meg, "approve", 2).text_at("state") == "approved"
-    expect ann.get("/published").status() == 404
-
-    expect decide(meg, "reopen", 2).text_at("state") == "draft"
-    expect override_at(ann, "cola/york", 60, 2).status() == 201
-    expect decide(meg, "approve", 3).status() == 200
-    expect refusal(decide(meg, "publish", 2)) == "409 stale_revision"
-    expect decide(meg, "publish", 3).status() == 200
-    expect ann.get("/published").body == `{"id":1,"name":"Spring","state":"published","revision":3}`
-    expect refusal(decide(meg, "reopen", 3)) == "409 wrong_state"
-
-    records = ann.get("/versions/1/approvals")
-    actions = List.filled_by(records.int_at("items.size"), i => records.text_at("items.{i}.action"))
-    expect actions.join(" ") == "approve reopen approve publish"
-    expect records.text_at("items.3.manager") == "meg" and records.int_at("items.3.revision") == 3
-  })
-}
-
-test "nothing in an approved or published version changes" {
-  with_server(() => {
-    (meg, ann) = (add_draft(), add_planner("ann"))
-    expect lock(ann, "tea/york", 1).status() == 200
-    for action in ["approve", "publish"] {
-      expect decide(meg, action, 2).status() == 200
-      for reply in [
-        override_at(ann, "cola/york", 50, 2),
-        lock(ann, "cola/york", 2),
-        release(ann, "tea/york", 2),
-        load(meg, "cola york 1", 2),
-        load(meg, "cola york 1", 0, "drinks/north/feb"),
-      ] {
-        expect refusal(reply) == "409 not_a_draft"
-      }
-    }
-
-    expect ann.get("/versions/1").int_at("revision") == 2
-  })
-}
-
-test "a new version has numbers of its own, and takes over once it's published" {
-  with_server(() => {
-    meg = add_draft()
-    expect add_version(meg, "Summer").status() == 201
-    expect refusal(decide(meg, "approve", 0, version: 2)) == "409 empty_version"
-    expect load(meg, "cola york 7", version: 2).status() == 200
-    for version in [2, 1] {
-      for action in ["approve", "publish"] {
-        expect decide(meg, action, 1, version).status() == 200
-      }
-
-      expect meg.get("/published").int_at("id") == version
-    }
-
-    expect units_of(meg, "drinks/north", version: 2) == 7
-    expect units_of(meg, "drinks/north") == 100
-  })
-}
-
-// ## Who moved a family furthest
-
-test "the report puts whoever took a family away from its original before whoever brought it back" {
-  with_server(() => {
-    (meg, ann, bo) = (add_draft(), add_planner("ann"), add_planner("bo"))
-    expect load(meg, "nuts york 9", 0, "snacks/north/jan").status() == 200
-    expect override_at(ann, "cola/york", 70, 1).status() == 201
-    expect override_at(bo, "drinks/north", 90, 2).status() == 201
-    expect meg.get(north_movers).json_at("items")
-      == `[{"family":"drinks","original":100,"units":90,"furthest":["ann"],"planners":[`
-        + `{"planner":"ann","overrides":1,"net":40,"away":40},`
-        + `{"planner":"bo","overrides":1,"net":-50,"away":-30}]},`
-        + `{"family":"snacks","original":9,"units":9,"furthest":[],"planners":[]}]`
-
-    next = meg.get("{north_movers}?limit=1").text_at("next")
-    expect meg.get("{north_movers}?after={next}").text_at("items.0.family") == "snacks"
-    expect refusal(ann.get(north_movers)) == "403 wrong_role"
-    expect meg.get("/versions/1/regions/york/movers").status() == 404
-  })
-}
-
-test "in the report, periods don't cancel out, other regions don't count, and a tie names both" {
-  with_server(() => {
-    (meg, ann, bo) = (add_draft(), add_planner("ann"), add_planner("bo"))
-    expect load(meg, "cola york 50", 0, "drinks/north/feb").status() == 200
-    expect load(meg, "cola bath 5", 0, "drinks/south/jan").status() == 200
-    expect override_at(add_planner("sam", "south"), "cola/bath", 900, 1).status() == 201
-    expect override_at(ann, "drinks/north", 110, 1).status() == 201
-    expect override_at(ann, "drinks/north", 40, 1, "feb").status() == 201
-    expect override_at(bo, "drinks/north", 130, 2).status() == 201
-
-    all_periods = meg.get(north_movers)
-    expect all_periods.json_at("items.0.furthest") == `["ann","bo"]`
-    expect all_periods.json_at("items.0.planners.0")
-      == `{"planner":"ann","overrides":2,"net":0,"away":20}`
-    expect meg.get("{north_movers}?period=jan").json_at("items.0.furthest") == `["bo"]`
-    expect meg.get("{north_movers}?period=feb").json_at("items.0.furthest") == `["ann"]`
-  })
-}
+with main
 
 // ## Carrying
 

@@ -2,6 +2,7 @@
 // request is about version 1 and January.
 import json
 import server/scenarios { Reply, TestClient, as_user }
+import /src/main { admin_token }
 
 // ## Replies
 
@@ -30,8 +31,6 @@ pub fn statuses(reply: Reply) -> Text {
 pub fn skips(reply: Reply) -> Text { listed(reply, "grids.0.skipped", ["id", "code"]) }
 
 // ## Accounts
-
-pub const admin_token: Str = "the admin's token for tests"
 
 pub fn with_token(name: Str, token: Str) -> TestClient {
   as_user(name).with_header("authorization", "Bearer {token}")
