@@ -3,643 +3,20 @@ import sim
 import sql
 import tasks
 import server/access_test { Customer }
-import server/db
 import server/scenarios { Reply, TestClient }
-import server/test_db
 import ./history
 import ./scenes/fixtures {
   Team, add_account, add_cycles, add_draft, add_hierarchies, add_locked_cycles, add_planner,
   add_team, load_rows, old_rows,
 }
+import ./scenes/raw_sql { forced, stall_carries, stall_saving, while_holding }
 import ./scenes/requests {
   Carry, add_version, admin, decide, entry, entry_in, listed, load, load_of, lock, north_movers,
-  override_at, path_to, preview_at, preview_carry, refusal, release, send_carry, skips,
-  spring_forecasts, statuses, undo, units_of,
+  override_at, path_to, preview_at, preview_carry, refusal, release, send_carry, spring_forecasts,
+  statuses, undo, units_of,
 }
 
 with main
-
-// ## Carrying
-
-test "a carry's preview gives each grid's totals, and saves nothing" {
-  with_server(() => {
-    team = add_cycles("100 150, 150 250")
-    team.override_totals()
-    for (keep, after) in [("number", 1050), ("change", 900)] {
-      expect preview_carry(team.cy, Carry { keep }).json_at("grids")
-        == `[{"family":"drinks","period":"jan","status":"carried","before":650,"after":`
-          + "{after},\"skipped\":[]\}]"
-    }
-
-    expect team.cy.get("/versions/2").int_at("revision") == 1
-    expect team.cy.get("/versions/2/overrides").int_at("items.size") == 0
-  })
-}
-
-test "a carry's preview lists the covered grids that have steps, by family and then period" {
-  with_server(() => {
-    Team { meg, ann, cy, .. } = add_cycles(old_rows)
-    for (cells, grid) in [
-      ("nuts york 1", "snacks/north/feb"),
-      ("cola york 1", "drinks/north/feb"),
-      ("cola york 1", "drinks/north/mar"),
-      ("cola bath 1", "drinks/south/jan"),
-    ] {
-      expect load(meg, cells, 0, grid).status() == 200
-    }
-
-    expect lock(ann, "cola/york", 1).status() == 200
-    expect override_at(add_planner("sam", "south"), "cola/bath", 2, 1).status() == 201
-    for cell in ["nuts/york", "cola/york"] {
-      expect override_at(ann, cell, 2, 1, "feb").status() == 201
-    }
-
-    for (asked, expected) in [
-      (Carry {}, "drinks feb no_forecast, drinks jan carried, snacks feb no_forecast"),
-      (Carry { family: "drinks" }, "drinks feb no_forecast, drinks jan carried"),
-      (Carry { period: "feb" }, "drinks feb no_forecast, snacks feb no_forecast"),
-      (Carry { family: "snacks", period: "jan" }, ""),
-    ] {
-      expect statuses(preview_carry(cy, asked)) == expected
-    }
-  })
-}
-
-test "a carry asks for the same numbers, and the report has their authors" {
-  with_server(() => {
-    team = add_cycles("100 150, 150 250")
-    team.override_totals()
-    reply = team.carry("number")
-    expect team.rows() == "180 270, 225 375"
-    expect reply.int_at("grids.0.before") == 650 and reply.int_at("grids.0.after") == 1050
-    expect team.meg.get("/versions/2/regions/north/movers").json_at("items.0.planners")
-      == `[{"planner":"bob","overrides":1,"net":350,"away":350},`
-        + `{"planner":"ann","overrides":1,"net":50,"away":50}]`
-    expect listed(team.cy.get("/versions/2/overrides"), "items", [
-      "revision", "reason", "carried_by",
-    ]) == `cola/north 2 "Heat" "cy", drinks/north 3 "" "cy"`
-    expect team.cy.get("/versions/2").int_at("revision") == 3
-  })
-}
-
-test "a carry makes the same changes, even from a published version and a planner who has left" {
-  with_server(() => {
-    team = add_cycles("100 150, 150 250")
-    team.override_totals()
-    if each(false, true) {
-      expect admin().delete("/accounts/3/regions/north").status() == 204
-      for action in ["approve", "publish"] { expect decide(team.meg, action, 3).status() == 200 }
-    }
-
-    _ = team.carry("change")
-    expect team.rows() == "168 252, 180 300"
-    expect team.overrides() == `cola/north 250 350 "ann", drinks/north 750 900 "bob"`
-  })
-}
-
-test "a standing lock is carried with its number" {
-  with_server(() => {
-    team = add_locked_cycles()
-    (keep, rows, total) =
-      each(("change", "100 128, 256 256", 740), ("number", "100 168, 336 336", 940))
-    _ = team.carry(keep)
-    expect team.rows() == rows and team.locks() == `cola/leeds 100 "ann"`
-    expect team.overrides() == "cola/leeds 130 100 \"ann\", drinks/north 600 {total} \"bob\""
-
-    refused = preview_at(team.cy, "cola/leeds", 1, version: 2)
-    expect listed(refused, "locks", ["units", "locked_by"]) == `cola/leeds 100 "ann"`
-  })
-}
-
-test "a released lock is carried with what the cell has, and can be carried on" {
-  with_server(() => {
-    team = add_locked_cycles()
-    (releaser, name) = each((team.ann, "ann"), (team.bob, "bob"))
-    expect release(releaser, "cola/leeds", 3).status() == 200
-    load_rows(team.meg, 3, "130 100, 200 200")
-    for into in [2, 3] {
-      _ = team.carry("change", into - 1, into)
-      expect team.rows(into) == "130 128, 256 256"
-      expect team.overrides(into) == `drinks/north 630 770 "bob"`
-      expect team.locks(into) == `cola/leeds 130 "ann"`
-      expect team.cy.get("/versions/{into}/locks").text_at("items.0.released_by") == name
-    }
-  })
-}
-
-test "the lists say who carried a record, and from which version" {
-  with_server(() => {
-    team = add_locked_cycles()
-    load_rows(team.meg, 3, old_rows)
-    for into in [2, 3] { _ = team.carry("number", into - 1, into) }
-    for (version, carrier, from) in [(1, "null", "null"), (2, `"cy"`, "1"), (3, `"cy"`, "2")] {
-      for list in ["overrides", "locks"] {
-        reply = team.meg.get("/versions/{version}/{list}")
-        expect reply.json_at("items.0.carried_by") == carrier
-        expect reply.json_at("items.0.carried_from") == from
-        expect not reply.contains("released_by")
-      }
-    }
-  })
-}
-
-test "a carry skips an override that can't be made, and goes on" {
-  with_server(() => {
-    team = add_cycles("100 -, 200 200")
-    for i, (cell, units) in [("cola/york", 150), ("tea/leeds", 50), ("tea/york", 330)] {
-      expect override_at(team.ann, cell, units, i + 1).status() == 201
-    }
-
-    expect listed(team.carry("change"), "grids.0.skipped", ["kind", "id", "code", "locks"])
-      == `cola/york "override" 1 "no_such_cell" [], tea/leeds "override" 2 "below_zero" []`
-    expect team.rows() == "100 -, 200 230"
-  })
-}
-
-test "a carry skips a lock whole if its override is refused" {
-  with_server(() => {
-    team = add_cycles("100 -, 300 300")
-    expect lock(team.ann, "cola/leeds", 1).status() == 200
-    expect lock(team.ann, "cola/north", 2).status() == 200
-    expect team.carry(each("number", "change")).json_at("grids.0.skipped")
-      == `[{"kind":"lock","id":2,"item":"cola","place":"north","code":"locks_in_the_way",`
-        + `"locks":[{"item":"cola","place":"leeds","units":100,"locked_by":"ann"}]}]`
-    expect team.rows() == "100 -, 300 300" and team.overrides() == ""
-    expect team.locks() == `cola/leeds 100 "ann"`
-  })
-}
-
-test "a skipped change is handed on, so a slip that was typed back changes nothing" {
-  with_server(() => {
-    team = add_cycles("90 90, 270 270")
-    cases: List<(List<Int>, Int, Text, Text)> = [
-      ([5, 800], 1, "90 90, 270 270", `drinks/north 720 720 "bob"`),
-      ([5, 880], 1, "100 100, 300 300", `drinks/north 720 800 "bob"`),
-      (
-        [5, 10, 440, 520],
-        2,
-        "55 55, 165 165",
-        `drinks/north 720 360 "ann", drinks/north 360 440 "bob"`,
-      ),
-    ]
-    (totals, skipped, rows, records) = each(cases)
-    for i, total in totals {
-      planner = if i % 2 == 0 { team.ann } else { team.bob }
-      expect override_at(planner, "drinks/north", total, i + 1).status() == 201
-    }
-
-    expect skips(team.carry("change"))
-      == List.filled_by(skipped, i => "drinks/north {i + 1} \"below_zero\"").join(", ")
-    expect team.rows() == rows and team.overrides() == records
-  })
-}
-
-test "a change that a lock was in the way of is handed on" {
-  with_server(() => {
-    team = add_cycles("100 90, 270 270")
-    expect lock(team.ann, "cola/leeds", 1).status() == 200
-    for i, total in [150, 800] {
-      expect override_at(team.ann, "drinks/north", total, i + 2).status() == 201
-    }
-
-    expect skips(team.carry("change")) == `drinks/north 1 "locks_in_the_way"`
-    expect team.rows() == "100 90, 270 270" and team.locks() == `cola/leeds 100 "ann"`
-  })
-}
-
-test "an undone override's change isn't handed on" {
-  with_server(() => {
-    team = add_cycles("90 90, 270 270")
-    expect override_at(team.ann, "drinks/north", 5, 1).status() == 201
-    expect undo(team.ann, "drinks/north", 2).status() == 200
-    expect override_at(team.ann, "drinks/north", 880, 3).status() == 201
-    expect skips(team.carry("change")) == `drinks/north 1 "undone"`
-    expect team.rows() == "100 100, 300 300"
-  })
-}
-
-// Ann locks the total, and then a cell beneath it. That leaves revision 3.
-fn add_nested_locks() -> Team {
-  team = add_cycles("130 100, 300 300")
-  for i, cell in ["drinks/north", "cola/leeds"] {
-    expect lock(team.ann, cell, i + 1).status() == 200
-  }
-
-  team
-}
-
-test "a standing lock is put off until the lock in its way has been released" {
-  with_server(() => {
-    team = add_nested_locks()
-    expect release(team.ann, "drinks/north", 3).status() == 200
-    is_overridden = each(false, true)
-    if is_overridden {
-      expect override_at(team.bob, "drinks/north", 940, 4).status() == 201
-    }
-
-    expect skips(team.carry(each("number", "change"))) == ""
-    expect team.rows() == if is_overridden { "100 120, 360 360" } else { "100 100, 300 300" }
-    expect team.locks() == `drinks/north 830 "ann", cola/leeds 100 "ann"`
-    expect team.cy.get(path_to("cola/leeds", version: 2)).json_at("cell.locked") == "true"
-  })
-}
-
-test "a standing lock is skipped if the lock in its way stands too" {
-  with_server(() => {
-    team = add_nested_locks()
-    expect skips(team.carry(each("number", "change"))) == `cola/leeds 2 "locks_in_the_way"`
-    expect team.rows() == "125 97, 289 289"
-  })
-}
-
-test "a carry leaves alone a grid that's missing or edited, so nothing is carried twice" {
-  with_server(() => {
-    team = add_team()
-    for period in ["2027-03", "2027-04", "2027-05"] {
-      load_rows(team.meg, 1, old_rows, period)
-      team.override_totals(period)
-    }
-
-    for period in ["2027-04", "2027-05", "2027-06"] {
-      load_rows(team.meg, 2, "100 150, 150 250", period)
-    }
-
-    expect lock(team.bob, "tea/york", 1, "2027-05", version: 2).status() == 200
-    if each(false, true) {
-      expect release(team.bob, "tea/york", 2, "2027-05", version: 2).status() == 200
-    }
-
-    expect statuses(team.carry("number"))
-      == "drinks 2027-03 no_forecast, drinks 2027-04 carried, drinks 2027-05 already_edited"
-    expect team.rows(2, "2027-04") == "180 270, 225 375"
-    expect team.rows(2, "2027-05") == "100 150, 150 250"
-
-    before = team.cy.get("/versions/2/forecasts").body
-    expect team.carry("number").json_at("grids")
-      == `[{"family":"drinks","period":"2027-03","status":"no_forecast"},`
-        + `{"family":"drinks","period":"2027-04","status":"already_edited"},`
-        + `{"family":"drinks","period":"2027-05","status":"already_edited"}]`
-    expect team.cy.get("/versions/2/forecasts").body == before
-  })
-}
-
-test "a carry is refused if a covered grid has been added or edited since its preview" {
-  with_server(() => {
-    team = add_cycles("100 150, 150 250")
-    team.override_totals()
-    for change in 0..5 {
-      seen = team.previewed()
-      match change {
-        0 => load_rows(team.meg, 2, "101 -, - -", revision: 1)
-        1 => expect override_at(team.ann, "cola/york", 1, 3).status() == 201
-        2 => expect lock(team.ann, "cola/york", 4).status() == 200
-        else => load_rows(team.meg, change - 2, old_rows, "feb")
-      }
-
-      before = team.cy.get("/versions/2/forecasts").body
-      expect refusal(send_carry(team.cy, seen)) == "409 stale_revision"
-      expect team.cy.get("/versions/2/forecasts").body == before
-    }
-  })
-}
-
-test "grids that a carry doesn't cover don't stop it, and aren't carried" {
-  with_server(() => {
-    team = add_cycles("100 150, 150 250")
-    team.override_totals()
-    asked = Carry { family: "drinks", period: "jan" }
-    seen = team.previewed(asked)
-    for version in 1..=3 {
-      for (cells, grid) in [
-        ("cola bath 1", "drinks/south/jan"),
-        ("nuts york 1", "snacks/north/jan"),
-        ("cola york 1", "drinks/north/feb"),
-      ] {
-        expect load(team.meg, cells, 0, grid, version: version).status() == 200
-      }
-    }
-
-    load_rows(team.meg, 3, old_rows)
-    expect override_at(add_planner("sam", "south"), "cola/bath", 2, 1).status() == 201
-    expect override_at(team.ann, "nuts/york", 2, 1).status() == 201
-    expect override_at(team.ann, "cola/york", 2, 1, "feb").status() == 201
-    reply = send_carry(team.cy, seen, asked)
-    expect statuses(reply) == "drinks jan carried"
-    expect team.overrides() == `cola/north 250 300 "ann", drinks/north 700 1050 "bob"`
-    expect reply.int_at("revision") == team.previewed(asked)
-  })
-}
-
-test "only a region's planners carry, into a draft, from another version that exists" {
-  with_server(() => {
-    team = add_cycles("100 150, 150 250")
-    team.override_totals()
-    load_rows(team.meg, 3, old_rows)
-    expect decide(team.meg, "approve", 1, version: 3).status() == 200
-    seen = team.previewed()
-    for (client, asked, status) in [
-      (team.meg, Carry {}, 403),
-      (add_planner("sam", "south"), Carry {}, 403),
-      (team.cy, Carry { from: 2 }, 400),
-      (team.cy, Carry { keep: "both" }, 400),
-      (team.cy, Carry { from: 9 }, 404),
-      (team.cy, Carry { into: 9 }, 404),
-      (team.cy, Carry { region: "york" }, 404),
-    ] {
-      expect preview_carry(client, asked).status() == status
-      expect send_carry(client, seen, asked).status() == status
-    }
-
-    expect refusal(preview_carry(team.cy, Carry { into: 3 })) == "409 not_a_draft"
-    expect refusal(send_carry(team.cy, seen, Carry { into: 3 })) == "409 not_a_draft"
-    expect team.cy.post(Carry {}.path(), `{"from":1,"keep":"number"}`).status() == 400
-    expect team.overrides(2) == "" and team.overrides(3) == ""
-  })
-}
-
-const more_steps: Sql = """
-  do $$ begin
-    for i in 1..137 loop
-      update grid set revision = revision + 1 where id = 1;
-      insert into override (grid_id, revision, planner_id, before, after, drift_before, reason)
-      select id, revision, 3, 800, 800, 0, '' from grid where id = 1;
-    end loop;
-  end $$
-  """
-
-const too_many_grids: Sql = """
-  do $$ begin
-    insert into grid (version_id, family, region, period)
-    select 1, 'drinks', 'north', 'w' || n from generate_series(1, 2001) n;
-    update grid set revision = 1 where id > 4;
-    update grid set revision = 2 where id > 4;
-    insert into forecast select id, 'cola', 'york', 0, 0 from grid where id > 4;
-    insert into cell_lock (grid_id, units, locker_id) select id, 0, 3 from grid where id > 4;
-  end $$
-  """
-
-type TooMany = steps | grids
-
-// Gives version 1 more than a carry may have. The steps are saved in batches, since a row gets
-// slower with each update in one transaction, and the test database cancels a call after 20 real
-// seconds.
-fn add_too_many(measure: TooMany) {
-  match measure {
-    :grids => { expect forced([too_many_grids]) == "saved" }
-    :steps => {
-      for _ in 0..73 { expect forced([more_steps]) == "saved" }
-      expect test_db.rows("select count(*) from override where grid_id = 1") == [[some("10001")]]
-    }
-  }
-}
-
-test "a carry that's too large changes nothing, and a part of it can still be carried" {
-  set_time_limit(5m)
-  with_server(() => {
-    team = add_cycles(old_rows)
-    for version in [1, 2] { load_rows(team.meg, version, old_rows, "feb") }
-    team.override_totals("feb")
-    add_too_many(each(TooMany.all))
-
-    seen = [1, 2].sum(version => team.cy.get("/versions/{version}").int_at("revision"))
-    expect refusal(preview_carry(team.cy)) == "409 too_much_to_carry"
-    expect refusal(send_carry(team.cy, seen)) == "409 too_much_to_carry"
-    expect team.overrides() == ""
-
-    february = Carry { period: "feb" }
-    reply = send_carry(team.cy, team.previewed(february), february)
-    expect statuses(reply) == "drinks feb carried"
-  })
-}
-
-// A grid as it was saved before locks had revisions. Cola in leeds was locked, the total was raised
-// from 800 to 940, and that lock was released. Then tea in york was locked, though its time is out
-// of order.
-const undated_records: List<Sql> = [
-  "insert into account (name, role) values ('old', 'planner')",
-  "insert into family values ('drinks', 'Drinks')",
-  "insert into product values ('cola', 'Cola', 'drinks'), ('tea', 'Tea', 'drinks')",
-  "insert into region values ('north', 'North')",
-  "insert into store values ('leeds', 'Leeds', 'north'), ('york', 'York', 'north')",
-  "insert into version (name) values ('Spring'), ('Summer')",
-  """
-    do $$ begin
-      insert into grid (version_id, family, region, period) values (1, 'drinks', 'north', 'jan');
-      for i in 1..5 loop update grid set revision = i, original = 800, units = 940; end loop;
-      insert into forecast values (1, 'cola', 'leeds', 100, 100), (1, 'cola', 'york', 100, 120),
-        (1, 'tea', 'leeds', 300, 360), (1, 'tea', 'york', 300, 360);
-      insert into cell_lock values
-        (default, 1, 'cola', 'leeds', 100, 2, '2026-12-01', 2, '2026-12-03'),
-        (default, 1, 'tea', 'york', 360, 2, '2026-11-30', null, null);
-      insert into override values (default, 1, 3, 2, null, null, 800, 940, 0, '', '2026-12-02');
-    end $$
-    """,
-]
-
-test "a version that was saved before locks had revisions can be carried from" {
-  with_upgraded_server("locked_revision", undated_records, () => {
-    (meg, cy) = (add_account("meg", "manager"), add_planner("cy"))
-    team = Team { meg, ann: cy, bob: cy, cy }
-    load_rows(meg, 2, "130 100, 200 200")
-    expect release(cy, "tea/york", 5).status() == 200
-    _ = team.carry("change")
-    expect team.rows() == "130 128, 256 256"
-    expect team.locks() == `cola/leeds 130 "old", tea/york 256 "old"`
-  })
-}
-
-// ## Undoing
-
-// Ann types 5 for 500. Returns the grid's cells as they were loaded.
-fn Team.mistype(self) -> Text {
-  expect @meg.post("/products", entry_in("water", "family", "drinks")).status() == 201
-  expect @meg.post("/stores", entry_in("yorkgate", "region", "north")).status() == 201
-  cells = "cola leeds 5, cola york 20, cola yorkgate 300, tea leeds 11, tea york 7, "
-    + "tea yorkgate 90, water leeds 40, water york 3, water yorkgate 24"
-  expect load(@meg, cells).status() == 200
-  loaded = @cy.get(path_to("drinks/north")).json_at("beneath")
-  expect override_at(@ann, "drinks/north", 5, 1).status() == 201
-  loaded
-}
-
-test "an undo brings back the mix that a mistyped override lost" {
-  with_server(() => {
-    team = add_team()
-    loaded = team.mistype()
-    expect ["cola", "tea", "water"].flat_map(product => {
-      ["leeds", "york", "yorkgate"].map(store => units_of(team.cy, "{product}/{store}"))
-    }) == [0, 0, 3, 0, 0, 1, 1, 0, 0]
-
-    scenarios.wait(1h)
-    reply = undo(team.ann, "drinks/north", 2)
-    expect reply.status() == 200 and reply.int_at("revision") == 3
-    expect reply.json_at("changes.0") == `{"item":"drinks","place":"north","before":5,"after":500}`
-    expect team.cy.get(path_to("drinks/north")).json_at("beneath") == loaded
-    expect team.undoers() == `drinks/north 500 5 "ann" "ann"`
-    expect team.meg.get(north_movers).json_at("items")
-      == `[{"family":"drinks","original":500,"units":500,"furthest":[],"planners":[]}]`
-
-    records = team.cy.get("/versions/1/overrides")
-    expect records.text_at("items.0.made_at").starts_with("2027-03-01T09:")
-    expect records.text_at("items.0.undone_at").starts_with("2027-03-01T10:")
-  })
-}
-
-// Cy undoes Bob's override, which followed Ann's. That leaves revision 4.
-fn add_undone_cycles() -> Team {
-  team = add_cycles("100 150, 150 250")
-  expect override_at(team.ann, "cola/north", 300, 1).status() == 201
-  expect override_at(team.bob, "drinks/north", 1800, 2).status() == 201
-  expect refusal(undo(team.ann, "cola/north", 3)) == "409 cannot_undo"
-  expect undo(team.cy, "drinks/north", 3).status() == 200
-  team
-}
-
-test "any of the region's planners undoes the latest override, and no other" {
-  with_server(() => {
-    team = add_undone_cycles()
-    expect team.rows(1) == "150 150, 300 300"
-    expect team.undoers() == `cola/north 200 300 "ann" null, drinks/north 900 1800 "bob" "cy"`
-    expect team.cy.get("/versions/1/overrides").json_at("items.0.undone_at") == "null"
-  })
-}
-
-test "the report leaves out an undone override, and doesn't count the undo" {
-  with_server(() => {
-    expect add_undone_cycles().meg.get(north_movers).json_at("items")
-      == `[{"family":"drinks","original":800,"units":900,"furthest":["ann"],"planners":[`
-        + `{"planner":"ann","overrides":1,"net":100,"away":100}]}]`
-  })
-}
-
-test "an undo only goes one override back, and a later override can be undone in its turn" {
-  with_server(() => {
-    team = add_undone_cycles()
-    for cell in ["drinks/north", "cola/north"] {
-      expect refusal(undo(team.cy, cell, 4)) == "409 cannot_undo"
-    }
-
-    expect override_at(team.bob, "tea/leeds", 0, 4).status() == 201
-    expect listed(undo(team.bob, "tea/leeds", 5), "changes", ["before", "after"])
-      == "drinks/north 600 900, drinks/leeds 150 450, tea/north 300 600, tea/leeds 0 300"
-    expect team.rows(1) == "150 150, 300 300"
-
-    // This one changes nothing, and so does its undo.
-    expect override_at(team.bob, "drinks/north", 900, 6).status() == 201
-    expect undo(team.bob, "drinks/north", 7).body == `{"revision":8,"changes":[]}`
-  })
-}
-
-test "an undo leaves a cell that was loaded since, and the originals stay final" {
-  with_server(() => {
-    team = add_team()
-    load_rows(team.meg, 1, "100 -, 300 300")
-    expect refusal(undo(team.ann, "drinks/north", 1)) == "409 cannot_undo"
-    expect override_at(team.ann, "drinks/north", 1400, 1).status() == 201
-    expect undo(team.ann, "cola/york", 2).status() == 404
-
-    load_rows(team.meg, 1, each("- 50, - -", "100 50, 300 300"), revision: 2)
-    expect undo(team.ann, "drinks/north", 3).status() == 200
-    expect team.rows(1) == "100 50, 300 300" and units_of(team.ann, "drinks/north") == 750
-    expect refusal(load(team.meg, "cola leeds 101", 4)) == "409 originals_are_final"
-  })
-}
-
-test "a carry skips an undone override, and what it makes can't be undone" {
-  with_server(() => {
-    team = add_undone_cycles()
-    reply = team.carry("number")
-    expect team.rows() == "120 180, 150 250"
-    expect reply.int_at("grids.0.before") == 650 and reply.int_at("grids.0.after") == 700
-    expect listed(reply, "grids.0.skipped", ["kind", "id", "code", "locks"])
-      == `drinks/north "override" 2 "undone" []`
-    expect team.overrides() == `cola/north 250 300 "ann"`
-    expect refusal(undo(team.ann, "cola/north", 2, version: 2)) == "409 cannot_undo"
-  })
-}
-
-test "an undo makes a carry's preview stale, and its grid can't be carried into" {
-  with_server(() => {
-    team = add_cycles(old_rows)
-    expect override_at(team.ann, "cola/north", 2, 1).status() == 201
-    seen = team.previewed()
-    expect undo(team.ann, "cola/north", 2).status() == 200
-    expect refusal(send_carry(team.cy, seen)) == "409 stale_revision"
-
-    expect lock(team.bob, "tea/york", 1, version: 2).status() == 200
-    expect statuses(team.carry("number", from: 2, into: 1)) == "drinks jan already_edited"
-  })
-}
-
-test "only a region's planners undo, in a draft, from its latest revision" {
-  with_server(() => {
-    team = add_team()
-    _ = team.mistype()
-    for cell in ["drinks/north", "cola/north"] {
-      expect refusal(undo(team.ann, cell, 1)) == "409 stale_revision"
-    }
-
-    for client in [team.meg, add_account("vic", "viewer"), add_planner("sam", "south")] {
-      expect undo(client, "drinks/north", 2).status() == 403
-    }
-
-    expect team.ann.post("{path_to("drinks/north")}/undo", `{}`).status() == 400
-    expect decide(team.meg, "approve", 2).status() == 200
-    expect refusal(undo(team.ann, "drinks/north", 2)) == "409 not_a_draft"
-    expect decide(team.meg, "reopen", 2).status() == 200
-
-    replies = simulate(only: [], () => tasks.map_index(2, i => {
-      undo(if i == 0 { team.ann } else { team.bob }, "drinks/north", 2)
-    }))
-
-    winner = replies.find_where(reply => reply.status() == 200) else panic("one is saved")
-    expect refusal(replies[1 - winner]) == "409 stale_revision"
-    expect team.undoers() == "drinks/north 500 5 \"ann\" \"{["ann", "bob"][winner]}\""
-  })
-}
-
-test "an undo can't move a number that's been locked since, until that's released" {
-  with_server(() => {
-    team = add_cycles(old_rows)
-    expect override_at(team.ann, "cola/north", 2, 1).status() == 201
-    for i, cell in ["drinks/york", "tea/north", "cola/leeds"] {
-      expect lock(team.bob, cell, 2 + i).status() == 200
-    }
-
-    refused = undo(team.ann, "cola/north", 5)
-    expect refusal(refused) == "409 locks_in_the_way"
-    expect listed(refused, "locks", ["units", "locked_by"])
-      == `drinks/york 301 "bob", cola/leeds 1 "bob"`
-
-    for i, cell in ["drinks/york", "cola/leeds"] {
-      expect release(team.ann, cell, 5 + i).status() == 200
-    }
-
-    expect undo(team.ann, "cola/north", 7).status() == 200 and team.rows(1) == old_rows
-  })
-}
-
-test "an undo can't take a total past the largest number, after a load" {
-  with_server(() => {
-    team = add_team()
-    load_rows(team.meg, 1, "1 -, - -")
-    expect override_at(team.ann, "cola/leeds", 1_000_000_000_000, 1).status() == 201
-    expect override_at(team.ann, "cola/leeds", 1, 2).status() == 201
-    load_rows(team.meg, 1, "- 1, - -", revision: 3)
-    expect refusal(undo(team.ann, "cola/leeds", 4)) == "409 too_large"
-  })
-}
-
-test "an override that was saved before undoing was added can't be undone, but the next can" {
-  with_upgraded_server("changed_revision", undated_records, () => {
-    cy = add_planner("cy")
-    team = Team { meg: cy, ann: cy, bob: cy, cy }
-    expect refusal(undo(cy, "drinks/north", 5)) == "409 cannot_undo"
-    expect override_at(cy, "drinks/north", 363, 5).status() == 201
-    expect undo(cy, "drinks/north", 6).status() == 200 and team.rows(1) == "100 120, 360 360"
-    expect team.undoers() == `drinks/north 800 940 "old" null, drinks/north 940 363 "cy" "cy"`
-  })
-}
 
 // ## Whole histories
 
@@ -720,36 +97,6 @@ test "an edit that races an approval is either seen by it or refused" {
       expect refusal(replies[0]) == "409 stale_revision" and after.text_at("state") == "draft"
     }
   })
-}
-
-// Sends the calls half a second apart, while a transaction of the test's own has run `statements`
-// and holds their locks. That stops a call at an exact point, which a search of orders could miss.
-// Returns each call's reply, and when it came.
-fn while_holding(
-  statements: [Sql],
-  count: Size,
-  lasts: Duration? = none,
-  call: concurrent fn(Int) -> Reply,
-) -> List<(Reply, Moment)> {
-  (_, replies) = tasks.all(
-    () => with db.Pool = db.new_pool(), Db = test_db.of_scene() {
-      db.transaction_no_retry(tx => {
-        for statement in statements { tx.execute(db.unchecked(statement)) }
-        ends = Clock.now() + (lasts else (500ms * (count + 1)))
-        while Clock.now() < ends {
-          // A write is only sent with the next read, and an idle transaction is soon ended.
-          _ = tx.one<Int>("select 1")
-          sim.sleep(min(2s, ends - Clock.now()))
-        }
-      })
-    },
-    () => tasks.map_index(count, i => {
-      sim.sleep(500ms * (i + 1))
-      (call(i), Clock.now())
-    }),
-  )
-
-  replies
 }
 
 test "a read that an edit overtakes shows the grid as it was, with its old revision" {
@@ -1115,10 +462,6 @@ test "whatever fails, an undo that's retried is made once, and whole" {
 
 // ## Around a long carry
 
-// This stops a carry or its preview as it reads the steps. Locks and loads go past it, but an
-// override can't commit, since a rule that it's checked by reads this table.
-const stall_carries: Sql = "lock table undo"
-
 // That's longer than an ordinary request may take.
 const long_carry = 45s
 
@@ -1151,9 +494,6 @@ table Busy      | is_waited_for: Bool {
   other_preview | false
   other_saving  | false
 }
-
-// A carry saves Ann's override and then Bob's, and here it stops between them.
-const stall_saving: Sql = "select from account where name = 'bob' for update"
 
 fn Busy.stall(self) -> Sql {
   if self is :other_saving { stall_saving } else { stall_carries }
@@ -1386,22 +726,6 @@ test "the database refuses a wrong total, a lost update, a moved lock and a late
     expect decide(meg, "approve", revision).status() == 200
     expect forced(raw_edit(32, 102, revision + 1)) == "only_drafts_change"
   })
-}
-
-// Sends the statements as one transaction. Returns the rule that refused it, or else "saved".
-fn forced(statements: [Sql]) -> Text {
-  with db.Pool = db.new_pool(), Db = test_db.of_scene() {
-    db.transaction(tx => {
-      for statement in statements { tx.execute(db.unchecked(statement)) }
-    }) catch e {
-      why = "{e.detail()}"
-      rule = why.strip_prefix("it broke the rule ") else return why
-      expect e.status == 500  // Only a route with a bug could break one.
-      return rule
-    }
-  }
-
-  "saved"
 }
 
 const next_revision: Sql = "update grid set revision = revision + 1"
