@@ -31,6 +31,22 @@ test "a token stops working once it's replaced or revoked" {
   })
 }
 
+test "a repeat isn't shown a new account's token, but a repeated replacement gets another" {
+  with_server(() => {
+    (adding, body) = (admin().with_header("idempotency-key", "a"), new_account("vic", "viewer"))
+    added = adding.post("/accounts", body)
+    repeat = adding.post("/accounts", body)
+    expect added.status() == 201 and refusal(repeat) == "409 already_done"
+    expect not repeat.contains(added.text_at("token"))
+
+    replacing = admin().with_header("idempotency-key", "b")
+    replies = List.filled_by(2, _ => replacing.post("/accounts/2/token", ""))
+    expect replies.map(reply => reply.status()) == [201, 201]
+    expect replies.map(reply => with_token("vic", reply.text_at("token")).get("/regions").status())
+      == [401, 200]
+  })
+}
+
 test "the admin gives regions to planners, and to nobody else" {
   with_server(() => {
     (meg, ann) = (add_hierarchies(), add_account("ann", "planner"))

@@ -5,7 +5,8 @@ import /src/main { with_server }
 import ./fixtures { Team, add_cycles, add_planner, add_team, load_rows, old_rows }
 import ./raw_sql { forced }
 import ./requests {
-  Carry, decide, load, lock, override_at, preview_carry, refusal, release, send_carry, statuses,
+  Carry, decide, load, lock, override_at, preview_carry, refusal, release, send_carry, skips,
+  statuses, totals,
 }
 
 with main
@@ -82,6 +83,22 @@ test "a carry leaves alone a grid that's missing or edited, so nothing is carrie
         + `{"family":"drinks","period":"2027-04","status":"already_edited"},`
         + `{"family":"drinks","period":"2027-05","status":"already_edited"}]`
     expect team.cy.get("/versions/2/forecasts").body == before
+  })
+}
+
+test "a grid whose steps were all skipped isn't edited, so it can be carried into again" {
+  with_server(() => {
+    team = add_cycles("100 -, 300 300")
+    expect override_at(team.ann, "cola/york", 150, 1).status() == 201
+    first = team.carry("number")
+    expect statuses(first) == "drinks jan carried" and totals(first) == (700, 700)
+    expect skips(first) == `cola/york 1 "no_such_cell"`
+    expect team.cy.get("/versions/2").int_at("revision") == 1
+
+    load_rows(team.meg, 2, "- 90, - -", revision: 1)
+    second = team.carry("number")
+    expect totals(second) == (790, 850) and skips(second) == ""
+    expect team.rows() == "100 150, 300 300"
   })
 }
 

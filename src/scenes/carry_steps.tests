@@ -2,7 +2,8 @@
 import /src/main { with_server }
 import ./fixtures { Team, add_cycles, add_locked_cycles, load_rows, old_rows }
 import ./requests {
-  admin, decide, listed, lock, override_at, path_to, preview_at, release, skips, undo,
+  admin, decide, listed, lock, override_at, path_to, preview_at, release, skips, totals, undo,
+  units_of,
 }
 
 with main
@@ -13,7 +14,7 @@ test "a carry asks for the same numbers, and the report has their authors" {
     team.override_totals()
     reply = team.carry("number")
     expect team.rows() == "180 270, 225 375"
-    expect reply.int_at("grids.0.before") == 650 and reply.int_at("grids.0.after") == 1050
+    expect totals(reply) == (650, 1050)
     expect team.meg.get("/versions/2/regions/north/movers").json_at("items.0.planners")
       == `[{"planner":"bob","overrides":1,"net":350,"away":350},`
         + `{"planner":"ann","overrides":1,"net":50,"away":50}]`
@@ -191,5 +192,29 @@ test "a standing lock is skipped if the lock in its way stands too" {
     team = add_nested_locks()
     expect skips(team.carry(each("number", "change"))) == `cola/leeds 2 "locks_in_the_way"`
     expect team.rows() == "125 97, 289 289"
+  })
+}
+
+test "a carry onto a half-loaded grid puts a total's whole number on that half" {
+  with_server(() => {
+    team = add_cycles("100 -, 300 -")
+    expect override_at(team.ann, "drinks/north", 1000, 1).status() == 201
+    expect skips(team.carry("number")) == "" and team.rows() == "250 -, 750 -"
+
+    load_rows(team.meg, 2, "- 100, - 300", revision: 2)
+    expect units_of(team.cy, "drinks/north", version: 2) == 1400
+  })
+}
+
+test "the override that brings a cell to its locked number takes no skipped change" {
+  with_server(() => {
+    team = add_cycles("90 100, 300 300")
+    expect override_at(team.ann, "cola/leeds", 5, 1).status() == 201
+    expect lock(team.ann, "cola/leeds", 2).status() == 200
+    expect override_at(team.ann, "cola/leeds", 5, 3).status() == 201
+
+    reply = team.carry("change")
+    expect skips(reply) == `cola/leeds 1 "below_zero", cola/leeds 2 "below_zero"`
+    expect team.overrides() == `cola/leeds 90 5 "ann"` and totals(reply) == (790, 705)
   })
 }

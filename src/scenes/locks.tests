@@ -1,7 +1,7 @@
 // Locking and releasing cells.
 import server/test_db
 import /src/main { with_server }
-import ./fixtures { add_draft, add_planner }
+import ./fixtures { add_draft, add_planner, add_team, load_rows }
 import ./requests {
   entry_in, listed, load, lock, override_at, path_to, preview_at, refusal, release, units_of,
 }
@@ -32,6 +32,19 @@ test "an override goes around the locks, or is refused and names those in the wa
     expect listed(records, "items", ["units", "locked_by"])
       == `cola/north 40 "ann", tea/york 40 "bo"`
     expect records.text_at("items.1.released_by") == "ann"
+  })
+}
+
+test "a cut around crossing locks can give a store a product that was forecast at zero" {
+  with_server(() => {
+    team = add_team()
+    load_rows(team.meg, 1, "0 100, 100 100")
+    for i, cell in ["cola/north", "drinks/leeds"] {
+      expect lock(team.ann, cell, i + 1).status() == 200
+    }
+
+    expect override_at(team.ann, "drinks/north", 120, 3).status() == 201
+    expect team.rows(1) == "80 20, 20 0"
   })
 }
 

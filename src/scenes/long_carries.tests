@@ -6,7 +6,7 @@ import /src/main { with_server }
 import ./fixtures { Team, add_account, add_cycles, add_planner, load_rows, old_rows }
 import ./raw_sql { stall_carries, stall_saving, while_holding }
 import ./requests {
-  Carry, admin, decide, load, lock, override_at, preview_carry, refusal, send_carry,
+  Carry, admin, decide, load, lock, override_at, path_to, preview_carry, refusal, send_carry,
 }
 import ./writes { Stop, Write }
 
@@ -241,5 +241,36 @@ test "a carry's repeat that can't wait for the first is told so, and later gets 
     replies = while_holding([stall_carries], 2, lasts: long_carry, _ => send_carry(retrying, seen))
     expect refusal(replies[1].0) == "409 carry_under_way"
     expect send_carry(retrying, seen).body == replies[0].0.body
+  })
+}
+
+test "an override that a carry held up can be sent again under its key, and is made once" {
+  with_server(() => {
+    (team, seen) = add_long_carry()
+    retrying = team.ann.with_header("idempotency-key", "k")
+    replies = while_holding([stall_carries], 2, lasts: long_carry, i => {
+      if i == 0 { send_carry(team.cy, seen) } else { override_at(retrying, "cola/york", 1, 3) }
+    })
+
+    expect replies[0].0.status() == 200 and refusal(replies[1].0) == "409 carry_under_way"
+    for _ in 0..2 {
+      expect override_at(retrying, "cola/york", 1, 3).status() == 201
+    }
+
+    expect team.ann.get(path_to("drinks/north")).int_at("revision") == 4
+  })
+}
+
+test "an edit of a grid that isn't there doesn't wait for a carry that would cover it" {
+  with_server(() => {
+    (team, seen) = add_long_carry()
+    replies = while_holding([stall_carries], 3, i => match i {
+      0 => send_carry(team.cy, seen)
+      1 => promptly(() => lock(team.ann, "cola/york", 1, "mar"))
+      else => promptly(() => load(team.meg, "cola york 1", 9, "drinks/north/mar"))
+    })
+
+    expect replies.map(each => each.0.status()) == [200, 404, 409]
+    expect refusal(replies[2].0) == "409 stale_revision"
   })
 }

@@ -1,9 +1,10 @@
 // Previewing and making overrides.
+import server/scenarios { Reply, TestClient }
 import /src/main { with_server }
-import ./fixtures { add_account, add_draft, add_planner }
+import ./fixtures { add_account, add_draft, add_planner, add_team, load_rows }
 import ./requests {
-  admin, entry_in, listed, load, override_at, path_to, preview_at, refusal, spring_forecasts,
-  units_of,
+  admin, decide, entry_in, listed, load, lock, override_at, path_to, preview_at, refusal, release,
+  spring_forecasts, undo, units_of,
 }
 
 with main
@@ -60,6 +61,40 @@ test "an override from an old revision, or of a bad number, changes nothing" {
 
     expect override_at(bo, "nuts/york", 5, 2).status() == 404
     expect units_of(bo, "drinks/north") == 120
+  })
+}
+
+// The replies to an override, an undo, a lock and a release.
+fn each_edit(client: TestClient, cell: Str, revision: Int) -> List<Reply> {
+  [
+    override_at(client, cell, 1, revision),
+    undo(client, cell, revision),
+    lock(client, cell, revision),
+    release(client, cell, revision),
+  ]
+}
+
+test "every edit of a cell checks its codes, the region, the state, the revision and then the cell" {
+  with_server(() => {
+    (team, sam) = (add_team(), add_planner("sam", "south"))
+    load_rows(team.meg, 1, "100 -, 300 300")
+    expect decide(team.meg, "approve", 1).status() == 200
+    for reply in each_edit(sam, "gum/york", 9) { expect reply.status() == 404 }
+    for reply in each_edit(sam, "cola/york", 9) { expect refusal(reply) == "403 not_your_region" }
+    for reply in each_edit(team.ann, "cola/york", 9) { expect refusal(reply) == "409 not_a_draft" }
+
+    expect decide(team.meg, "reopen", 1).status() == 200
+    for reply in each_edit(team.ann, "cola/york", 9) {
+      expect refusal(reply) == "409 stale_revision"
+    }
+
+    replies = each_edit(team.ann, "cola/york", 1)
+    for reply in replies { expect reply.status() == 404 }
+    for reply in replies[..3] {
+      expect reply.text_at("error") == "There's no forecast for that cell."
+    }
+
+    expect replies[3].text_at("error") == "That cell isn't locked."
   })
 }
 

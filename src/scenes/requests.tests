@@ -20,6 +20,7 @@ pub fn listed(reply: Reply, list: Str, fields: [Str]) -> Text {
     .join(", ")
 }
 
+// The grids that a carry lists.
 pub fn statuses(reply: Reply) -> Text {
   List
     .filled_by(reply.int_at("grids.size"), i => {
@@ -28,7 +29,13 @@ pub fn statuses(reply: Reply) -> Text {
     .join(", ")
 }
 
+// The first grid's skipped steps.
 pub fn skips(reply: Reply) -> Text { listed(reply, "grids.0.skipped", ["id", "code"]) }
+
+// The first grid's total, before and after a carry.
+pub fn totals(reply: Reply) -> (Int, Int) {
+  (reply.int_at("grids.0.before"), reply.int_at("grids.0.after"))
+}
 
 // ## Accounts
 

@@ -199,3 +199,15 @@ test "no role reads or writes anything with a token that ended while they were a
     expect admin().get("/families").int_at("items.size") == 2
   })
 }
+
+test "a stop checks its caller's role before the id in its path" {
+  with_server(() => {
+    (meg, ann) = (add_draft(), add_planner("ann"))
+    body = `{"action":"approve","revision":1}`
+    expect refusal(ann.post("/versions/x/approvals", body)) == "403 wrong_role"
+    expect meg.post("/versions/x/approvals", body).status() == 404
+    for path in ["/accounts/x/token", "/accounts/x/regions/north"] {
+      expect refusal(ann.delete(path)) == "403 wrong_role" and admin().delete(path).status() == 404
+    }
+  })
+}

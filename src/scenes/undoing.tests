@@ -5,7 +5,7 @@ import /src/main { with_server }
 import ./fixtures { Team, add_account, add_cycles, add_planner, add_team, load_rows, old_rows }
 import ./requests {
   decide, entry_in, listed, load, lock, north_movers, override_at, path_to, refusal, release,
-  send_carry, statuses, undo, units_of,
+  send_carry, skips, statuses, totals, undo, units_of,
 }
 
 with main
@@ -110,11 +110,27 @@ test "a carry skips an undone override, and what it makes can't be undone" {
     team = add_undone_cycles()
     reply = team.carry("number")
     expect team.rows() == "120 180, 150 250"
-    expect reply.int_at("grids.0.before") == 650 and reply.int_at("grids.0.after") == 700
+    expect totals(reply) == (650, 700)
     expect listed(reply, "grids.0.skipped", ["kind", "id", "code", "locks"])
       == `drinks/north "override" 2 "undone" []`
     expect team.overrides() == `cola/north 250 300 "ann"`
     expect refusal(undo(team.ann, "cola/north", 2, version: 2)) == "409 cannot_undo"
+  })
+}
+
+test "an undo doesn't reach a copy that was carried before it, which is carried on" {
+  with_server(() => {
+    team = add_cycles(old_rows)
+    expect override_at(team.ann, "drinks/north", 400, 1).status() == 201
+    _ = team.carry("number")
+    expect undo(team.ann, "drinks/north", 2).status() == 200
+    expect team.rows() == "50 50, 150 150"
+    expect team.meg.get("/versions/2/regions/north/movers").json_at("items.0.planners")
+      == `[{"planner":"ann","overrides":1,"net":-400,"away":400}]`
+
+    load_rows(team.meg, 3, old_rows)
+    reply = team.carry("number", from: 2, into: 3)
+    expect totals(reply) == (800, 400) and skips(reply) == ""
   })
 }
 
