@@ -8,6 +8,7 @@ import server/http
 import server/verbs { Verbs }
 import ./access { Bearer, Planner, Reader }
 import ./cells
+import ./edits
 import ./grid { Totals }
 import ./inputs { Code, Paging }
 import ./stored { GridFilter, Saved }
@@ -35,9 +36,7 @@ fn add_lock(
   period: Code,
   new: NewLock,
 ) -> Saved {
-  (key, cell) = cells.locate(edit tx, version, item, place, period)
-  editor = planner.editing(edit tx, key.region)
-  change = stored.begin_edit(edit tx, editor, key, new.revision)
+  (change, cell) = edits.begin_at_cell(edit tx, planner, version, item, place, period, new.revision)
   cells.insist_exists(change.grid, cell)
   if change.grid.locks.has(cell) {
     fail error.conflict("That cell is locked already.", "already_locked")
@@ -65,9 +64,8 @@ fn release_lock(
   period: Code,
   release: Release,
 ) -> Saved {
-  (key, cell) = cells.locate(edit tx, version, item, place, period)
-  editor = planner.editing(edit tx, key.region)
-  change = stored.begin_edit(edit tx, editor, key, release.revision)
+  (change, cell) =
+    edits.begin_at_cell(edit tx, planner, version, item, place, period, release.revision)
   lock = change.grid.locks.get(cell) else fail error.not_found("That cell isn't locked.")
   revision = change.save(edit tx, change.grid.leaves)
   tx.must_change("""

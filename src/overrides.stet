@@ -8,6 +8,7 @@ import server/row_ids { Searchable }
 import server/verbs { Verbs }
 import ./access { Bearer, Planner, Reader }
 import ./cells { CellName }
+import ./edits
 import ./grid { Cell, Leaf, Totals, Units, top }
 import ./inputs { Code, Paging }
 import ./reconcile
@@ -94,9 +95,7 @@ fn add_override(
   period: Code,
   new: NewOverride,
 ) -> Created<Effect> {
-  (key, cell) = cells.locate(edit tx, version, item, place, period)
-  editor = planner.editing(edit tx, key.region)
-  change = stored.begin_edit(edit tx, editor, key, new.revision)
+  (change, cell) = edits.begin_at_cell(edit tx, planner, version, item, place, period, new.revision)
   Plan { leaves, before, changes } = plan(change.grid, cell, new.units)
   revision = change.save(edit tx, leaves)
   drift = before.at(top).units - before.at(top).original
@@ -122,9 +121,7 @@ fn undo_override(
   period: Code,
   new: NewUndo,
 ) -> Effect {
-  (key, cell) = cells.locate(edit tx, version, item, place, period)
-  editor = planner.editing(edit tx, key.region)
-  change = stored.begin_edit(edit tx, editor, key, new.revision)
+  (change, cell) = edits.begin_at_cell(edit tx, planner, version, item, place, period, new.revision)
   current = change.grid
   cells.insist_exists(current, cell)
   latest = find_to_undo(edit tx, current, cell)
