@@ -10,9 +10,10 @@ import server/verbs { Verbs }
 import ./access { Bearer, Planner }
 import ./allowance { Allowance, Measure }
 import ./cells { CellName }
-import ./grid { top }
+import ./grid { number_at, top }
 import ./hierarchy
 import ./inputs { Code }
+import ./records
 import ./refusals { NamedLock }
 import ./replay { Keep, Obstacle, Replay, Skip }
 import ./steps
@@ -69,11 +70,7 @@ fn carry(planner: Planner, edit tx: Tx, version: Int, region: Code, new: NewCarr
     if made.is_empty() { continue }
 
     change = held.begin_edit(edit tx, planner.editing(edit tx, region), each.key, work.revision)
-    _ = change.save(edit tx, work.replay.leaves, steps: made.size)
-    for i, step in made {
-      steps.record(edit tx, planner, scope.from, change.grid.id, work.revision + 1 + i, step)
-    }
-
+    records.save_carried(edit tx, planner, change, work.replay.leaves, scope.from, made)
     revision += made.size
   }
 
@@ -167,7 +164,7 @@ fn work_out(edit tx: Tx, pair: Pair, keep: Keep, edit left: Allowance) -> Work {
     left.spend(:named_locks, remade.skipped[known..].sum(skip => skip.locks.size))
   }
 
-  Work { revision: current.revision, before: replay.number_at(current.leaves, top), replay: remade }
+  Work { revision: current.revision, before: number_at(current.leaves, top), replay: remade }
 }
 
 // ## The reply
@@ -212,7 +209,7 @@ fn Plan.outcome(self) -> GridOutcome {
     period: @key.period,
     status: @status,
     before: @work?.before,
-    after: @work.map(work => replay.number_at(work.replay.leaves, top)),
+    after: @work.map(work => number_at(work.replay.leaves, top)),
     skipped: @work.map(work => work.replay.skipped.map(skip => view_of(@key, skip))),
   }
 }

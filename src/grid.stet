@@ -55,6 +55,13 @@ pub spec fn original_at(leaves: [Leaf], cell: Cell) -> Int {
   leaves.sum(leaf => if is_beneath(leaf, cell) { leaf.original } else { 0 })
 }
 
+// One cell's number. To read many, use `Totals`.
+pub fn number_at(leaves: [Leaf], cell: Cell) -> Int {
+  claim result == units_at(leaves, cell)
+
+  leaves.sum(leaf => if cell.covers(leaf) { Int(leaf.units) } else { 0 })
+}
+
 pub data Total { original: Int = 0, units: Int = 0 }
 
 // The numbers of every cell that has a leaf beneath it.

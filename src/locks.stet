@@ -9,8 +9,9 @@ import server/verbs { Verbs }
 import ./access { Bearer, Planner, Reader }
 import ./cells
 import ./edits
-import ./grid { Totals }
+import ./grid { number_at }
 import ./inputs { Code, Paging }
+import ./records { Record }
 import ./stored { GridFilter, Saved }
 import ./versions
 import ./waiting
@@ -42,15 +43,9 @@ fn add_lock(
     fail error.conflict("That cell is locked already.", "already_locked")
   }
 
-  units = Totals.of(change.grid.leaves).at(cell).units
-  revision = change.save(edit tx, change.grid.leaves)
-  tx.execute("""
-    insert into {access.locks_for(planner)}
-      (grid_id, product, store, units, locker_id, locked_revision)
-    values ({change.grid.id}, {cell.product}, {cell.store}, {units}, {planner.id}, {revision})
-    """)
-
-  Saved { revision }
+  leaves = change.grid.leaves
+  record = Record.lock(number_at(leaves, cell))
+  Saved { revision: records.save_by_hand(edit tx, planner, change, leaves, cell, record) }
 }
 
 data Release is http.Query { revision: Int }
@@ -66,15 +61,9 @@ fn release_lock(
 ) -> Saved {
   (change, cell) =
     edits.begin_at_cell(edit tx, planner, version, item, place, period, release.revision)
-  lock = change.grid.locks.get(cell) else fail error.not_found("That cell isn't locked.")
-  revision = change.save(edit tx, change.grid.leaves)
-  tx.must_change("""
-    update {access.locks_for(planner)}
-    set releaser_id = {planner.id}, released_at = now(), released_revision = {revision}
-    where id = {lock.id}
-    """)
-
-  Saved { revision }
+  if not change.grid.locks.has(cell) { fail error.not_found("That cell isn't locked.") }
+  leaves = change.grid.leaves
+  Saved { revision: records.save_by_hand(edit tx, planner, change, leaves, cell, :release) }
 }
 
 data ListedLock is Json, Row {

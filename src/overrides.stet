@@ -9,9 +9,10 @@ import server/verbs { Verbs }
 import ./access { Bearer, Planner, Reader }
 import ./cells { CellName }
 import ./edits
-import ./grid { Cell, Leaf, Totals, Units, top }
+import ./grid { Cell, Leaf, Totals, Units }
 import ./inputs { Code, Paging }
 import ./reconcile
+import ./records
 import ./refusals
 import ./stored { Grid, GridFilter }
 import ./versions
@@ -42,7 +43,7 @@ Change is Searchable {
 // `changes` has every cell that moves, above the target as well as beneath it.
 data Effect is Json { revision: Int, changes: List<Change> }
 
-type Plan { leaves: List<Leaf>, before: Totals, changes: List<Change> }
+type Plan { leaves: List<Leaf>, changes: List<Change> }
 
 // A preview and an override share this, so at one revision they can't differ.
 fn plan(current: Grid, target: Cell, units: Units) -> Plan {
@@ -62,7 +63,7 @@ fn Plan.of(current: Grid, take leaves: List<Leaf>) -> Plan {
     Change { item, place, before: before.at(cell).units, after: total.units }
   })
 
-  Plan { leaves, before, changes }
+  Plan { leaves, changes }
 }
 
 data Proposal is http.Query { units: Units }
@@ -96,17 +97,9 @@ fn add_override(
   new: NewOverride,
 ) -> Created<Effect> {
   (change, cell) = edits.begin_at_cell(edit tx, planner, version, item, place, period, new.revision)
-  Plan { leaves, before, changes } = plan(change.grid, cell, new.units)
-  revision = change.save(edit tx, leaves)
-  drift = before.at(top).units - before.at(top).original
-  tx.execute("""
-    insert into {access.overrides_for(planner)}
-      (grid_id, revision, planner_id, product, store, before, after, drift_before, reason,
-      is_undoable)
-    values ({change.grid.id}, {revision}, {planner.id}, {cell.product}, {cell.store},
-      {before.at(cell).units}, {new.units}, {drift}, {new.reason}, true)
-    """)
-
+  Plan { leaves, changes } = plan(change.grid, cell, new.units)
+  record = records.of_override(change.grid.leaves, cell, new.units, new.reason)
+  revision = records.save_by_hand(edit tx, planner, change, leaves, cell, record)
   Created(Effect { revision, changes })
 }
 
@@ -130,7 +123,7 @@ fn undo_override(
     fail refusals.error_for(refusal, current)
   }
 
-  Plan { leaves, changes, .. } = Plan.of(current, restored)
+  Plan { leaves, changes } = Plan.of(current, restored)
   revision = change.save(edit tx, leaves)
   tx.execute("""
     insert into {access.undos_for(planner)} (override_id, grid_id, revision, undoer_id)

@@ -1,8 +1,9 @@
 // Makes an old grid's steps again on a new one, in memory.
 import json { Json }
 import ./access { Person }
-import ./grid { Cell, Leaf, Units, top, units_at }
+import ./grid { Cell, Leaf, Units, number_at, units_at }
 import ./reconcile
+import ./records { Made }
 
 // What an override asks for: the same number as before, or the same change.
 pub type Keep = number | change
@@ -21,14 +22,6 @@ pub type Action =
   | override(before: Units, after: Units, reason: Text)
   | undone_override
   | lock(units: Units, stands: Bool)
-  | release
-
-// What has to be recorded of a step that's been made on the new grid.
-pub data Made { cell: Cell, author: Person, record: Record }
-
-pub type Record =
-  | override(before: Int, after: Int, drift_before: Int, reason: Text)
-  | lock(units: Int)
   | release
 
 pub type Obstacle = no_such_cell | below_zero | too_large | locks_in_the_way | undone
@@ -215,13 +208,7 @@ fn Replay.override(edit self, step: Step, wanted: Int, reason: Str) {
     fail blocked_by(refusal, @locks)
   }
 
-  record = Record.override(
-    before: number_at(@leaves, step.cell),
-    after: units,
-    drift_before: number_at(@leaves, top) - @leaves.sum(leaf => leaf.original),
-    reason: reason,
-  )
-
+  record = records.of_override(@leaves, step.cell, units, reason)
   @made.push(Made { cell: step.cell, author: step.author, record })
   @leaves = after
 }
@@ -248,10 +235,4 @@ fn Replay.release(edit self, step: Step) {
   if not @locks.any(lock => lock.cell == step.cell) { return }
   @locks.retain(lock => lock.cell != step.cell)
   @made.push(Made { cell: step.cell, author: step.author, record: :release })
-}
-
-pub fn number_at(leaves: [Leaf], cell: Cell) -> Int {
-  claim result == units_at(leaves, cell)
-
-  leaves.sum(leaf => if cell.covers(leaf) { Int(leaf.units) } else { 0 })
 }

@@ -1,6 +1,7 @@
 import random { Rng }
-import ./grid { max_units }
+import ./grid { max_units, top }
 import ./model
+import ./records { Record }
 import ./samples { numbers_of, sparse_table_of, table_of }
 
 const corner = Cell { product: "p0", store: "s0" }

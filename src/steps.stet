@@ -1,10 +1,10 @@
-// Reads a grid's steps from its records, and records those that are carried.
+// Reads a grid's steps from its records.
 import sql { Row }
 import server/db { Tx }
 import server/row
-import ./access { Person, Planner }
+import ./access { Person }
 import ./grid { Cell, Units }
-import ./replay { Action, Made, Step }
+import ./replay { Action, Step }
 import ./timeline { Event, LockEvents }
 
 pub fn count(edit tx: Tx, grid_id: Int) -> Int {
@@ -86,29 +86,4 @@ fn LockRow.release(self) -> Event? {
   author = Person { id: try @releaser_id, name: try @releaser }
   step = Step { id: @id, cell: @cell, author, action: :release }
   Event { step, revision: @released_revision, at: try @released_at }
-}
-
-// Records a step that `carrier` carried from the version `from`, as its author's.
-pub fn record(edit tx: Tx, carrier: Planner, from: Int, grid_id: Int, revision: Int, made: Made) {
-  (cell, author) = (made.cell, made.author.id)
-  match made.record {
-    :override(before, after, drift_before, reason) => tx.execute("""
-      insert into {access.overrides_for(carrier)} (grid_id, revision, planner_id, product, store,
-        before, after, drift_before, reason, carrier_id, carried_from)
-      values ({grid_id}, {revision}, {author}, {cell.product}, {cell.store},
-        {before}, {after}, {drift_before}, {reason}, {carrier.id}, {from})
-      """)
-    :lock(units) => tx.execute("""
-      insert into {access.locks_for(carrier)}
-        (grid_id, product, store, units, locker_id, locked_revision, carrier_id, carried_from)
-      values ({grid_id}, {cell.product}, {cell.store}, {units}, {author}, {revision},
-        {carrier.id}, {from})
-      """)
-    :release => tx.must_change("""
-      update {access.locks_for(carrier)}
-      set releaser_id = {author}, released_at = now(), released_revision = {revision}
-      where grid_id = {grid_id} and released_at is null
-        and product is not distinct from {cell.product} and store is not distinct from {cell.store}
-      """)
-  }
 }
