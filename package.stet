@@ -11,7 +11,7 @@ limits src/main.stet
   // A route takes one of that file's callers, which check that their token still stands.
   only src/access may use http.SignedIn.admit, http.Anyone.admit
 
-  // A write may have to be tried again, which `waiting.change` does.
+  // A write may have to be tried again, which `routes.change` does.
   nobody may use verbs.Verbs.change
 
   // Grids change only by an edit, which checks their revision.

@@ -10,7 +10,7 @@ import server/db { Tx }
 import server/http { SignedIn }
 import server/tables
 import server/verbs { NoDatabase }
-import ./turns
+import ./waiting/turns
 
 // ## Callers
 

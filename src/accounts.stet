@@ -9,18 +9,18 @@ import server/verbs { Verbs }
 import ./access { Admin, Bearer, Role }
 import ./hierarchy
 import ./inputs { Code, Name, Paging }
-import ./turns
-import ./waiting
+import ./routes
+import ./waiting/turns
 
 pub fn add_routes(edit router: http.Router<Bearer>) {
-  waiting.change(edit router, "POST /accounts", add_account)
+  routes.change(edit router, "POST /accounts", add_account)
   router.read("GET /accounts", list_accounts)
 
   // A token is never stored, so a retry can't be sent the same one. It gets a new one.
-  waiting.change(edit router, "POST /accounts/:id/token", replace_token, :stop, key: :ignored)
-  waiting.change(edit router, "DELETE /accounts/:id/token", revoke_token, :stop)
-  waiting.change(edit router, "PUT /accounts/:id/regions/:region", grant_region)
-  waiting.change(edit router, "DELETE /accounts/:id/regions/:region", withdraw_region, :stop)
+  routes.change(edit router, "POST /accounts/:id/token", replace_token, :stop, key: :ignored)
+  routes.change(edit router, "DELETE /accounts/:id/token", revoke_token, :stop)
+  routes.change(edit router, "PUT /accounts/:id/regions/:region", grant_region)
+  routes.change(edit router, "DELETE /accounts/:id/regions/:region", withdraw_region, :stop)
 }
 
 data NewAccount is Json { name: Name, role: Role }

@@ -7,11 +7,11 @@ import server/http
 import server/verbs { Verbs }
 import ./access { Bearer, Manager, Reader }
 import ./inputs { Paging }
+import ./routes
 import ./versions { State, Version }
-import ./waiting
 
 pub fn add_routes(edit router: http.Router<Bearer>) {
-  waiting.change(edit router, "POST /versions/:version/approvals", decide, :stop)
+  routes.change(edit router, "POST /versions/:version/approvals", decide, :stop)
   router.query("GET /versions/:version/approvals", list_decisions)
   router.query("GET /published", show_published)
 }

@@ -16,20 +16,21 @@ import ./inputs { Code }
 import ./records
 import ./refusals { NamedLock }
 import ./replay { Keep, Obstacle, Replay, Skip }
+import ./routes
 import ./steps
 import ./stored { GridFilter, Key }
 import ./versions
-import ./waiting
+import ./waiting/queues
 
 pub fn add_routes(edit router: http.Router<Bearer>) {
   router.read("GET /versions/:version/regions/:region/carry", preview)
-  waiting.change(edit router, "POST /versions/:version/regions/:region/carry", carry, :carry)
+  routes.change(edit router, "POST /versions/:version/regions/:region/carry", carry, :carry)
 }
 
 data Proposal is http.Query { from: Int, keep: Keep, family: Code? = none, period: Code? = none }
 
 fn preview(planner: Planner, version: Int, region: Code, asked: Proposal) -> Outcome {
-  waiting.as_carry(() => db.snapshot(tx => {
+  queues.as_carry(() => db.snapshot(tx => {
     scope = Scope.of(edit tx, version, region, asked)
     planner.insist_has_region(edit tx, region)
     versions.state_of(edit tx, version).insist_on_draft()

@@ -11,13 +11,13 @@ import ./hierarchy
 import ./inputs { Code, Paging }
 import ./reconcile
 import ./refusals
+import ./routes
 import ./stored { GridFilter, Saved }
 import ./versions
-import ./waiting
 
 pub fn add_routes(edit router: http.Router<Bearer>) {
   router.with(http.Options { max_body: 20_000_000 }, group => {
-    waiting.change(edit group, "POST /versions/:version/forecasts", load_forecasts)
+    routes.change(edit group, "POST /versions/:version/forecasts", load_forecasts)
   })
 
   router.query("GET /versions/:version/forecasts", list_grids)

@@ -10,13 +10,13 @@ import server/row_ids { Searchable }
 import server/verbs { Verbs }
 import ./access { Bearer, Manager, Reader }
 import ./inputs { Code, Name, Paging }
-import ./waiting
+import ./routes
 
 pub fn add_routes(edit router: http.Router<Bearer>) {
-  waiting.change(edit router, "POST /families", add_family)
-  waiting.change(edit router, "POST /products", add_product)
-  waiting.change(edit router, "POST /regions", add_region)
-  waiting.change(edit router, "POST /stores", add_store)
+  routes.change(edit router, "POST /families", add_family)
+  routes.change(edit router, "POST /products", add_product)
+  routes.change(edit router, "POST /regions", add_region)
+  routes.change(edit router, "POST /stores", add_store)
   router.read("GET /families", list_families)
   router.read("GET /products", list_products)
   router.read("GET /regions", list_regions)

@@ -12,13 +12,13 @@ import ./edits
 import ./grid { number_at }
 import ./inputs { Code, Paging }
 import ./records { Record }
+import ./routes
 import ./stored { GridFilter, Saved }
 import ./versions
-import ./waiting
 
 pub fn add_routes(edit router: http.Router<Bearer>) {
-  waiting.change(edit router, "PUT /versions/:version/cells/:item/:place/:period/lock", add_lock)
-  waiting.change(
+  routes.change(edit router, "PUT /versions/:version/cells/:item/:place/:period/lock", add_lock)
+  routes.change(
     edit router,
     "DELETE /versions/:version/cells/:item/:place/:period/lock",
     release_lock,

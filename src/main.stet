@@ -23,7 +23,8 @@ import ./movers
 import ./overrides
 import ./refusals
 import ./versions
-import ./waiting { Room }
+import ./waiting/queues { Room }
+import ./waiting/waits
 
 const grid_work_limit = 10s
 
@@ -47,7 +48,7 @@ fn add_routes(edit router: http.Router<Bearer>) {
 
   // A carry does that work for each of its steps, and keeps to limits of its own. With a time
   // limit, `cpu` is for each stretch between its pauses.
-  time_limit = waiting.outlasts_a_carry
+  time_limit = waits.whole_request
   router.with(http.Options { cpu: grid_work_limit, memory: 1 << 30, time_limit }, group => {
     carry.add_routes(edit group)
   })

@@ -14,18 +14,18 @@ import ./inputs { Code, Paging }
 import ./reconcile
 import ./records
 import ./refusals
+import ./routes
 import ./stored { Grid, GridFilter }
 import ./versions
-import ./waiting
 
 pub fn add_routes(edit router: http.Router<Bearer>) {
   router.query("GET /versions/:version/cells/:item/:place/:period/preview", preview)
-  waiting.change(
+  routes.change(
     edit router,
     "POST /versions/:version/cells/:item/:place/:period/overrides",
     add_override,
   )
-  waiting.change(
+  routes.change(
     edit router,
     "POST /versions/:version/cells/:item/:place/:period/undo",
     undo_override,

@@ -8,8 +8,9 @@ import server/http
 import ./access { Editor }
 import ./grid { Cell, Leaf, Totals, Units, top }
 import ./inputs { Code }
-import ./turns { Delay, Span }
 import ./versions
+import ./waiting/retries { Delay }
+import ./waiting/turns { Span }
 
 // Which grid is meant.
 pub data Key is Row { version_id: Int, family: Text, region: Text, period: Text }

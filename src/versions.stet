@@ -8,11 +8,11 @@ import server/row_ids { Searchable }
 import server/verbs { Verbs }
 import ./access { Bearer, Editor, Manager, Reader }
 import ./inputs { Name, Paging }
-import ./turns
-import ./waiting
+import ./routes
+import ./waiting/turns
 
 pub fn add_routes(edit router: http.Router<Bearer>) {
-  waiting.change(edit router, "POST /versions", add_version)
+  routes.change(edit router, "POST /versions", add_version)
   router.read("GET /versions", list_versions)
   router.query("GET /versions/:version", show_version)
 }

@@ -1,22 +1,9 @@
 // Has transactions take turns in the order that they came. Row locks alone don't do that: Postgres
 // lets a new `for share` go past a writer who's waiting, so a stream of edits could keep one
 // waiting for ever. Its advisory locks do queue. A turn lasts until its transaction ends.
-//
-// Only a stop may wait for a carry here, since waiting keeps a connection. Any other write fails
-// with a `Delay`, and src/waiting tries it again.
-import error
 import sql
 import server/db { Tx }
-
-pub type Delay = stop | carry
-
-pub fn Delay.failure(self) -> error.Error {
-  error.with_code(error.unavailable(), "behind_a_{self}")
-}
-
-pub fn Delay.of(failure: error.Error) -> Delay? {
-  Delay.from_name(try failure.code.strip_prefix("behind_a_"))
-}
+import ./retries { Delay }
 
 // ## Accounts and versions
 
