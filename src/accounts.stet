@@ -17,10 +17,16 @@ pub fn add_routes(edit router: http.Router<Bearer>) {
   router.read("GET /accounts", list_accounts)
 
   // A token is never stored, so a retry can't be sent the same one. It gets a new one.
-  routes.change(edit router, "POST /accounts/:id/token", replace_token, :stop, key: :ignored)
-  routes.change(edit router, "DELETE /accounts/:id/token", revoke_token, :stop)
+  routes.change(
+    edit router,
+    "POST /accounts/:id/token",
+    replace_token,
+    :account_stop,
+    key: :ignored,
+  )
+  routes.change(edit router, "DELETE /accounts/:id/token", revoke_token, :account_stop)
   routes.change(edit router, "PUT /accounts/:id/regions/:region", grant_region)
-  routes.change(edit router, "DELETE /accounts/:id/regions/:region", withdraw_region, :stop)
+  routes.change(edit router, "DELETE /accounts/:id/regions/:region", withdraw_region, :account_stop)
 }
 
 data NewAccount is Json { name: Name, role: Role }

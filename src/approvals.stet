@@ -11,7 +11,7 @@ import ./routes
 import ./versions { State, Version }
 
 pub fn add_routes(edit router: http.Router<Bearer>) {
-  routes.change(edit router, "POST /versions/:version/approvals", decide, :stop)
+  routes.change(edit router, "POST /versions/:version/approvals", decide, :version_stop)
   router.query("GET /versions/:version/approvals", list_decisions)
   router.query("GET /published", show_published)
 }

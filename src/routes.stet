@@ -11,10 +11,11 @@ import server/verbs { Caller, Outcome }
 import ./access { Bearer }
 import ./waiting/queues
 import ./waiting/retries
+import ./waiting/turns { Subject }
 import ./waiting/waits
 
-// A stop is a revocation, a new token, a withdrawal or a decision.
-pub type Kind = ordinary | carry | stop
+// A stop's subject is the account that's `:id` in its path, or the version that's `:version`.
+pub type Kind = ordinary | carry | account_stop | version_stop
 
 // Use this in place of `router.change`.
 pub fn change<W: Caller<Bearer>, A: record of Input, O: Searchable + Outcome of db.Recorded>(
@@ -33,7 +34,7 @@ pub fn change<W: Caller<Bearer>, A: record of Input, O: Searchable + Outcome of 
       route.planned,
       call => {
         sent = repeats.key_sent(call, use)
-        retries.in_turn(() => kind.try_once(call.request, () => {
+        retries.in_turn(() => kind.try_once(call, () => {
           verbs.change_once<http.Router<Bearer>, W, A, O>(call, sent, use, (caller, tx) => {
             handler(caller, edit tx, ..call.inputs<A>())
           })
@@ -46,16 +47,31 @@ pub fn change<W: Caller<Bearer>, A: record of Input, O: Searchable + Outcome of 
   )
 }
 
-fn Kind.try_once(
+fn Kind.try_once<B>(
   self,
-  request: http.Request,
+  call: http.Call<B>,
   work: fn() -> http.Response fails error.Error,
 ) -> http.Response {
   match self {
     :ordinary => tasks.limit_waits(waits.ordinary_try, work)
     :carry => queues.as_carry(work)
-    :stop => queues.as_stop(request, work)
+    :account_stop => queues.as_stop(account_in(call), work)
+    :version_stop => queues.as_stop(version_in(call), work)
   }
+}
+
+data AccountPath { id: Int }
+data VersionPath { version: Int }
+
+// An id that can't be read isn't refused here, since the caller's role has to be checked first.
+fn account_in<B>(call: http.Call<B>) -> Subject? {
+  path = call.inputs<AccountPath>() catch _ { return none }
+  Subject.account(path.id)
+}
+
+fn version_in<B>(call: http.Call<B>) -> Subject? {
+  path = call.inputs<VersionPath>() catch _ { return none }
+  Subject.version(path.version)
 }
 
 // A method and a path, which is checked against its handler as for `router.change`.

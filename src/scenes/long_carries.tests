@@ -109,7 +109,7 @@ test "twenty stops that wait for a carry stall nobody, and each gets its usual a
   with_server(() => {
     (team, seen) = add_long_carry()
     stop = each(Stop.all)
-    replies = while_holding([stall_carries], 5, lasts: long_carry, i => match i {
+    replies = while_holding([stall_carries], 6, lasts: long_carry, i => match i {
       0 => send_carry(team.ann, seen)
       1 => {
         statuses = tasks.map_index(crowd, _ => stop.send(team.meg, 3, version: 2).status())
@@ -120,10 +120,11 @@ test "twenty stops that wait for a carry stall nobody, and each gets its usual a
       }
       2 => promptly(() => team.bob.get("/versions"))
       3 => promptly(() => admin().delete("/accounts/4/token"))
+      4 => promptly(() => decide(team.meg, "approve", 1, version: 3))
       else => lock(team.ann, "tea/york", 3, version: 2)
     })
 
-    expect [0, 2, 3].map(i => replies[i].0.status()) == [200, 200, 204]
+    expect [0, 2, 3, 4].map(i => replies[i].0.status()) == [200, 200, 204, 200]
     expect team.locks() == ""
   })
 }

@@ -7,6 +7,7 @@ import server/http
 import server/repeats
 import server/slots
 import ./retries { Delay }
+import ./turns { Subject }
 import ./waits
 
 // How many carries and previews may run at once, on all cores.
@@ -30,12 +31,10 @@ pub fn as_carry<R: Owned>(work: fn() -> R fails error.Error) -> R {
 // ended.
 const stops_at_once = 3
 
-pub fn as_stop(
-  request: http.Request,
-  work: fn() -> http.Response fails error.Error,
-) -> http.Response {
-  subject = request.path.split('/').list()[1..3].join("/")  // as in accounts/3 or versions/2
-  slots.run_when_free(subject, () => stops_at_once, waits.whole_request, () => {
+// Each subject has its own queue. Stops that name none share one, and are soon refused.
+pub fn as_stop(subject: Subject?, work: fn() -> http.Response fails error.Error) -> http.Response {
+  queue = subject.map(named => named.name()) else "no subject"
+  slots.run_when_free(queue, () => stops_at_once, waits.whole_request, () => {
     work() catch failure {
       fail if is_early_repeat(failure) { Delay.stop.failure() } else { failure }
     }

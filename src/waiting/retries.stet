@@ -4,14 +4,18 @@ import tasks
 import server/http
 import ./waits
 
-pub type Delay = stop | carry
-
-pub fn Delay.failure(self) -> error.Error {
-  error.with_code(error.unavailable(), "behind_a_{self}")
+// What a write is held up by. It's found inside the transaction, where the library only lets a
+// handler or an `admit` fail with an `error.Error`. So it travels as one, with a code that no
+// client is sent.
+pub table Delay | code: Literal {
+  stop          | "behind_a_stop"
+  carry         | "behind_a_carry"
 }
 
-pub fn Delay.of(failure: error.Error) -> Delay? {
-  Delay.from_name(try failure.code.strip_prefix("behind_a_"))
+pub fn Delay.failure(self) -> error.Error { error.with_code(error.unavailable(), "{@code}") }
+
+fn Delay.of(failure: error.Error) -> Delay? {
+  Delay.all.first_where(delay => failure.code == delay.code)
 }
 
 // A write waits for as long as a stop takes, but not for long for a carry's grids.

@@ -14,7 +14,7 @@ pub type Subject = account(Int) | version(Int)
 // reads takes no turn, so that nothing has to wait for a long preview.
 pub fn share(edit tx: Tx, subject: Subject) {
   is_shared = tx.one<Bool>("""
-    select pg_try_advisory_xact_lock_shared({subject.key()})
+    select pg_try_advisory_xact_lock_shared({key_of(subject.name())})
     where not current_setting('transaction_read_only')::boolean
     """)
 
@@ -24,14 +24,14 @@ pub fn share(edit tx: Tx, subject: Subject) {
 // For a stop, which is a change to the subject that may rule out its writes. It waits for those who
 // are sharing it, and later ones wait for it.
 pub fn take_alone(edit tx: Tx, subject: Subject) {
-  _ = tx.one<Int>("select 1 from pg_advisory_xact_lock({subject.key()})")
+  _ = tx.one<Int>("select 1 from pg_advisory_xact_lock({key_of(subject.name())})")
 }
 
-fn Subject.key(self) -> sql.Fragment<Key> {
-  key_of(match self {
+pub fn Subject.name(self) -> Text {
+  match self {
     :account(id) => "account {id}"
     :version(id) => "version {id}"
-  })
+  }
 }
 
 // ## Grids
