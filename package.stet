@@ -14,7 +14,8 @@ limits src/main.stet
   // A write may have to be tried again, which `routes.change` does.
   nobody may use verbs.Verbs.change
 
-  // Grids change only by an edit, which checks their revision.
+  // Grids change only by an edit, which waits its turn and checks their revision.
   only src/stored may use src/access.grids_for, src/access.forecasts_for
+  only src/edits may use src/stored.begin_edit, src/stored.create
   only src/versions may use src/access.versions_to_hold
   nobody may use db.unchecked

@@ -10,6 +10,7 @@ import server/verbs { Verbs }
 import ./access { Bearer, Planner }
 import ./allowance { Allowance, Measure }
 import ./cells { CellName }
+import ./edits
 import ./grid { number_at, top }
 import ./hierarchy
 import ./inputs { Code }
@@ -51,7 +52,7 @@ fn carry(planner: Planner, edit tx: Tx, version: Int, region: Code, new: NewCarr
   asked = Proposal { from: new.from, keep: new.keep, family: new.family, period: new.period }
   scope = Scope.of(edit tx, version, region, asked)
   editor = planner.editing(edit tx, region)
-  held = stored.hold_grids(edit tx, editor, scope.filter, scope.from, scope.into)
+  held = edits.hold_grids(edit tx, editor, scope.filter, scope.from, scope.into)
 
   // The revision is read after the pairs, so that it counts any grid that's just been added to
   // them.

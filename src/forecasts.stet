@@ -6,6 +6,7 @@ import server/db { Page, Tx }
 import server/http
 import server/verbs { Verbs }
 import ./access { Bearer, Manager, Reader }
+import ./edits
 import ./grid { Leaf, Units }
 import ./hierarchy
 import ./inputs { Code, Paging }
@@ -40,9 +41,7 @@ fn load_forecasts(manager: Manager, edit tx: Tx, version: Int, load: Load) -> Sa
   }
 
   check_leaves(edit tx, key, loaded)
-  editor = manager.loading(load.region)
-  stored.create(edit tx, editor, key)
-  change = stored.begin_edit(edit tx, editor, key, load.revision)
+  change = edits.begin_load(edit tx, manager, key, load.revision)
   is_overridden = tx.one<Int>(
     "select id from {access.overrides()} where grid_id = {change.grid.id} limit 1"
   ) is not none

@@ -1,5 +1,5 @@
 // Reads and saves grids. Every change to one goes through an `Edit`, which is only given to someone
-// who has seen the grid's latest revision, and only while its version is a draft.
+// who has seen the grid's latest revision. src/edits.stet has the ways to get one.
 import error
 import json { Json }
 import sql { Row }
@@ -8,12 +8,36 @@ import server/http
 import ./access { Editor }
 import ./grid { Cell, Leaf, Totals, Units, top }
 import ./inputs { Code }
-import ./versions
-import ./waiting/retries { Delay }
-import ./waiting/turns { Span }
 
-// Which grid is meant.
+// ## Which grids
+
+// Names one grid.
 pub data Key is Row { version_id: Int, family: Text, region: Text, period: Text }
+
+fn Key.condition(self) -> sql.Fragment<Key> {
+  "version_id = {@version_id} and region = {@region} and family = {@family} and period = {@period}"
+}
+
+// Picks some of a version's grids, for a list, a report or a carry.
+pub data GridFilter is http.Query {
+  family: Code? = none,
+  region: Code? = none,
+  period: Code? = none,
+}
+
+fn GridFilter.condition(self) -> sql.Fragment<GridFilter> {
+  var wanted: sql.Fragment<GridFilter> = "true"
+  if @family is some(family) { wanted = "{wanted} and family = {family}" }
+  if @region is some(region) { wanted = "{wanted} and region = {region}" }
+  if @period is some(period) { wanted = "{wanted} and period = {period}" }
+  wanted
+}
+
+pub fn GridFilter.grids_of(self, version: Int) -> sql.Rows<access.Grids> {
+  access.grids().where("version_id = {version} and {@condition()}")
+}
+
+// ## Reading
 
 // `revision` counts the changes to the grid, so it's 0 before its first forecasts are loaded.
 pub type Grid {
@@ -28,13 +52,11 @@ pub data Lock is Row { id: Int, cell: Cell, units: Int, locked_by: Text }
 
 data Head is Row { id: Int, revision: Int }
 
-fn Key.condition(self) -> sql.Fragment<Head> {
-  "version_id = {@version_id} and region = {@region} and family = {@family} and period = {@period}"
-}
-
 fn find_head(edit tx: Tx, key: Key) -> Head? {
   tx.one<Head>("select id, revision from {access.grids()} where {key.condition()}")
 }
+
+pub fn insist_exists(edit tx: Tx, key: Key) { _ = find_head(edit tx, key) else fail no_such_cell() }
 
 pub fn read(edit tx: Tx, key: Key) -> Grid {
   head = find_head(edit tx, key) else fail no_such_cell()
@@ -65,59 +87,30 @@ fn read_rest(edit tx: Tx, key: Key, head: Head) -> Grid {
 
 pub fn no_such_cell() -> error.Error { error.not_found("There's no forecast for that cell.") }
 
-// Narrows a list of grids, or of their records.
-pub data GridFilter is http.Query {
-  family: Code? = none,
-  region: Code? = none,
-  period: Code? = none,
-}
+// ## Saving
 
-pub fn GridFilter.grids_of(self, version: Int) -> sql.Rows<access.Grids> {
-  var rows = access.grids().where("version_id = {version}")
-  if @family is some(family) { rows = rows.where("family = {family}") }
-  if @region is some(region) { rows = rows.where("region = {region}") }
-  if @period is some(period) { rows = rows.where("period = {period}") }
-  rows
-}
-
-// Adds an empty grid, unless it's there already. It looks first, since a conflict would wait for a
-// carry that's saving the grid.
-pub fn create(edit tx: Tx, editor: Editor, key: Key) {
-  versions.insist_exists(edit tx, key.version_id)
-  if find_head(edit tx, key) is not none { return }
-  tx.execute("""
+// Adds an empty grid unless it's there already, and returns whether it did. It looks first, since a
+// conflict would wait for a carry that's saving the grid.
+pub fn create(edit tx: Tx, editor: Editor, key: Key) -> Bool {
+  added = tx.execute_one<Int>("""
     insert into {access.grids_for(editor)} (version_id, family, region, period)
-    values ({key.version_id}, {key.family}, {key.region}, {key.period}) on conflict do nothing
+    select {key.version_id}, {key.family}, {key.region}, {key.period}
+    where not exists (select 1 from {access.grids()} where {key.condition()})
+    on conflict do nothing returning id
     """)
+
+  added is not none
 }
 
-// A carry's hold on its grids, and on the draft that it's into.
-pub check Held {}
-
-// Waits for the edits that are under way in some of the editor's grids, in both versions, and keeps
-// others out until the commit. A grid can still be added.
-pub fn hold_grids(edit tx: Tx, editor: Editor, filter: GridFilter, from: Int, into: Int) -> Held {
-  versions.hold_draft(edit tx, editor, into)
-
-  // Every carry takes them in one order, so that two can't each keep the other out.
-  for version in [min(from, into), max(from, into)] {
-    span = Span { version, region: editor.region, family: filter.family, period: filter.period }
-    turns.take_span(edit tx, span)
-  }
-
-  var rows = access.grids_for(editor).where("version_id in ({from}, {into})")
-  if filter.family is some(family) { rows = rows.where("family = {family}") }
-  if filter.period is some(period) { rows = rows.where("period = {period}") }
-
-  // No edit has any of these now, so one that's locked is a carry's, whose span overlaps this
-  // one's.
-  has_all = tx.one<Bool>("""
+// Locks these grids in both versions until the commit. It doesn't wait, but returns false if
+// another transaction has any of them.
+pub fn try_lock_all(edit tx: Tx, editor: Editor, filter: GridFilter, from: Int, into: Int) -> Bool {
+  rows = access.grids_for(editor).where("version_id in ({from}, {into}) and {filter.condition()}")
+  tx.one<Bool>("""
     select count(*) = (select count(*) from {rows})
     from (select id from {rows} order by id for no key update skip locked) held
     """)
-
-  if has_all != true { fail Delay.carry.failure() }
-  Held {}
+    == true
 }
 
 pub check Edit { pub readonly editor: Editor, pub readonly grid: Grid }
@@ -129,31 +122,6 @@ pub fn begin_edit(edit tx: Tx, take editor: Editor, key: Key, seen: Int) -> Edit
   // Other edits wait while the cells are read, so one that's out of date doesn't read them.
   claim before read_rest(_, _, found) { found.revision == seen }
 
-  versions.hold_draft(edit tx, editor, key.version_id)
-  span = Span {
-    version: key.version_id,
-    region: key.region,
-    family: key.family,
-    period: key.period,
-  }
-
-  if not turns.share_grid(edit tx, span) {
-    // A grid that this transaction has just added is at revision 0, and no carry has it.
-    head = find_head(edit tx, key) else fail no_such_cell()
-    if head.revision > 0 { fail Delay.carry.failure() }
-  }
-
-  lock_and_read(edit tx, editor, key, seen)
-}
-
-// This is for one of the grids that are held.
-pub fn Held.begin_edit(self, edit tx: Tx, take editor: Editor, key: Key, seen: Int) -> Edit {
-  claim if succeeds { result.grid.revision == seen }
-
-  lock_and_read(edit tx, editor, key, seen)
-}
-
-fn lock_and_read(edit tx: Tx, take editor: Editor, key: Key, seen: Int) -> Edit {
   // Another edit to this grid waits here, and then reads what this one saved.
   head = tx.one<Head>(
     "select id, revision from {access.grids_for(editor)} where {key.condition()} for no key update"

@@ -9,7 +9,7 @@
 //     a fourth stop       one of its subject's three       queues.as_stop     until that ends
 //     any other write     a stop of its account or draft   retries.in_turn    until that ends
 //     an edit or a carry  a carry that covers its grids    retries.in_turn    `for_grids`
-//     a carry             its grids' edits under way       turns.take_span    until they end
+//     a carry             its grids' edits under way       spans.take_alone   until they end
 //     an edit             another edit of its grid         stored.begin_edit  until that ends
 //     a carry or preview  room among the others            queues.as_carry    `for_room`
 //
