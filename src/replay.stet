@@ -108,16 +108,102 @@ pub fn Replay.make(edit self, step: Step, keep: Keep) {
 
   claim if step.action is :release { @leaves == old @leaves and @skipped == old @skipped }
 
-  if step.action is :release { return @release(step) }
-  @attempt(step, keep) catch blocked {
-    if step.action is :lock(_, true)
-        and not step.is_put_off
-        and blocked.obstacle == :locks_in_the_way
-        and place_after_releases(blocked.locks, @to_do) is some(at) {
-      return @to_do.insert(at, Step { ..step, is_put_off: true })
+  match step.action {
+    :override(before, after, reason) => match keep {
+      :number => @override_to(step, after, reason)
+      :change => @override_by(step, after - before, reason)
     }
+    :undone_override => @skip(step, Blocked { obstacle: :undone })
+    :lock(units, stands) => if stands { @lock_at(step, units) } else { @lock_as_it_is(step) }
+    :release => @release(step)
+  }
+}
 
-    @skipped.push(Skip { step, obstacle: blocked.obstacle, locks: blocked.locks })
+// ## Each kind of step
+
+fn Replay.override_to(edit self, step: Step, units: Units, reason: Str) {
+  if @try_override(step, units, reason) is some(blocked) { @skip(step, blocked) }
+}
+
+// This includes what the cell's skipped overrides have handed on, and hands on the sum if it's
+// skipped too. A cell that isn't there has no next override to take it.
+fn Replay.override_by(edit self, step: Step, own_change: Int, reason: Str) {
+  change = @handed_to(step.cell) + own_change
+  match @try_override(step, number_at(@leaves, step.cell) + change, reason) {
+    none => { _ = @handed_on.swap_remove(step.cell) }
+    some(blocked) => {
+      if blocked.obstacle != :no_such_cell { @handed_on[step.cell] = change }
+      @skip(step, blocked)
+    }
+  }
+}
+
+// A standing lock keeps its number, by an override if need be.
+fn Replay.lock_at(edit self, step: Step, units: Units) {
+  if number_at(@leaves, step.cell) != units and @try_override(step, units, "") is some(blocked) {
+    return @put_off_or_skip(step, blocked)
+  }
+
+  @lock_as_it_is(step)
+}
+
+fn Replay.lock_as_it_is(edit self, step: Step) {
+  if not @has(step.cell) { return @skip(step, Blocked { obstacle: :no_such_cell }) }
+  units = number_at(@leaves, step.cell)
+  @locks.push(Lock { cell: step.cell, units, locked_by: step.author.name })
+  @made.push(Made { cell: step.cell, author: step.author, record: :lock(units) })
+}
+
+// A cell has one lock at a time, so if it has none now, that lock was skipped.
+fn Replay.release(edit self, step: Step) {
+  if not @locks.any(lock => lock.cell == step.cell) { return }
+  @locks.retain(lock => lock.cell != step.cell)
+  @made.push(Made { cell: step.cell, author: step.author, record: :release })
+}
+
+// Gives the step's cell the number that's wanted, or else changes nothing and returns why not.
+fn Replay.try_override(edit self, step: Step, wanted: Int, reason: Str) -> Blocked? {
+  if not @has(step.cell) { return Blocked { obstacle: :no_such_cell } }
+  if wanted < 0 { return Blocked { obstacle: :below_zero } }
+  units = Units.of(wanted) else return Blocked { obstacle: :too_large }
+  locked = @locks.map(lock => copy lock.cell)
+  after = reconcile.override(@leaves, locked, step.cell, units) catch refusal {
+    return blocked_by(refusal, @locks)
+  }
+
+  record = records.of_override(@leaves, step.cell, units, reason)
+  @made.push(Made { cell: step.cell, author: step.author, record })
+  @leaves = after
+  none
+}
+
+fn Replay.has(self, cell: Cell) -> Bool { @leaves.any(leaf => cell.covers(leaf)) }
+
+// ## Steps that can't be made
+
+fn blocked_by(refusal: reconcile.Refusal, locks: [Lock]) -> Blocked {
+  match refusal {
+    :locks_in_the_way(cells) => {
+      named = Set.of(cells)
+      Blocked { obstacle: :locks_in_the_way, locks: locks.filter(lock => named.has(lock.cell)) }
+    }
+    :too_large => Blocked { obstacle: :too_large }
+    :too_many_leaves | :originals_are_final => panic("only a load is refused that way")
+  }
+}
+
+fn Replay.skip(edit self, step: Step, blocked: Blocked) {
+  @skipped.push(Skip { step, obstacle: blocked.obstacle, locks: blocked.locks })
+}
+
+// A standing lock gets a second try if all the locks in its way are going to be released.
+fn Replay.put_off_or_skip(edit self, step: Step, blocked: Blocked) {
+  if not step.is_put_off
+      and blocked.obstacle == :locks_in_the_way
+      and place_after_releases(blocked.locks, @to_do) is some(at) {
+    @to_do.insert(at, Step { ..step, is_put_off: true })
+  } else {
+    @skip(step, blocked)
   }
 }
 
@@ -140,6 +226,8 @@ fn place_after_releases(locks: [Lock], to_do: [Step]) -> Size? {
 
   if held.is_empty() { to_do.size } else { none }
 }
+
+// ## The terms of the claims
 
 spec fn is_never_released(cell: Cell, steps: [Step]) -> Bool {
   every step in steps { step.cell != cell or step.action is not :release }
@@ -178,61 +266,4 @@ spec fn is_made(step: Step, keep: Keep, before: Replay, after: Replay) -> Bool {
         and any lock in after.locks { lock.cell == step.cell }
       :undone_override | :release => false
     }
-}
-
-fn Replay.attempt(edit self, step: Step, keep: Keep) {
-  if step.action is :undone_override { fail Blocked { obstacle: :undone } }
-  if not @leaves.any(leaf => step.cell.covers(leaf)) { fail Blocked { obstacle: :no_such_cell } }
-  now = number_at(@leaves, step.cell)
-  match step.action {
-    :override(_, after, reason) if keep is :number => @override(step, after, reason)
-    :override(before, after, reason) => {
-      change = @handed_to(step.cell) + after - before
-      @handed_on[step.cell] = change  // It stays there if the override is blocked.
-      @override(step, now + change, reason)
-      _ = @handed_on.swap_remove(step.cell)
-    }
-    :lock(units, stands) => {
-      if stands and units != now { @override(step, units, "") }
-      @lock(step)
-    }
-    :undone_override | :release => {}
-  }
-}
-
-fn Replay.override(edit self, step: Step, wanted: Int, reason: Str) {
-  if wanted < 0 { fail Blocked { obstacle: :below_zero } }
-  units = Units.of(wanted) else fail Blocked { obstacle: :too_large }
-  locked = @locks.map(lock => copy lock.cell)
-  after = reconcile.override(@leaves, locked, step.cell, units) catch refusal {
-    fail blocked_by(refusal, @locks)
-  }
-
-  record = records.of_override(@leaves, step.cell, units, reason)
-  @made.push(Made { cell: step.cell, author: step.author, record })
-  @leaves = after
-}
-
-fn blocked_by(refusal: reconcile.Refusal, locks: [Lock]) -> Blocked {
-  match refusal {
-    :locks_in_the_way(cells) => {
-      named = Set.of(cells)
-      Blocked { obstacle: :locks_in_the_way, locks: locks.filter(lock => named.has(lock.cell)) }
-    }
-    :too_large => Blocked { obstacle: :too_large }
-    :too_many_leaves | :originals_are_final => panic("only a load is refused that way")
-  }
-}
-
-fn Replay.lock(edit self, step: Step) {
-  units = number_at(@leaves, step.cell)
-  @locks.push(Lock { cell: step.cell, units, locked_by: step.author.name })
-  @made.push(Made { cell: step.cell, author: step.author, record: :lock(units) })
-}
-
-// A cell has one lock at a time, so if it has none now, that lock was skipped.
-fn Replay.release(edit self, step: Step) {
-  if not @locks.any(lock => lock.cell == step.cell) { return }
-  @locks.retain(lock => lock.cell != step.cell)
-  @made.push(Made { cell: step.cell, author: step.author, record: :release })
 }
