@@ -16,20 +16,16 @@ pub fn Slot.nearest(wanted: Int, least: Int, most: Int) -> Slot {
   Slot { least, units: wanted.clamp(least, most), most }
 }
 
-// A cell that's at one of its limits, and would have had to go past it.
-pub data Strain { cell: Cell, direction: Direction }
-pub type Direction = up | down
-
 // `slots` has some leaves, and every cell above them. Returns nothing if they now add up. Otherwise
 // returns cells that make it impossible for as long as all of their limits stand, and no number
 // may be negative.
-pub fn balance(edit slots: Map<Cell, Slot>) -> List<Strain> {
+pub fn balance(edit slots: Map<Cell, Slot>) -> List<Cell> {
   claim every cell, slot in slots { has_limits_of(old slots, cell, slot) }
 
   var network = Network.of(slots)
   while network.move_surplus() {}
   for arc in network.arcs { slots[arc.cell] = arc.slot }
-  network.strains()
+  network.cells_in_the_way()
 }
 
 // Makes the slots add up by letting the leaves go past their limits, but never below zero. Some
@@ -42,7 +38,7 @@ pub fn stretch(edit slots: Map<Cell, Slot>) {
     stuck = network.nodes.sum(node => max(node.surplus, 0))
     if stuck == 0 { break }
 
-    in_the_way = network.strains().count(strain => strain.cell.is_leaf())
+    in_the_way = network.cells_in_the_way().count(cell => cell.is_leaf())
     if in_the_way == 0 { panic("some numbers fit the totals") }
     room = stuck.ceil_div(in_the_way)
     for edit arc in network.arcs {
@@ -202,9 +198,10 @@ fn Network.send(edit self, route: Route) {
   @nodes[route.end].surplus += amount
 }
 
-// The arcs between where the surplus is stuck and where it's needed. An arc that only leads to a
-// dead end is left out, since more room there wouldn't help.
-fn Network.strains(self) -> List<Strain> {
+// The cells whose arcs lie between where the surplus is stuck and where it's needed. Each is at one
+// of its limits, and would have had to go past it. An arc that only leads to a dead end is left
+// out, since more room there wouldn't help.
+fn Network.cells_in_the_way(self) -> List<Cell> {
   stuck = @distances_from_surplus()
   needy = @search(
     node => node.surplus < 0,
@@ -215,14 +212,9 @@ fn Network.strains(self) -> List<Strain> {
   )
 
   @arcs.filter_map(arc => {
-    if stuck[arc.tail] is not none and needy[arc.head] is not none {
-      Strain { cell: arc.cell, direction: :up }
-    } else if stuck[arc.head] is not none
-        and needy[arc.tail] is not none
-        and arc.could_carry_from(arc.head) {
-      Strain { cell: arc.cell, direction: :down }
-    } else {
-      none
-    }
+    must_rise = stuck[arc.tail] is not none and needy[arc.head] is not none
+    must_fall =
+      stuck[arc.head] is not none and needy[arc.tail] is not none and arc.could_carry_from(arc.head)
+    if must_rise or must_fall { copy arc.cell } else { none }
   })
 }

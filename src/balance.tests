@@ -13,15 +13,12 @@ test "a change at the top flows through every cell beneath it" {
   expect slots.all((_, each) => each.units == 5)
 }
 
-test "limits that clash are named, with the way that each would have had to go" {
+test "limits that clash are named, whether the total is too high or too low" {
   var slots = Map.of([cola, york], cell => (cell, slot(0, 3, 9)))
   slots[cola_in_york] = slot(2, 3, 4)
-  (total, leaf_goes, top_goes) = each((5, Direction.up, Direction.down), (1, :down, :up))
+  total = each(5, 1)
   slots[top] = slot(total, total, total)
-  expect balance(edit slots) == [
-    Strain { cell: cola_in_york, direction: leaf_goes },
-    Strain { cell: top, direction: top_goes },
-  ]
+  expect balance(edit slots) == [cola_in_york, top]
 }
 
 type Small = Int where 0 <= it <= 2

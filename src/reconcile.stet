@@ -212,16 +212,16 @@ fn fit_or_refuse(leaves: [Leaf], locks: [Cell], units: Units) -> Map<Cell, Units
   if units != current.at(top).units { _ = standing.swap_remove(top) }
   loop {
     var slots = first_choice(leaves, current, standing, units)
-    strains = balance.balance(edit slots)
-    if strains.is_empty() {
+    at_limits = balance.balance(edit slots)
+    if at_limits.is_empty() {
       in_the_way = locks.filter(lock => not standing.has(lock))
       if in_the_way.is_empty() { return in_proportion(leaves, standing, slots) }
       fail Refusal.locks_in_the_way(in_the_way)
     }
 
-    met = strains.filter(strain => standing.has(strain.cell))
+    met = at_limits.filter(cell => standing.has(cell))
     if met.is_empty() { panic("only a lock can stop an override") }
-    for strain in met { _ = standing.swap_remove(strain.cell) }
+    for cell in met { _ = standing.swap_remove(cell) }
   }
 }
 
