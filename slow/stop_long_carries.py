@@ -1,18 +1,11 @@
 #!/usr/bin/env python3
-"""Revokes a token, withdraws a region and approves a version during carries of half a minute each.
-
-This takes a few minutes, so the gate doesn't run it. Run it as carry_thin_grid.py says.
-"""
-import os
-import sys
-import threading
+"""Revokes a token, withdraws a region and approves a version during carries of half a minute each."""
 import time
 from concurrent.futures import ThreadPoolExecutor
 
-sys.dont_write_bytecode = True
-sys.path.insert(0, os.path.join(os.path.dirname(__file__), "..", "test"))
-from carrying import PRODUCTS, STORES, add_version, load, take_steps, with_server
-from real_server import ADMIN, add_planner, call, send
+from carrying import carry_request, drawn_cells, take_steps
+from harness import ADMIN, PRODUCTS, STORES, add_planner, add_version, call, load, repeating, send
+from harness import with_server
 
 
 def outcome(sent):
@@ -30,8 +23,7 @@ def revision_of(token, version):
 
 
 def send_carry(planner, old, new, revision):
-    body = {"from": old, "keep": "number", "revision": revision}
-    return outcome(send(planner, "POST", f"/versions/{new}/regions/north/carry", body))
+    return outcome(send(planner, *carry_request(old, new, revision)))
 
 
 def send_override(planner, version, revision):
@@ -44,54 +36,39 @@ def send_approval(manager, version, revision):
     return outcome(send(manager, "POST", f"/versions/{version}/approvals", body))
 
 
-def while_carrying(planner, old, new, connections, action):
-    """Acts while a planner sends a carry again whenever it's answered. Each is too much, in the end."""
-    done = threading.Event()
-    revision = revision_of(planner, old) + revision_of(planner, new)
-
-    def keep_carrying():
-        while not done.is_set():
-            assert send_carry(planner, old, new, revision) not in (200, 500, 503)
-
-    with ThreadPoolExecutor(connections + 1) as pool:
-        streams = [pool.submit(keep_carrying) for _ in range(connections)]
-        try:
-            time.sleep(2)
-            action(pool)
-        finally:
-            done.set()
-        for stream in streams:
-            stream.result()
-
-
 def stream_of_carries(manager, ann, old):
     new, third = add_version(manager, "Summer"), add_version(manager, "Autumn")
-    load(manager, new, "a", PRODUCTS, STORES)
-    load(manager, new, "b", PRODUCTS[:1], STORES[:1])
-    load(manager, third, "a", PRODUCTS[:1], STORES[:1])
+    load(manager, new, "a", drawn_cells(PRODUCTS, STORES))
+    load(manager, new, "b", drawn_cells(PRODUCTS[:1], STORES[:1]))
+    load(manager, third, "a", drawn_cells(PRODUCTS[:1], STORES[:1]))
     bob, dee = add_planner("bob"), add_planner("dee")
+    revision = revision_of(ann, old) + revision_of(ann, new)
 
-    def revoke(pool):
+    def stream_from(planner, connections):
+        """Each of these carries works for a long time, and then turns out to be too much."""
+
+        def long_carry():
+            assert send_carry(planner, old, new, revision) not in (200, 500, 503)
+
+        return repeating(long_carry, connections, head_start=2)
+
+    with stream_from(bob, 3), ThreadPoolExecutor(1) as pool:
         revoked = pool.submit(send, ADMIN, "DELETE", f"{account_path('bob')}/token")
         time.sleep(5)
         assert send_override(bob, third, 1) == "token_revoked"
         assert outcome(revoked.result()) == 204 and revision_of(ann, third) == 1
 
-    def withdraw(_):
+    with stream_from(dee, 5):
         call(ADMIN, "DELETE", f"{account_path('dee')}/regions/north")
 
-    def approve(_):
+    with stream_from(ann, 5):
         assert send_approval(manager, new, 2) == 200
-
-    while_carrying(bob, old, new, 3, revoke)
-    while_carrying(dee, old, new, 5, withdraw)
-    while_carrying(ann, old, new, 5, approve)
 
 
 def two_honest_carries(manager, ann, old):
     first, second = add_version(manager, "Winter"), add_version(manager, "Next spring")
     for version in first, second:
-        load(manager, version, "a", PRODUCTS, STORES)
+        load(manager, version, "a", drawn_cells(PRODUCTS, STORES))
     eve, seen = add_planner("eve"), revision_of(ann, old) + 1
 
     with ThreadPoolExecutor(5) as pool:
@@ -109,10 +86,10 @@ def two_honest_carries(manager, ann, old):
     assert overridden.result() == "carry_under_way"
 
 
-def long_carries(manager, ann):
-    old = add_version(manager, "Spring")
+def long_carries(manager):
+    ann, old = add_planner("ann"), add_version(manager, "Spring")
     for period, overrides in ("a", 70), ("b", 1):
-        load(manager, old, period, PRODUCTS[:1], STORES[:1])
+        load(manager, old, period, drawn_cells(PRODUCTS[:1], STORES[:1]))
         steps = [("drinks", "north", 50_000_000 + 1001 * n) for n in range(overrides)]
         take_steps(ann, old, period, steps)
 

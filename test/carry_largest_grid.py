@@ -3,26 +3,23 @@
 import sys
 
 sys.dont_write_bytecode = True
-from carrying import PRODUCTS, STORES, add_version, carry, load, take_steps, with_server
-from real_server import call, send
+from carrying import carry, carry_request, drawn_cells, preview_request, take_steps
+from harness import PRODUCTS, STORES, add_planner, add_version, call, load, with_server
 
 
-def largest_grid(manager, planner):
+def largest_grid(manager):
+    planner = add_planner("cy")
     heavy, old, new = (add_version(manager, name) for name in ["Winter", "Spring", "Summer"])
-    load(manager, new, "big", PRODUCTS, STORES)
+    load(manager, new, "big", drawn_cells(PRODUCTS, STORES))
 
     # With every step on its total, it's too much.
-    load(manager, heavy, "big", PRODUCTS[:1], STORES[:1])
+    load(manager, heavy, "big", drawn_cells(PRODUCTS[:1], STORES[:1]))
     take_steps(planner, heavy, "big", [("drinks", "north", n) for n in range(100)])
-    path = f"/versions/{new}/regions/north/carry"
-    for status, reply in [
-        send(planner, "GET", f"{path}?from={heavy}&keep=number"),
-        send(planner, "POST", path, {"from": heavy, "keep": "number", "revision": 102}),
-    ]:
-        assert (status, reply["code"]) == (409, "too_much_to_carry")
+    for request in preview_request(heavy, new), carry_request(heavy, new, 102):
+        assert call(planner, *request, expected=[409])["code"] == "too_much_to_carry"
 
     # With five on its total, it's carried. Each of the ten locks needs an override too.
-    load(manager, old, "big", PRODUCTS[:20], STORES[:20])
+    load(manager, old, "big", drawn_cells(PRODUCTS[:20], STORES[:20]))
     steps = []
     for n in range(5):
         steps += [(PRODUCTS[n], "north", None), ("drinks", STORES[n], None)]

@@ -3,16 +3,15 @@
 import sys
 
 sys.dont_write_bytecode = True
-from carrying import PRODUCTS, STORES, add_version, in_a_minute, load, with_server
-from real_server import call
+from carrying import carry_request, drawn_cells
+from harness import PRODUCTS, STORES, add_planner, add_version, call, call_within, load, with_server
 
 
-def undone_overrides(manager, planner):
+def undone_overrides(manager):
+    planner = add_planner("cy")
     old, new = add_version(manager, "Spring"), add_version(manager, "Summer")
-    load(manager, old, "big", PRODUCTS[:2], STORES[:2])
-    cells = [{"product": p, "store": s, "units": 100} for p in PRODUCTS for s in STORES]
-    body = {"family": "drinks", "region": "north", "period": "big", "cells": cells}
-    call(manager, "POST", f"/versions/{new}/forecasts", body)
+    load(manager, old, "big", drawn_cells(PRODUCTS[:2], STORES[:2]))
+    load(manager, new, "big", [(p, s, 100) for p in PRODUCTS for s in STORES])
 
     total = f"/versions/{old}/cells/drinks/north/big"
     for revision in range(1, 141, 2):
@@ -21,8 +20,7 @@ def undone_overrides(manager, planner):
     corner = f"/versions/{old}/cells/{PRODUCTS[0]}/{STORES[0]}/big"
     call(planner, "POST", f"{corner}/overrides", {"units": 7, "revision": 141})
 
-    body = {"from": old, "keep": "number", "revision": 143}
-    [grid] = in_a_minute(planner, "POST", f"/versions/{new}/regions/north/carry", body)["grids"]
+    [grid] = call_within(60, planner, *carry_request(old, new, 143))["grids"]
     assert (grid["before"], grid["after"]) == (10_000_000, 9_999_907)
     assert [skip["code"] for skip in grid["skipped"]] == ["undone"] * 70
 

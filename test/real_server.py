@@ -1,56 +1,13 @@
 #!/usr/bin/env python3
 """Runs the built server on a real database: planners racing, the largest grid, and a busy planner."""
-import json
-import os
 import random
-import subprocess
-import threading
-import time
-import urllib.error
-import urllib.request
+import sys
 from collections import Counter
 from concurrent.futures import ThreadPoolExecutor
 
-ADMIN = "an-admin-token-for-this-script"
-opener = urllib.request.build_opener(urllib.request.ProxyHandler({}))
-
-
-def send(token, method, path, body=None):
-    headers = {"authorization": f"Bearer {token}", "content-type": "application/json"}
-    data = None if body is None else json.dumps(body).encode()
-    request = urllib.request.Request(os.environ["URL"] + path, data, headers, method=method)
-    started = time.monotonic()
-    try:
-        reply = opener.open(request, timeout=120)
-    except urllib.error.HTTPError as refusal:
-        reply = refusal
-    text = reply.read()
-    if (seconds := time.monotonic() - started) > 0.2:
-        print(f"{seconds:5.1f} s  {method} {path}", flush=True)
-    return reply.status, json.loads(text or "null")
-
-
-def call(token, method, path, body=None, expected=(200, 201, 204)):
-    status, reply = send(token, method, path, body)
-    assert status in expected, (method, path, status, reply)
-    return reply
-
-
-def code(prefix, number):
-    """Codes are as long as they may be, to make the largest requests and replies."""
-    return f"{prefix}{number:039}"
-
-
-def add_planner(name):
-    account = call(ADMIN, "POST", "/accounts", {"name": name, "role": "planner"})
-    call(ADMIN, "PUT", f"/accounts/{account['id']}/regions/north")
-    return account["token"]
-
-
-def load(manager, period, cells, revision=0):
-    body = {"family": "drinks", "region": "north", "period": period, "revision": revision}
-    body["cells"] = [{"product": p, "store": s, "units": units} for p, s, units in cells]
-    return send(manager, "POST", "/versions/1/forecasts", body)
+sys.dont_write_bytecode = True
+from harness import ADMIN, PRODUCTS, STORES, add_planner, add_version, call, load, repeating, send
+from harness import with_server
 
 
 def read_grid(token, period):
@@ -71,7 +28,7 @@ def read_grid(token, period):
 def race(manager, planners):
     """Each planner adds one unit at a time, reading again when they're told to. None may be lost."""
     for period in "a", "b":
-        assert load(manager, period, [(code("p", 0), code("s", s), 0) for s in range(3)])[0] == 200
+        load(manager, 1, period, [(PRODUCTS[0], store, 0) for store in STORES[:3]])
 
     def add_ten(index):
         path = f"/versions/1/cells/drinks/north/{'ab'[index % 2]}"
@@ -101,12 +58,13 @@ def race(manager, planners):
         assert read_grid(manager, period)["drinks", "north"] == 10 * len(planners) // 2
 
 
-def largest_grid(manager, planner, products, stores):
+def largest_grid(manager, planner):
     generator = random.Random(1)
-    cells = [(p, s, generator.randrange(4)) for p in products for s in stores]
-    assert load(manager, "big", cells)[0] == 200
+    cells = [(p, s, generator.randrange(4)) for p in PRODUCTS for s in STORES]
+    load(manager, 1, "big", cells)
     call(manager, "POST", "/products", {"code": "extra", "name": "Extra", "family": "drinks"})
-    assert load(manager, "big", [("extra", stores[0], 1)], 1)[1]["code"] == "too_many_cells"
+    refused = load(manager, 1, "big", [("extra", STORES[0], 1)], revision=1, expected=[409])
+    assert refused["code"] == "too_many_cells"
 
     # Every cell ends within one unit of its exact share.
     top = "/versions/1/cells/drinks/north/big"
@@ -127,8 +85,8 @@ def largest_grid(manager, planner, products, stores):
     assert read_grid(planner, "big") == scaled
 
     # With crossing locks, the total can fall to the larger side's sum, and no further.
-    rows = [(product, "north") for product in products[:2]]
-    columns = [("drinks", store) for store in stores[:2]]
+    rows = [(product, "north") for product in PRODUCTS[:2]]
+    columns = [("drinks", store) for store in STORES[:2]]
     revision = 4
     for item, place in rows + columns:
         path = f"/versions/1/cells/{item}/{place}/big/lock"
@@ -146,8 +104,8 @@ def largest_grid(manager, planner, products, stores):
     assert all(squeezed[cell] == scaled[cell] for cell in rows + columns)
 
     # The locked products share that cut, by what they had outside the locked stores.
-    had = {p: sum(scaled[p, s] for s in stores[2:]) for p in products[:2]}
-    gave = {p: had[p] - sum(squeezed[p, s] for s in stores[2:]) for p in had}
+    had = {p: sum(scaled[p, s] for s in STORES[2:]) for p in PRODUCTS[:2]}
+    gave = {p: had[p] - sum(squeezed[p, s] for s in STORES[2:]) for p in had}
     held, shortfall = sum(had.values()), sum(gave.values())
     assert shortfall > 0 and all(abs(gave[p] * held - had[p] * shortfall) < held for p in had)
 
@@ -155,64 +113,32 @@ def largest_grid(manager, planner, products, stores):
     assert report["items"][0]["planners"][0]["away"] == least - whole
 
 
-def while_busy(planner, action):
-    """Acts while a planner keeps several slow edits to the largest grid under way, all refused."""
-    done = threading.Event()
-
-    # This cell is locked already, which an edit only learns by reading the whole grid.
-    path = f"/versions/1/cells/{code('p', 0)}/north/big"
-    revision = call(planner, "GET", path)["revision"]
-
-    def keep_trying():
-        while not done.is_set():
-            call(planner, "PUT", f"{path}/lock", {"revision": revision}, expected=[403, 409])
-
-    with ThreadPoolExecutor(4) as pool:
-        tries = [pool.submit(keep_trying) for _ in range(4)]
-        try:
-            time.sleep(1)
-            action()
-        finally:
-            done.set()
-        for task in tries:
-            task.result()
-
-
 def busy_planner(manager, planner):
     """A planner who never stops editing can't hold off an approval, or the loss of their region."""
+    path = f"/versions/1/cells/{PRODUCTS[0]}/north/big"
+    grid_revision = call(planner, "GET", path)["revision"]
     revision = call(manager, "GET", "/versions/1")["revision"]
+
+    def slow_edit():
+        """This cell is locked already, which an edit only learns by reading the whole grid."""
+        call(planner, "PUT", f"{path}/lock", {"revision": grid_revision}, expected=[403, 409])
 
     def decide(action):
         call(manager, "POST", "/versions/1/approvals", {"action": action, "revision": revision})
 
-    while_busy(planner, lambda: decide("approve"))
+    with repeating(slow_edit, connections=4, head_start=1):
+        decide("approve")
     decide("reopen")
-    while_busy(planner, lambda: call(ADMIN, "DELETE", "/accounts/3/regions/north"))
+    with repeating(slow_edit, connections=4, head_start=1):
+        call(ADMIN, "DELETE", "/accounts/3/regions/north")
 
 
-def main():
-    manager = call(ADMIN, "POST", "/accounts", {"name": "meg", "role": "manager"})["token"]
-    call(manager, "POST", "/families", {"code": "drinks", "name": "Drinks"})
-    call(manager, "POST", "/regions", {"code": "north", "name": "North"})
-    call(manager, "POST", "/versions", {"name": "Spring"})
-    products, stores = [code("p", n) for n in range(250)], [code("s", n) for n in range(400)]
-    for product in products:
-        call(manager, "POST", "/products", {"code": product, "name": "A drink", "family": "drinks"})
-    for store in stores:
-        call(manager, "POST", "/stores", {"code": store, "name": "A shop", "region": "north"})
-
+def real_server(manager):
+    assert add_version(manager, "Spring") == 1
     planners = [add_planner(f"planner {n}") for n in range(8)]
     race(manager, planners)
-    largest_grid(manager, planners[0], products, stores)
+    largest_grid(manager, planners[0])
     busy_planner(manager, planners[0])
 
 
-if __name__ == "__main__":
-    environment = {**os.environ, "ADMIN_TOKEN": ADMIN}
-    server = subprocess.Popen([os.environ["PROGRAM"]], env=environment, stdout=subprocess.PIPE)
-    try:
-        assert server.stdout.readline().startswith(b"ready")
-        main()
-    finally:
-        server.terminate()
-        server.wait()
+with_server(real_server)
